@@ -1,0 +1,18 @@
+// The tables. Every statement in the program is checked against them.
+import server/db
+import server/idempotency_sql
+import server/jobs_sql
+import server/members_sql
+
+pub type Migrations {}
+
+// At startup the server runs any of these that it hasn't run before. To change a table, add a step
+// at the end, and never edit one that has run.
+pub Migrations is db.Schema {
+  steps = [
+    db.app_id("cfc6f849ffcf1b5e"),
+    idempotency_sql.create_table,
+    jobs_sql.create_calls_table,
+    members_sql.create_email_code_table,
+  ]
+}

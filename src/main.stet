@@ -1,0 +1,52 @@
+// A radio club's service for coordinating repeater frequencies. Any number of copies can share the
+// database. NOTES.md lists the rules that must always hold.
+
+import cores
+import settings
+import smtp
+import system
+import server/auth
+import server/config
+import server/db { Db }
+import server/http
+import server/mail
+import ./applicants
+import ./database
+
+fn add_routes(edit router: http.Router<()>) {
+  applicants.add_routes(edit router)
+  router.health("/healthz", () => true)
+}
+
+fn open_relay() -> mail.Relay {
+  relay = mail.relay("SMTP")
+  if settings.has("SMTP_LOGIN") { relay.with_login_from_env("SMTP_LOGIN") } else { relay }
+}
+
+// HOSTS lists the names that the server answers to, and DATABASE_URL names the database.
+pub fn main() {
+  system.private_file_modes()
+  host = settings.host("HOST") else "127.0.0.1"
+  port = settings.port("PORT") else 8080
+  mail_from = settings.parsed("MAIL_FROM", smtp.Address.parse, "an email address")
+    else fail settings.invalid("MAIL_FROM", "it isn't set")
+  http_config = http.Config { max_body: 65_536 }
+
+  // Check the settings first, since a migration can't be undone.
+  http_config.validate(host)
+  _ = open_relay()
+
+  // Transactions behave as if they ran one at a time, across all copies of the server.
+  var opened = db.open_from_settings(db.all_serializable())
+  opened.migrate<database.Migrations>()
+
+  cores.each(config.core_count(port), _ => {
+    relay = open_relay()
+    with Db = opened {
+      http.serve(host, port, http_config, auth.no_sign_in, http.json_errors, router => {
+        add_routes(edit router)
+        router.background(() => applicants.send_codes(relay, mail_from))
+      })
+    }
+  })
+}

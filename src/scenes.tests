@@ -1,0 +1,24 @@
+// Steps that the scenes share. A scene runs the real server beside an empty database, on a
+// simulated network and clock.
+import json
+import server/db { Schema }
+import server/scenarios { anonymous, becomes_true, checkpoint, last_as_reply, mail_relay_address }
+import server/test_db
+import ./database
+import ./main
+
+pub fn with_server(scene: fn()) {
+  settings = ["SMTP={mail_relay_address("smtp")}", "MAIL_FROM=club@example.org"]
+  test_db.run(main.main, database.Migrations.steps, settings: settings, scene)
+}
+
+// Asks for a code, and reads it from the mail.
+pub fn mailed_code(email: Str) -> Text {
+  since = checkpoint()
+  expect anonymous().post("/email-codes", json.object().put("email", email).finish()).status()
+    == 204
+  expect becomes_true(20s, () => not since.outgoing_calls("MAIL").is_empty())
+  body = last_as_reply(since.outgoing_calls("MAIL {email.lower_ascii()}")).body
+  (_, rest) = body.cut_text("is: ")
+  (rest else panic("the mail has a code")).first_bytes(14)
+}
