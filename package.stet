@@ -6,4 +6,7 @@ limits src/main.stet
   may connect to $DATABASE_URL
   may connect to $SMTP
 
+  // One file says which rows a statement can reach.
+  only src/access may use server/tables
+  only src/applicants may use src/access.all_applicants
   nobody may use db.unchecked

@@ -1,22 +1,63 @@
-// An applicant confirms their email address, with a code that's mailed to it.
+// An applicant confirms their email address, with a code that's mailed to it, and gets a token
+// for their other requests. That's the only way to become an applicant, or to sign in as one.
 import json { Json }
 import smtp
+import sql
+import server/auth
+import server/db { Tx }
 import server/email_codes
 import server/http { Anyone }
 import server/jobs
 import server/mail
 import server/members_sql
+import server/rate
+import server/row
 import server/verbs { Verbs }
+import ./access { Applicant }
 
 const codes = members_sql.Accounts {}
+const token_lifetime = 24h * 30
 
-pub fn add_routes(edit router: http.Router<()>) { router.write("POST /email-codes", request_code) }
+pub fn add_routes(edit router: http.Router<Text>) {
+  router.write("POST /email-codes", request_code)
+
+  // A token is never stored, so a retry can't be sent the same one.
+  router.change("POST /tokens", confirm_address, key: :ignored)
+  router.read("GET /me", show_account)
+}
 
 data CodeRequest is Json { email: Text }
 
 // email_codes limits these itself, for each client and for each address.
 fn request_code(_: Anyone<http.NoLimit>, request: http.Request, wanted: CodeRequest) {
   email_codes.request(request, wanted.email, codes)
+}
+
+data Confirmation is Json { email: Text, code: Text }
+
+type Confirmations {}
+Confirmations is http.Limit { rate = rate.Rate { name: "confirmations", n: 600, per: 1h } }
+
+// The address's last token stops working.
+fn confirm_address(_: Anyone<Confirmations>, edit tx: Tx, given: Confirmation) -> http.Response {
+  email_codes.use_up(edit tx, given.email, given.code, codes)
+
+  // The code was mailed to the address in lower case, so that's the one that has been confirmed.
+  email = given.email.lower_ascii()
+  token = auth.new_token()
+  tx.execute("""
+    insert into {access.all_applicants()} (email, token_hash, token_expires_at)
+    values ({email}, {token.hash}, now() + {token_lifetime})
+    on conflict (email) do update
+    set token_hash = excluded.token_hash, token_expires_at = excluded.token_expires_at
+    """)
+  http.json_with_token(201, "token", token)
+}
+
+data Account is Json, sql.Row { email: Text, token_expires_at: Moment }
+
+fn show_account(applicant: Applicant) -> Account {
+  row.required(db.one<Account>("select * from {access.own_account(applicant)}"))
 }
 
 // Mails the codes that have been asked for, until the server stops.

@@ -1,5 +1,5 @@
-import server/scenarios { anonymous, becomes_true, checkpoint, set_peer, wait }
-import ./scenes { mailed_code, with_server }
+import server/scenarios { anonymous, becomes_true, checkpoint, day, move_clock, set_peer, wait }
+import ./scenes { applicant, confirm, coordinator, mailed_code, with_server }
 
 with scenarios
 
@@ -20,5 +20,40 @@ test "a code is mailed once the relay is back" {
     wait(5s)
     set_peer("smtp", :ok)
     expect becomes_true(1m, () => since.outgoing_calls("MAIL ann@example.com").size == 1)
+  })
+}
+
+test "a code confirms only its own address, once, and for an hour" {
+  with_server(() => {
+    (anns, bos) = (mailed_code("ann@example.com"), mailed_code("bo@example.com"))
+    expect confirm("ann@example.com", bos).status() == 403
+    expect confirm("ann@example.com", "").status() == 403
+    expect confirm(" ann@example.com", anns).status() == 403
+    expect confirm("ann@example.com", anns).status() == 201
+    expect confirm("ann@example.com", anns).status() == 403
+    move_clock(61m)
+    expect confirm("bo@example.com", bos).status() == 403
+  })
+}
+
+test "a token lasts 30 days, or until its address is confirmed again in any case" {
+  with_server(() => {
+    first = applicant("ann")
+    expect first.get("/me").text_at("email") == "ann@example.com"
+    second = applicant("ANN")
+    expect first.get("/me").status() == 401
+    move_clock(day * 29)
+    expect second.get("/me").text_at("email") == "ann@example.com"
+    move_clock(day)
+    expect second.get("/me").status() == 401
+  })
+}
+
+test "a coordinator isn't taken for an applicant" {
+  with_server(() => {
+    _ = applicant("ann")
+    expect coordinator("1").get("/me").status() == 403
+    expect coordinator("nobody").get("/me").status() == 401
+    expect anonymous().get("/me").status() == 401
   })
 }

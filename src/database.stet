@@ -14,5 +14,15 @@ pub Migrations is db.Schema {
     idempotency_sql.create_table,
     jobs_sql.create_calls_table,
     members_sql.create_email_code_table,
+    db.step(
+      "create_applicant",
+      """
+        create table applicant (
+          id bigserial primary key,
+          email text not null unique,
+          token_hash bytea not null unique,
+          token_expires_at timestamptz not null)
+        """,
+    ),
   ]
 }

@@ -5,15 +5,15 @@ import cores
 import settings
 import smtp
 import system
-import server/auth
 import server/config
 import server/db { Db }
 import server/http
 import server/mail
+import ./access { Role }
 import ./applicants
 import ./database
 
-fn add_routes(edit router: http.Router<()>) {
+fn add_routes(edit router: http.Router<Text>) {
   applicants.add_routes(edit router)
   router.health("/healthz", () => true)
 }
@@ -30,7 +30,8 @@ pub fn main() {
   port = settings.port("PORT") else 8080
   mail_from = settings.parsed("MAIL_FROM", smtp.Address.parse, "an email address")
     else fail settings.invalid("MAIL_FROM", "it isn't set")
-  http_config = http.Config { max_body: 65_536 }
+  coordinators = config.tokens_from_env("COORDINATOR_TOKENS")
+  http_config = http.Config { max_body: 65_536, staff_role: Int(Role.coordinator) }
 
   // Check the settings first, since a migration can't be undone.
   http_config.validate(host)
@@ -43,10 +44,17 @@ pub fn main() {
   cores.each(config.core_count(port), _ => {
     relay = open_relay()
     with Db = opened {
-      http.serve(host, port, http_config, auth.no_sign_in, http.json_errors, router => {
-        add_routes(edit router)
-        router.background(() => applicants.send_codes(relay, mail_from))
-      })
+      http.serve(
+        host,
+        port,
+        http_config,
+        request => access.sign_in(request, coordinators),
+        http.json_errors,
+        router => {
+          add_routes(edit router)
+          router.background(() => applicants.send_codes(relay, mail_from))
+        },
+      )
     }
   })
 }

@@ -2,13 +2,21 @@
 // simulated network and clock.
 import json
 import server/db { Schema }
-import server/scenarios { anonymous, becomes_true, checkpoint, last_as_reply, mail_relay_address }
+import server/scenarios {
+  Reply, TestClient, anonymous, as_user, becomes_true, checkpoint, last_as_reply,
+  mail_relay_address,
+}
 import server/test_db
 import ./database
 import ./main
 
 pub fn with_server(scene: fn()) {
-  settings = ["SMTP={mail_relay_address("smtp")}", "MAIL_FROM=club@example.org"]
+  settings = [
+    "SMTP={mail_relay_address("smtp")}",
+    "MAIL_FROM=club@example.org",
+    // The second name is also the first applicant's id.
+    "COORDINATOR_TOKENS=pat:a-token-for-tests-pat,1:a-token-for-tests-1",
+  ]
   test_db.run(main.main, database.Migrations.steps, settings: settings, scene)
 }
 
@@ -21,4 +29,20 @@ pub fn mailed_code(email: Str) -> Text {
   body = last_as_reply(since.outgoing_calls("MAIL {email.lower_ascii()}")).body
   (_, rest) = body.cut_text("is: ")
   (rest else panic("the mail has a code")).first_bytes(14)
+}
+
+pub fn with_token(name: Str, token: Str) -> TestClient {
+  as_user(name).with_header("authorization", "Bearer {token}")
+}
+
+pub fn coordinator(name: Str = "pat") -> TestClient { with_token(name, "a-token-for-tests-{name}") }
+
+pub fn confirm(email: Str, code: Str) -> Reply {
+  anonymous().post("/tokens", json.object().put("email", email).put("code", code).finish())
+}
+
+// Confirms the address, for the first time or again.
+pub fn applicant(name: Str) -> TestClient {
+  email = "{name}@example.com"
+  with_token(name, confirm(email, mailed_code(email)).text_at("token"))
 }

@@ -1,0 +1,63 @@
+// Who is calling, and which rows they may reach. A statement takes each table from one of these
+// functions, so a handler can't forget whose rows it may use.
+
+import error
+import sql { Row }
+import server/auth
+import server/config
+import server/http { SignedIn }
+import server/tables
+import server/verbs
+
+// ## Callers
+
+// In order of rank, since the library knows a role by its number.
+pub type Role = applicant | coordinator
+
+data TokenOwner is Row { id: Int, token_expires_at: Moment }
+
+// A coordinator's token is a setting. An applicant's is stored, as its hash.
+pub fn sign_in(request: http.SignInRequest, coordinators: config.Tokens) -> auth.SignIn<Text> {
+  proof = auth.verify_token(request.bearer(), coordinators)
+  if proof is not none {
+    // The prefix keeps a coordinator whose name is a number apart from the applicant with that id.
+    return auth.by_proof_lookup(proof, known => {
+      :found("coordinator:{known.id}", Int(Role.coordinator))
+    })
+  }
+
+  auth.by_hash(request.bearer(), hash => {
+    owner = Applicants.whole().find_by_token<TokenOwner>("token_hash", hash) else return :unknown
+    if owner.token_expires_at <= Clock.now() { return :unknown }
+    :found("{owner.id}", Int(Role.applicant))
+  })
+}
+
+// Someone who has confirmed their address. A coordinator's token has no address behind it.
+pub check Applicant { owner: auth.Owner }
+
+pub Applicant is verbs.Caller<Text> {
+  checks = ["confirmed address"]
+
+  fn admit(take by: SignedIn<Text>, _given: (), edit _tx: verbs.NoDatabase) -> Applicant {
+    if by.role != Int(Role.applicant) { fail error.forbidden("Only an applicant can do that.") }
+    Applicant { owner: by.owner() }
+  }
+}
+
+// ## Tables
+
+pub type Applicants {}
+
+Applicants is tables.OfMember {
+  name = "applicant"
+  member_column = "id"
+}
+
+pub fn own_account(applicant: Applicant) -> sql.Writable<Applicants> {
+  Applicants.writable(applicant.owner)
+}
+
+// Everyone's, since whoever is confirming an address isn't signed in yet. package.stet lets only
+// applicants.stet call this.
+pub fn all_applicants() -> sql.Writable<Applicants, sql.Everyone> { Applicants.whole().shared() }
