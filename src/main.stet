@@ -11,10 +11,12 @@ import server/http
 import server/mail
 import ./access { Role }
 import ./applicants
+import ./bands
 import ./database
 
 fn add_routes(edit router: http.Router<Text>) {
   applicants.add_routes(edit router)
+  bands.add_routes(edit router)
   router.health("/healthz", () => true)
 }
 
