@@ -5,7 +5,8 @@ import error
 import sql { Row }
 import server/auth
 import server/config
-import server/http { SignedIn }
+import server/http { MaybeStaff, SignedIn }
+import server/row_ids
 import server/tables
 import server/verbs
 
@@ -34,14 +35,14 @@ pub fn sign_in(request: http.SignInRequest, coordinators: config.Tokens) -> auth
 }
 
 // Someone who has confirmed their address. A coordinator's token has no address behind it.
-pub check Applicant { owner: auth.Owner }
+pub check Applicant { pub readonly user: MaybeStaff<Text> }
 
 pub Applicant is verbs.Caller<Text> {
   checks = ["confirmed address"]
 
-  fn admit(take by: SignedIn<Text>, _given: (), edit _tx: verbs.NoDatabase) -> Applicant {
-    if by.role != Int(Role.applicant) { fail error.forbidden("Only an applicant can do that.") }
-    Applicant { owner: by.owner() }
+  fn admit(take by: MaybeStaff<Text>, _given: (), edit _tx: verbs.NoDatabase) -> Applicant {
+    if by.staff is not none { fail error.forbidden("Only an applicant can do that.") }
+    Applicant { user: by }
   }
 }
 
@@ -54,10 +55,37 @@ Applicants is tables.OfMember {
   member_column = "id"
 }
 
+pub type Applications {}
+
+Applications is tables.OfMember {
+  name = "application"
+  member_column = "applicant_id"
+}
+
+pub Applications is row_ids.Table {
+  Key = Int
+  fn column() -> row_ids.Column { Applications.whole().ids_in("id") }
+}
+
 pub fn own_account(applicant: Applicant) -> sql.Writable<Applicants> {
-  Applicants.writable(applicant.owner)
+  Applicants.writable(applicant.user.caller.owner())
 }
 
 // Everyone's, since whoever is confirming an address isn't signed in yet. package.stet lets only
 // applicants.stet call this.
 pub fn all_applicants() -> sql.Writable<Applicants, sql.Everyone> { Applicants.whole().shared() }
+
+pub fn own_applications(applicant: Applicant) -> sql.Writable<Applications> {
+  Applications.writable(applicant.user.caller.owner())
+}
+
+// Coordinators see everyone's, and an applicant only their own.
+pub fn visible_applications(user: MaybeStaff<Text>) -> sql.Rows<Applications> {
+  if user.staff is some(staff) { return Applications.whole().for_staff(staff).read_only() }
+  Applications.readable(user.caller.owner())
+}
+
+pub fn visible_applicants(user: MaybeStaff<Text>) -> sql.Rows<Applicants> {
+  if user.staff is some(staff) { return Applicants.whole().for_staff(staff).read_only() }
+  Applicants.readable(user.caller.owner())
+}

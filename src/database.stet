@@ -24,5 +24,23 @@ pub Migrations is db.Schema {
           token_expires_at timestamptz not null)
         """,
     ),
+    db.step(
+      "create_application",
+      """
+        create table application (
+          id bigserial primary key,
+          applicant_id bigint not null references applicant,
+          callsign text not null,
+          town text not null,
+          town_key text not null,  -- the town as it's searched for
+          latitude float8 not null,
+          longitude float8 not null,
+          antenna_height_m bigint not null,
+          band text not null,
+          preferred_channel bigint,
+          applied_at timestamptz not null default now());
+        create index application_by_applicant on application (applicant_id, id)
+        """,
+    ),
   ]
 }

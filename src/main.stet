@@ -11,11 +11,13 @@ import server/http
 import server/mail
 import ./access { Role }
 import ./applicants
+import ./applications
 import ./bands
 import ./database
 
 fn add_routes(edit router: http.Router<Text>) {
   applicants.add_routes(edit router)
+  applications.add_routes(edit router)
   bands.add_routes(edit router)
   router.health("/healthz", () => true)
 }

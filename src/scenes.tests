@@ -46,3 +46,29 @@ pub fn applicant(name: Str) -> TestClient {
   email = "{name}@example.com"
   with_token(name, confirm(email, mailed_code(email)).text_at("token"))
 }
+
+// Every site is on one meridian, where a degree of latitude is about 111 km.
+pub fn application_body(
+  latitude: F64 = 41.0,
+  band: Str = "2m",
+  preferred_channel: Int? = none,
+  callsign: Str = "W1AW",
+  town: Str = "Newington",
+) -> Text {
+  json.object()
+    .put("callsign", callsign)
+    .put("town", town)
+    .put("latitude", latitude)
+    .put("longitude", -72)
+    .put("antenna_height_m", 30)
+    .put("band", band)
+    .put("preferred_channel", preferred_channel)
+    .finish()
+}
+
+// Returns the new application's id.
+pub fn submit(client: TestClient, body: Str = application_body()) -> Int {
+  reply = client.post("/applications", body)
+  expect reply.status() == 201
+  reply.int_at("id")
+}
