@@ -27,8 +27,11 @@ pub Band is Shown {
   fn text(self) -> Text { @label }
 }
 
+// A number that some band has. 23 cm has the most.
+pub type Channel = Int where 1 <= it <= 240
+
 // The repeater transmits on the output, and listens on the input.
-pub data Pair is Json, Row { channel: Int, output_khz: Int, input_khz: Int }
+pub data Pair is Json, Row { channel: Channel, output_khz: Int, input_khz: Int }
 
 pub fn Band.has_channel(self, channel: Int) -> Bool { 1 <= channel <= @channels }
 

@@ -1,0 +1,150 @@
+// The spacing rules: which of a band's assignments keep a site off a channel.
+
+import json { Json }
+import sql { Row }
+import ./band_plan { Band, Channel, Pair }
+import ./geography { Position, RoundedKm }
+
+// Stored assignments keep to these, so raising one needs a migration for those that are too close.
+pub const co_channel_km = 120
+pub const adjacent_km = 40
+
+// A pending assignment has been proposed and not yet approved. A lapsed one is only a record.
+pub type State = pending | active | lapsed
+pub State is Row
+
+pub data Assignment is Row {
+  callsign: Text,
+  position: Position,
+  pair: Pair,
+  state: State,
+  expires_at: Moment?,  // none while it's pending
+}
+
+// One band's assignments, by the id of the application that each is for.
+pub type Assignments = Map<Int, Assignment>
+
+// What the rules need of an application.
+pub data Candidate { id: Int, callsign: Text, position: Position, preferred_channel: Int? }
+
+pub fn Assignment.holds_pair(self) -> Bool { @state is :pending | :active }
+
+pub fn Assignment.blocks(self, channel: Channel, position: Position) -> Bool {
+  @holds_pair() and match @pair.channel - channel {
+    0 => @position.is_within(co_channel_km, position)
+    -1 | 1 => @position.is_within(adjacent_km, position)
+    else => false
+  }
+}
+
+// An application's own assignment is never in its way.
+pub fn fits(assignments: Assignments, id: Int, channel: Channel, position: Position) -> Bool {
+  every other_id, other in assignments { other_id == id or not other.blocks(channel, position) }
+}
+
+// Whether each pair is the band plan's, and no assignment blocks another.
+pub fn is_coordinated(band: Band, assignments: Assignments) -> Bool {
+  every id, assignment in assignments {
+    band.pair(assignment.pair.channel) == assignment.pair
+      and (not assignment.holds_pair()
+        or fits(assignments, id, assignment.pair.channel, assignment.position))
+  }
+}
+
+// The pair that the service proposes. That's the one that the application already holds, or else
+// its preferred one, or else the lowest that fits. It's none only if no channel fits.
+pub fn suggest(band: Band, assignments: Assignments, candidate: Candidate) -> Pair? {
+  claim if result is some(pair) {
+    band.pair(pair.channel) == pair
+      and fits(assignments, candidate.id, pair.channel, candidate.position)
+  }
+
+  claim if result is none {
+    every channel in 1..=band.channels {
+      not fits(assignments, candidate.id, channel, candidate.position)
+    }
+  }
+
+  for wanted in [assignments.get(candidate.id)?.pair.channel, candidate.preferred_channel] {
+    if wanted is some(channel) and free_pair(band, assignments, candidate, channel) is some(pair) {
+      return pair
+    }
+  }
+
+  for channel in 1..=band.channels {
+    if free_pair(band, assignments, candidate, channel) is some(pair) { return pair }
+  }
+
+  none
+}
+
+fn free_pair(band: Band, assignments: Assignments, candidate: Candidate, channel: Int) -> Pair? {
+  pair = try band.pair(channel)
+  if fits(assignments, candidate.id, pair.channel, candidate.position) { pair } else { none }
+}
+
+// A repeater that's in the way, as it was when it was checked. Rejections store these.
+pub data Blocker { id: Int, callsign: Text, channel: Int, output_khz: Int, distance_km: RoundedKm }
+pub Blocker is Json { is_saved = true }
+
+// The repeaters that keep the candidate off any of the channels from `first` to `last`.
+pub fn blockers(
+  assignments: Assignments,
+  candidate: Candidate,
+  first: Channel,
+  last: Channel,
+) -> List<Blocker> {
+  claim every blocker in result {
+    blocker.id != candidate.id
+      and assignments.get(blocker.id) is some(other)
+      and other.callsign == blocker.callsign
+      and other.blocks_any(first, last, candidate.position)
+  }
+
+  claim every id, other in assignments {
+    if id != candidate.id and other.blocks_any(first, last, candidate.position) {
+      result.any(blocker => blocker.id == id)
+    }
+  }
+
+  var found = List<Blocker>()
+  for id, other in assignments {
+    if id == candidate.id or not other.blocks_any(first, last, candidate.position) { continue }
+    found.push(Blocker {
+      id,
+      callsign: other.callsign,
+      channel: other.pair.channel,
+      output_khz: other.pair.output_khz,
+      distance_km: other.position.km_to(candidate.position),
+    })
+  }
+
+  found
+}
+
+pub fn Assignment.blocks_any(self, first: Channel, last: Channel, position: Position) -> Bool {
+  any channel in first..=last { @blocks(channel, position) }
+}
+
+// The rule in SPEC.md's own terms, with none of the code above.
+spec fn are_farther_than(km: Int, a: Position, b: Position) -> Bool {
+  (x, y, z) = (a.x_cm - b.x_cm, a.y_cm - b.y_cm, a.z_cm - b.z_cm)
+  x * x + y * y + z * z > (km * 100_000) * (km * 100_000)
+}
+
+pub proof fn nobody_interferes(band: Band, assignments: Assignments, id: Int, other_id: Int) {
+  require is_coordinated(band, assignments), id != other_id
+
+  claim if assignments.get(id) is some(a) {
+    a.pair.input_khz == a.pair.output_khz + band.offset_khz
+  }
+
+  claim if assignments.get(id) is some(a)
+      and assignments.get(other_id) is some(b)
+      and a.state != :lapsed
+      and b.state != :lapsed {
+    apart_khz = (a.pair.output_khz - b.pair.output_khz).abs()
+    (apart_khz != 0 or are_farther_than(120, a.position, b.position))
+      and (apart_khz > band.step_khz or are_farther_than(40, a.position, b.position))
+  }
+}

@@ -1,0 +1,64 @@
+// Sites are on one straight line, so that distances are exact.
+fn at_cm(x_cm: Int) -> Position { Position { x_cm, y_cm: 0, z_cm: 0 } }
+
+fn assigned(channel: Int, km: Int, state: State = :active) -> Assignment {
+  pair = Band.m10.pair(channel) else panic("10 m has four channels")
+  Assignment {
+    callsign: "K{channel}X",
+    position: at_cm(km * 100_000),
+    pair,
+    state,
+    expires_at: none,
+  }
+}
+
+// The ids begin at 1.
+fn band_of(assignments: [Assignment]) -> Assignments {
+  var by_id = Assignments()
+  for index, assignment in assignments { by_id[index + 1] = assignment }
+  by_id
+}
+
+fn candidate_at(km: Int, preferred_channel: Int? = none, id: Int = 99) -> Candidate {
+  Candidate { id, callsign: "W1AW", position: at_cm(km * 100_000), preferred_channel }
+}
+
+fn suggested(assignments: [Assignment], candidate: Candidate) -> Int? {
+  suggest(:m10, band_of(assignments), candidate)?.channel
+}
+
+test "a site has to be beyond each distance, and not just at it" {
+  other = assigned(2, 0, each(State.pending, State.active))
+  expect other.blocks(2, at_cm(12_000_000)) and not other.blocks(2, at_cm(12_000_001))
+  adjacent = each(1, 3)
+  expect other.blocks(adjacent, at_cm(4_000_000)) and not other.blocks(adjacent, at_cm(4_000_001))
+  expect not other.blocks(4, at_cm(0))
+}
+
+expect not assigned(2, 0, :lapsed).blocks(2, at_cm(0))
+
+test "the suggestion is the held channel, then the preferred, then the lowest that fits" {
+  expect suggested([], candidate_at(0)) == 1
+  expect suggested([], candidate_at(0, preferred_channel: 3)) == 3
+  expect suggested([assigned(4, 0, :pending)], candidate_at(0, preferred_channel: 3, id: 1)) == 4
+  expect suggested([assigned(1, 0)], candidate_at(30, preferred_channel: 2)) == 3
+  expect suggested([assigned(1, 0)], candidate_at(50, preferred_channel: 1)) == 2
+  expect suggested([assigned(1, 0), assigned(3, 0)], candidate_at(30)) is none
+}
+
+test "the blockers are the other repeaters that are in the way" {
+  assignments = band_of([assigned(1, 0), assigned(3, 0), assigned(4, 100), assigned(2, 200)])
+  expect blockers(assignments, candidate_at(30), 1, 1)
+    == [Blocker { id: 1, callsign: "K1X", channel: 1, output_khz: 29_620, distance_km: 30.0 }]
+  expect blockers(assignments, candidate_at(30), 2, 2).map(blocker => blocker.id) == [1, 2]
+  expect blockers(assignments, candidate_at(30), 1, 4).map(blocker => blocker.id) == [1, 2, 3]
+  expect blockers(assignments, candidate_at(0, id: 1), 1, 1).is_empty()
+}
+
+test "a band isn't coordinated if two are too close, or a pair isn't the plan's" {
+  expect is_coordinated(:m10, band_of([assigned(1, 0), assigned(1, 121), assigned(2, 41)]))
+  expect is_coordinated(:m10, band_of([assigned(1, 0), assigned(1, 0, :lapsed)]))
+  expect not is_coordinated(:m10, band_of([assigned(1, 0), assigned(1, 120, :pending)]))
+  expect not is_coordinated(:m10, band_of([assigned(1, 0), assigned(2, 40)]))
+  expect not is_coordinated(:m2, band_of([assigned(1, 0)]))
+}
