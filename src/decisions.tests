@@ -1,0 +1,45 @@
+import ./geography { Position }
+
+const start = Moment.from_ms(1_800_000_000_000)
+
+// Acts on the 10 m band, which has four channels. Sites are on one straight line.
+fn Docket.act(edit self, id: Int, km: Int, action: Action, days: Int = 0) {
+  position = Position { x_cm: km * 100_000, y_cm: 0, z_cm: 0 }
+  candidate = Candidate { id, callsign: "K{id}X", position, preferred_channel: none }
+  @apply(:m10, candidate, action, start + 24h * days)
+}
+
+fn Docket.holding(self, id: Int) -> (Int, State)? {
+  @assignments.get(id).map(own => (Int(own.pair.channel), own.state))
+}
+
+test "a proposal holds its pair, and can be moved until it's approved" {
+  var docket = Docket {}
+  docket.act(1, 0, :propose(none))
+  expect docket.holding(1) == (1, :pending)
+  expect docket.act(2, 100, :approve(1)) fails Blocked { blockers } and blockers[0].id == 1
+
+  docket.act(1, 0, :propose(2))
+  docket.act(2, 100, :approve(1))
+  docket.act(1, 0, :approve(none))
+  expect docket.holding(1) == (2, :active) and docket.holding(2) == (1, :active)
+  expect docket.assignments[1].expires_at == start + 24h * 365
+  expect docket.act(1, 0, each(:propose(4), :approve(4))) fails error.Error { status: 409, .. }
+}
+
+test "when no channel fits, every repeater in the way is listed" {
+  var docket = Docket {}
+  docket.act(1, 0, :approve(none))
+  docket.act(2, 0, :approve(none))
+  docket.act(3, 500, :approve(none))
+  expect docket.act(4, 10, :propose(none)) fails Blocked { blockers }
+    and blockers.map(blocker => blocker.id) == [1, 2]
+}
+
+test "a channel has to be in the band" {
+  var docket = Docket {}
+  expect docket.act(1, 0, :approve(each(0, 5, Int.max_value()))) fails error.Error {
+    status: 400,
+    ..,
+  }
+}
