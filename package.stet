@@ -9,4 +9,6 @@ limits src/main.stet
   // One file says which rows a statement can reach.
   only src/access may use server/tables
   only src/applicants may use src/access.all_applicants
-  nobody may use db.unchecked
+
+  // A band's group is made of everyone's assignments.
+  only src/ledger may use db.unchecked

@@ -46,6 +46,18 @@ pub Applicant is verbs.Caller<Text> {
   }
 }
 
+// This is `Staff`, in the form that the functions below take.
+pub check Coordinator { pub readonly user: MaybeStaff<Text> }
+
+pub Coordinator is verbs.Caller<Text> {
+  checks = ["coordinator"]
+
+  fn admit(take by: MaybeStaff<Text>, _given: (), edit _tx: verbs.NoDatabase) -> Coordinator {
+    if by.staff is none { fail error.forbidden("Only a coordinator can do that.") }
+    Coordinator { user: by }
+  }
+}
+
 // ## Tables
 
 pub type Applicants {}
@@ -66,6 +78,10 @@ pub Applications is row_ids.Table {
   Key = Int
   fn column() -> row_ids.Column { Applications.whole().ids_in("id") }
 }
+
+// Only ledger.stet writes these.
+pub type Assignments {}
+Assignments is tables.Shared { name = "assignment" }
 
 pub fn own_account(applicant: Applicant) -> sql.Writable<Applicants> {
   Applicants.writable(applicant.user.caller.owner())
@@ -89,3 +105,6 @@ pub fn visible_applicants(user: MaybeStaff<Text>) -> sql.Rows<Applicants> {
   if user.staff is some(staff) { return Applicants.whole().for_staff(staff).read_only() }
   Applicants.readable(user.caller.owner())
 }
+
+// Everyone's. They say nothing of who holds them, until they're joined to applications.
+pub fn assignments() -> sql.Rows<Assignments> { Assignments.rows().read_only() }

@@ -12,6 +12,7 @@ import server/verbs { Verbs }
 import ./access { Applicant, Applications }
 import ./band_plan { Band }
 import ./geography { Latitude, Longitude }
+import ./spacing { Candidate }
 
 const max_applications_in_30_days = 100
 
@@ -20,6 +21,9 @@ pub fn add_routes(edit router: http.Router<Text>) {
   router.read("GET /applications", list)
   router.query("GET /applications/:id", show)
 }
+
+pub type Status = queued | pending | active
+pub Status is Json, Row
 
 pub data Application is Json, Row {
   id: Id<Applications>,
@@ -32,14 +36,30 @@ pub data Application is Json, Row {
   band: Band,
   preferred_channel: Int?,
   applied_at: Moment,
+  status: Status,
+  channel: Int?,
+  output_khz: Int?,
+  input_khz: Int?,
+  expires_at: Moment?,
+}
+
+pub fn Application.candidate(self) -> Candidate {
+  Candidate {
+    id: @id.value,
+    callsign: @callsign,
+    position: geography.position_of(@latitude, @longitude),
+    preferred_channel: @preferred_channel,
+  }
 }
 
 // The applications that this caller may see, with all that's known of each.
 pub fn visible_to(user: MaybeStaff<Text>) -> sql.Rows<Application> {
   """
-    select application.*, applicant.email
+    select application.*, applicant.email, channel, output_khz, input_khz, expires_at,
+      coalesce(assignment.state, 'queued') as status
     from {access.visible_applications(user)}
     join {access.visible_applicants(user)} on applicant.id = application.applicant_id
+    left join {access.assignments()} on assignment.id = application.id
     """
 }
 

@@ -1,5 +1,6 @@
 // The tables. Every statement in the program is checked against them.
 import server/db
+import server/db_group
 import server/idempotency_sql
 import server/jobs_sql
 import server/members_sql
@@ -40,6 +41,26 @@ pub Migrations is db.Schema {
           preferred_channel bigint,
           applied_at timestamptz not null default now());
         create index application_by_applicant on application (applicant_id, id)
+        """,
+    ),
+    db_group.create_table,
+    db.step(
+      "create_assignment",
+      """
+        create table assignment (
+          id bigint primary key references application,
+          band text not null,
+          callsign text not null,
+          x_cm bigint not null,
+          y_cm bigint not null,
+          z_cm bigint not null,
+          channel bigint not null,
+          output_khz bigint not null,
+          input_khz bigint not null,
+          state text not null,
+          expires_at timestamptz,
+          constraint expires_once_approved check ((state = 'pending') = (expires_at is null)));
+        create index assignment_by_band on assignment (band, id)
         """,
     ),
   ]

@@ -14,11 +14,13 @@ import ./applicants
 import ./applications
 import ./bands
 import ./database
+import ./review
 
 fn add_routes(edit router: http.Router<Text>) {
   applicants.add_routes(edit router)
   applications.add_routes(edit router)
   bands.add_routes(edit router)
+  review.add_routes(edit router)
   router.health("/healthz", () => true)
 }
 

@@ -72,3 +72,8 @@ pub fn submit(client: TestClient, body: Str = application_body()) -> Int {
   expect reply.status() == 201
   reply.int_at("id")
 }
+
+// `action` is the last part of a route, such as "approve".
+pub fn act(client: TestClient, id: Int, action: Str, channel: Int? = none) -> Reply {
+  client.post("/applications/{id}/{action}", json.object().put("channel", channel).finish())
+}

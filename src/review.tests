@@ -1,0 +1,75 @@
+import tasks
+import server/scenarios
+import ./scenes { act, applicant, application_body, coordinator, submit, with_server }
+
+with scenarios
+
+test "an application is proposed its preferred pair, and then approved" {
+  with_server(() => {
+    ann = applicant("ann")
+    id = submit(ann, application_body(preferred_channel: 23))
+    expect ann.get("/applications/{id}").text_at("status") == "queued"
+    expect act(ann, id, each("propose", "approve")).status() == 403
+
+    proposed = act(coordinator(), id, "propose")
+    expect proposed.text_at("status") == "pending" and proposed.int_at("channel") == 23
+    expect proposed.int_at("output_khz") == 146_940 and proposed.int_at("input_khz") == 146_340
+
+    expect act(coordinator(), id, "approve").int_at("channel") == 23
+    approved = ann.get("/applications/{id}")
+    expect approved.text_at("status") == "active"
+    expect approved.text_at("expires_at").starts_with("2028-02-29T09:")
+    expect act(coordinator(), id, "approve").text_at("code") == "already_decided"
+    expect act(coordinator(), id + 1, "approve").status() == 404
+  })
+}
+
+test "a proposal that can't fit lists its blockers, even pending ones, but only in its band" {
+  with_server(() => {
+    ann = applicant("ann")
+    first = submit(ann, application_body(latitude: 41.0, callsign: "K1AAA"))
+    expect act(coordinator(), first, "propose", channel: 5).status() == 200
+
+    near = submit(ann, application_body(latitude: 41.3))
+    for channel in 4..=6 {
+      refused = act(coordinator(), near, "propose", channel: channel)
+      expect refused.status() == 409 and refused.text_at("code") == "blocked"
+      expect refused.json_at("blockers")
+        == `[{"id":1,"callsign":"K1AAA","channel":5,"output_khz":146670,"distance_km":33.3}]`
+    }
+
+    expect ann.get("/applications/{near}").text_at("status") == "queued"
+    expect act(coordinator(), near, "propose", channel: 26).text_at("field") == "channel"
+
+    // These are 119.9 km and 121.1 km from the first.
+    within = submit(ann, application_body(latitude: 42.08))
+    expect act(coordinator(), within, "approve", channel: 5).status() == 409
+    expect act(coordinator(), within, "approve", channel: 6).status() == 200
+    beyond = submit(ann, application_body(latitude: 39.91))
+    expect act(coordinator(), beyond, "approve", channel: 5).status() == 200
+
+    other_band = submit(ann, application_body(band: "70cm"))
+    expect act(coordinator(), other_band, "approve", channel: 5).int_at("input_khz") == 447_100
+  })
+}
+
+test "when two coordinators approve neighbours at once, only one gets the spot" {
+  with_server(() => {
+    ann = applicant("ann")
+    ids = [submit(ann), submit(ann, application_body(latitude: 41.1))]
+    (coordinators, channels) = ([coordinator("pat"), coordinator("1")], [5, each(5, 6)])
+    statuses = simulate(only: [], () => {
+      tasks.map_index(2, i => act(coordinators[i], ids[i], "approve", channels[i]).status())
+    })
+
+    expect statuses.sorted() == [200, 409]
+  })
+}
+
+test "a retried approval gets the same answer, even if a reply is lost" {
+  with_server(() => {
+    (id, pat) = (submit(applicant("ann")), coordinator().with_header("idempotency-key", "k"))
+    _ = simulate(only: [:lost_reply], () => act(pat, id, "approve"))
+    expect act(pat, id, "approve").text_at("status") == "active"
+  })
+}
