@@ -1,11 +1,13 @@
 // The one way to change assignments. It locks the band, so decisions on one band take turns, and
 // each is checked against all that came before it.
 
+import sql
 import server/db { Tx }
 import server/db_group
+import ./access
 import ./band_plan { Band }
 import ./decisions { Action, Docket }
-import ./spacing { Candidate }
+import ./spacing { Assignment, Assignments, Candidate }
 
 // The caller has to have checked that this user may take this action.
 pub fn record(edit tx: Tx, band: Band, candidate: Candidate, action: Action) {
@@ -18,4 +20,12 @@ pub fn record(edit tx: Tx, band: Band, candidate: Candidate, action: Action) {
     docket => spacing.is_coordinated(band, docket.assignments),
     docket => docket.apply(band, candidate, action, now),
   )
+}
+
+data Stored is sql.Row { id: Int, assignment: Assignment }
+
+// The band as a decision would find it now. This takes no lock, so it's only for advice.
+pub fn look(edit tx: Tx, band: Band) -> Assignments {
+  rows = tx.all<Stored>("select * from {access.assignments()} where band = {band} order by id")
+  Map.of(rows, row => (row.id, row.assignment))
 }

@@ -1,18 +1,54 @@
-// The routes that decide an application.
+// The routes with which coordinators review the queue, and decide each application.
 import json { Json }
-import server/db { Tx }
+import server/db { Page, Tx }
 import server/http
 import server/row_ids
 import server/verbs { Verbs }
 import ./access { Coordinator }
-import ./applications { Application }
+import ./applications { Application, Paging }
+import ./band_plan { Pair }
 import ./decisions { Action, Blocked }
 import ./ledger
 import ./spacing { Blocker }
 
 pub fn add_routes(edit router: http.Router<Text>) {
+  router.read("GET /queue", list_queue)
+  router.query("GET /applications/:id/channels", survey_channels)
   router.change("POST /applications/:id/propose", propose)
   router.change("POST /applications/:id/approve", approve)
+}
+
+// Oldest first.
+fn list_queue(coordinator: Coordinator, paging: Paging) -> Page<Application> {
+  waiting = applications.visible_to(coordinator.user).where("status in ('queued', 'pending')")
+  db.page<Application>(waiting, "id", paging.page())
+}
+
+data Survey { suggested: Pair?, free: List<Pair>, blocked: List<BlockedChannel> }
+Survey is Json { writes_null = true }
+data BlockedChannel is Json { channel: Int, blockers: List<Blocker> }
+
+// Says how each of the band's channels would suit the application, and holds none of them.
+fn survey_channels(coordinator: Coordinator, edit tx: Tx, id: Int) -> Survey {
+  application = applications.show(coordinator.user, edit tx, id)
+  (band, candidate) = (application.band, application.candidate())
+  assignments = ledger.look(edit tx, band)
+  var survey = Survey {
+    suggested: spacing.suggest(band, assignments, candidate),
+    free: [],
+    blocked: [],
+  }
+
+  for pair in band.pairs() {
+    blockers = spacing.blockers(assignments, candidate, pair.channel, pair.channel)
+    if blockers.is_empty() {
+      survey.free.push(pair)
+    } else {
+      survey.blocked.push(BlockedChannel { channel: pair.channel, blockers })
+    }
+  }
+
+  survey
 }
 
 // With no channel, the service chooses.

@@ -73,3 +73,34 @@ test "a retried approval gets the same answer, even if a reply is lost" {
     expect act(pat, id, "approve").text_at("status") == "active"
   })
 }
+
+test "the queue has what hasn't been approved, oldest first" {
+  with_server(() => {
+    ann = applicant("ann")
+    (approved, proposed, waiting) = (submit(ann), submit(ann), submit(applicant("bo")))
+    expect act(coordinator(), approved, "approve").status() == 200
+    expect act(coordinator(), proposed, "propose").status() == 200
+
+    queue = coordinator().get("/queue")
+    expect queue.int_at("items.size") == 2
+    expect queue.int_at("items.0.id") == proposed and queue.int_at("items.1.id") == waiting
+    expect ann.get("/queue").status() == 403
+  })
+}
+
+test "a survey shows each channel as free or blocked, and holds nothing" {
+  with_server(() => {
+    ann = applicant("ann")
+    first = submit(ann, application_body(band: "10m"))
+    expect act(coordinator(), first, "approve", channel: 2).status() == 200
+    id = submit(ann, application_body(latitude: 41.2, band: "10m", preferred_channel: 2))
+
+    survey = coordinator().get("/applications/{id}/channels")
+    expect survey.json_at("free") == `[{"channel":4,"output_khz":29680,"input_khz":29580}]`
+    expect survey.int_at("suggested.channel") == 4 and survey.int_at("blocked.size") == 3
+    expect survey.int_at("blocked.1.channel") == 2
+    expect survey.int_at("blocked.1.blockers.0.id") == first
+    expect ann.get("/applications/{id}").text_at("status") == "queued"
+    expect ann.get("/applications/{id}/channels").status() == 403
+  })
+}
