@@ -11,6 +11,7 @@ import server/row_ids { Id }
 import server/verbs { Verbs }
 import ./access { Applicant, Applications }
 import ./band_plan { Band }
+import ./decisions { Blockers }
 import ./geography { Latitude, Longitude }
 import ./spacing { Candidate }
 
@@ -22,7 +23,7 @@ pub fn add_routes(edit router: http.Router<Text>) {
   router.query("GET /applications/:id", show)
 }
 
-pub type Status = queued | pending | active
+pub type Status = queued | pending | active | rejected
 pub Status is Json, Row
 
 pub data Application is Json, Row {
@@ -41,7 +42,11 @@ pub data Application is Json, Row {
   output_khz: Int?,
   input_khz: Int?,
   expires_at: Moment?,
+  blockers: json.AsText<Blockers>,  // empty unless it was rejected
 }
+
+// The blockers are stored in the application's own row.
+pub Application is row_ids.Searchable { skip blockers }
 
 pub fn Application.candidate(self) -> Candidate {
   Candidate {
@@ -56,7 +61,7 @@ pub fn Application.candidate(self) -> Candidate {
 pub fn visible_to(user: MaybeStaff<Text>) -> sql.Rows<Application> {
   """
     select application.*, applicant.email, channel, output_khz, input_khz, expires_at,
-      coalesce(assignment.state, 'queued') as status
+      coalesce(outcome, assignment.state, 'queued') as status
     from {access.visible_applications(user)}
     join {access.visible_applicants(user)} on applicant.id = application.applicant_id
     left join {access.assignments()} on assignment.id = application.id

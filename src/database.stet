@@ -63,5 +63,15 @@ pub Migrations is db.Schema {
         create index assignment_by_band on assignment (band, id)
         """,
     ),
+    db.step(
+      "add_outcome",
+      """
+        alter table application
+          add column outcome text,
+          add column blockers jsonb not null default '[]',
+          add constraint rejection_names_a_blocker
+            check ((outcome is not distinct from 'rejected') = (jsonb_array_length(blockers) > 0))
+        """,
+    ),
   ]
 }

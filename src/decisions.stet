@@ -2,6 +2,8 @@
 // saves what they do.
 
 import error
+import json { Json }
+import sql { Row }
 import ./band_plan { Band, Pair }
 import ./spacing { Assignment, Assignments, Blocker, Candidate, State }
 
@@ -9,13 +11,28 @@ import ./spacing { Assignment, Assignments, Blocker, Candidate, State }
 const term = 24h * 365
 
 // Where an action names no channel, it's for the suggested one.
-pub type Action = propose(Int?) | approve(Int?)
+pub type Action = propose(Int?) | approve(Int?) | reject
 
 // A proposal or an approval that can't fit.
 pub data Blocked { blockers: List<Blocker> }
 
-// All that a decision on one application may change.
-pub data Docket { assignments: Assignments = Map() }
+// How an application ended without an assignment.
+pub type Outcome = rejected
+pub Outcome is Row
+
+pub type Blockers = distinct List<Blocker>
+pub Blockers is Json { is_saved = true }
+
+// The outcome is none for an application that's queued, or has an assignment.
+pub data Ruling is Row {
+  outcome: Outcome? = none,
+  blockers: json.AsText<Blockers> = json.AsText(Blockers([])),
+}
+
+pub fn Ruling.named(self) -> [Blocker] { @blockers.value.value }
+
+// All that a decision on one application may change: its ruling, and its band's assignments.
+pub data Docket { ruling: Ruling = Ruling {}, assignments: Assignments = Map() }
 
 pub fn Docket.apply(edit self, band: Band, candidate: Candidate, action: Action, now: Moment) {
   claim if succeeds and spacing.is_coordinated(band, old @assignments) {
@@ -29,9 +46,31 @@ pub fn Docket.apply(edit self, band: Band, candidate: Candidate, action: Action,
 
   claim if fails Blocked { blockers } { not blockers.is_empty() }
 
+  // An application is rejected only if no channel fits, and it's told who is in the way.
+  claim if succeeds and @ruling != old @ruling and @ruling.outcome == :rejected {
+    not @ruling.named().is_empty()
+      and (every blocker in @ruling.named() {
+        blocker.id != candidate.id
+          and @assignments.get(blocker.id) is some(other)
+          and other.callsign == blocker.callsign
+          and other.blocks_any(1, band.channels, candidate.position)
+      })
+      and every channel in 1..=band.channels {
+        not spacing.fits(@assignments, candidate.id, channel, candidate.position)
+      }
+  }
+
+  // An outcome is final.
+  claim if (old @ruling).outcome is not none { fails }
+
+  if @ruling.outcome is not none {
+    fail error.conflict("That application is closed.", code: "already_decided")
+  }
+
   match action {
     :propose(channel) => @assign(band, candidate, channel, :pending, none)
     :approve(channel) => @assign(band, candidate, channel, :active, now + term)
+    :reject => @reject(band, candidate)
   }
 }
 
@@ -58,6 +97,16 @@ fn Docket.assign(
     state,
     expires_at,
   }
+}
+
+fn Docket.reject(edit self, band: Band, candidate: Candidate) {
+  @require_undecided(candidate.id)
+  if spacing.suggest(band, @assignments, candidate) is some(pair) {
+    fail error.conflict("Channel {pair.channel} fits, so that can't be rejected.", code: "fits")
+  }
+
+  blockers = spacing.blockers(@assignments, candidate, 1, band.channels)
+  @ruling = Ruling { outcome: :rejected, blockers: json.AsText(Blockers(blockers)) }
 }
 
 fn choose_pair(band: Band, assignments: Assignments, candidate: Candidate, wanted: Int?) -> Pair {

@@ -1,5 +1,5 @@
-// The one way to change assignments. It locks the band, so decisions on one band take turns, and
-// each is checked against all that came before it.
+// The one way to change an assignment or an outcome. It locks the band, so decisions on one band
+// take turns, and each is checked against all that came before it.
 
 import sql
 import server/db { Tx }
@@ -12,12 +12,28 @@ import ./spacing { Assignment, Assignments, Candidate }
 // The caller has to have checked that this user may take this action.
 pub fn record(edit tx: Tx, band: Band, candidate: Candidate, action: Action) {
   now = Clock.now()
-  _ = db_group.update(
+  _ = db_group.update_several(
     edit tx,
-    db_group.key(["{band}"]),
     Docket {},
-    (docket, tables) => tables.rows("assignment (band, id)", edit docket.assignments),
-    docket => spacing.is_coordinated(band, docket.assignments),
+    (docket, groups) => {
+      groups.add(
+        db_group.key(["{band}"]),
+        edit docket.assignments,
+        (assignments, tables) => tables.rows("assignment (band, id)", edit assignments),
+        assignments => spacing.is_coordinated(band, assignments),
+      )
+
+      // The table's own constraint says that a rejection names a blocker.
+      groups.add(
+        db_group.key(["{band}", "{candidate.id}"]),
+        edit docket.ruling,
+        (ruling, tables) => {
+          tables.lock_by(["band"])
+          tables.required_row("application (band, id)", edit ruling)
+        },
+        _ => true,
+      )
+    },
     docket => docket.apply(band, candidate, action, now),
   )
 }

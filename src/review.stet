@@ -16,6 +16,7 @@ pub fn add_routes(edit router: http.Router<Text>) {
   router.query("GET /applications/:id/channels", survey_channels)
   router.change("POST /applications/:id/propose", propose)
   router.change("POST /applications/:id/approve", approve)
+  router.change("POST /applications/:id/reject", reject)
 }
 
 // Oldest first.
@@ -60,6 +61,10 @@ fn propose(coordinator: Coordinator, edit tx: Tx, id: Int, choice: Choice) -> De
 
 fn approve(coordinator: Coordinator, edit tx: Tx, id: Int, choice: Choice) -> Decision {
   decide(coordinator.user, edit tx, id, :approve(choice.channel))
+}
+
+fn reject(coordinator: Coordinator, edit tx: Tx, id: Int) -> Decision {
+  decide(coordinator.user, edit tx, id, :reject)
 }
 
 fn decide(user: http.MaybeStaff<Text>, edit tx: Tx, id: Int, action: Action) -> Decision {

@@ -104,3 +104,27 @@ test "a survey shows each channel as free or blocked, and holds nothing" {
     expect ann.get("/applications/{id}/channels").status() == 403
   })
 }
+
+test "an application can be rejected only when no channel fits, and is told who blocks it" {
+  with_server(() => {
+    (ann, bo) = (applicant("ann"), applicant("bo"))
+    id = submit(bo, application_body(latitude: 41.1, band: "10m"))
+    for callsign in ["K1AAA", "K1BBB"] {
+      expect act(coordinator(), id, "reject").text_at("code") == "fits"
+      other = submit(ann, application_body(band: "10m", callsign: callsign))
+      expect act(coordinator(), other, "approve").status() == 200
+    }
+
+    expect act(coordinator(), id, "propose").int_at("blockers.size") == 2
+    expect act(bo, id, "reject").status() == 403
+    expect act(coordinator(), id, "reject").status() == 200
+
+    rejected = bo.get("/applications/{id}")
+    expect rejected.text_at("status") == "rejected" and rejected.int_at("blockers.size") == 2
+    expect rejected.text_at("blockers.0.callsign") == "K1AAA"
+    expect rejected.text_at("blockers.1.callsign") == "K1BBB"
+    expect coordinator().get("/queue").int_at("items.size") == 0
+    expect act(coordinator(), id, "approve").text_at("code") == "already_decided"
+    expect act(coordinator(), id + 1, "reject").text_at("code") == "already_decided"
+  })
+}
