@@ -9,6 +9,8 @@ import server/http { MaybeStaff, SignedIn }
 import server/row_ids
 import server/tables
 import server/verbs
+import ./band_plan { Band }
+import ./spacing { Assignment }
 
 // ## Callers
 
@@ -80,7 +82,7 @@ pub Applications is row_ids.Table {
 }
 
 // Only ledger.stet writes these.
-pub type Assignments {}
+type Assignments {}
 Assignments is tables.Shared { name = "assignment" }
 
 pub fn own_account(applicant: Applicant) -> sql.Writable<Applicants> {
@@ -106,5 +108,13 @@ pub fn visible_applicants(user: MaybeStaff<Text>) -> sql.Rows<Applicants> {
   Applicants.readable(user.caller.owner())
 }
 
-// Everyone's. They say nothing of who holds them, until they're joined to applications.
-pub fn assignments() -> sql.Rows<Assignments> { Assignments.rows().read_only() }
+pub data CurrentAssignment is Row { id: Int, band: Band, assignment: Assignment }
+
+// Everyone's, with any that has expired shown as lapsed, whether or not that has been saved yet.
+pub fn assignments() -> sql.Rows<CurrentAssignment> {
+  """
+    select id, band, callsign, x_cm, y_cm, z_cm, channel, output_khz, input_khz, expires_at,
+      case when expires_at <= now() then 'lapsed' else state end as state
+    from {Assignments.rows()}
+    """
+}

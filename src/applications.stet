@@ -23,7 +23,7 @@ pub fn add_routes(edit router: http.Router<Text>) {
   router.query("GET /applications/:id", show)
 }
 
-pub type Status = queued | pending | active | rejected
+pub type Status = queued | pending | active | lapsed | rejected
 pub Status is Json, Row
 
 pub data Application is Json, Row {
@@ -64,7 +64,7 @@ pub fn visible_to(user: MaybeStaff<Text>) -> sql.Rows<Application> {
       coalesce(outcome, assignment.state, 'queued') as status
     from {access.visible_applications(user)}
     join {access.visible_applicants(user)} on applicant.id = application.applicant_id
-    left join {access.assignments()} on assignment.id = application.id
+    left join {access.assignments()} assignment on assignment.id = application.id
     """
 }
 

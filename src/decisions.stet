@@ -7,11 +7,11 @@ import sql { Row }
 import ./band_plan { Band, Pair }
 import ./spacing { Assignment, Assignments, Blocker, Candidate, State }
 
-// How long an approval lasts.
+// How long an approval or a renewal lasts.
 const term = 24h * 365
 
 // Where an action names no channel, it's for the suggested one.
-pub type Action = propose(Int?) | approve(Int?) | reject
+pub type Action = propose(Int?) | approve(Int?) | reject | renew
 
 // A proposal or an approval that can't fit.
 pub data Blocked { blockers: List<Blocker> }
@@ -39,9 +39,25 @@ pub fn Docket.apply(edit self, band: Band, candidate: Candidate, action: Action,
     spacing.is_coordinated(band, @assignments)
   }
 
-  // Nobody else's assignment changes.
+  // Nobody else's assignment changes, except that it lapses once its time has come.
   claim every id: Int {
-    if succeeds and id != candidate.id { @assignments.get(id) == (old @assignments).get(id) }
+    if succeeds and id != candidate.id {
+      @assignments.get(id) == (old @assignments).get(id).map(other => as_of(other, now))
+    }
+  }
+
+  // An approved assignment never moves, and never loses time that it was given.
+  claim if succeeds
+      and (old @assignments).get(candidate.id) is some(before)
+      and before.state == :active {
+    @assignments.get(candidate.id) is some(after)
+      and after == Assignment { ..before, expires_at: after.expires_at }
+      and if before.expires_at is some(was) { after.expires_at is some(end) and end >= was }
+  }
+
+  // One that has lapsed can't be brought back, since its pair may have gone to someone else.
+  claim if (old @assignments).get(candidate.id) is some(own) and as_of(own, now).state == :lapsed {
+    fails
   }
 
   claim if fails Blocked { blockers } { not blockers.is_empty() }
@@ -67,10 +83,40 @@ pub fn Docket.apply(edit self, band: Band, candidate: Candidate, action: Action,
     fail error.conflict("That application is closed.", code: "already_decided")
   }
 
+  lapse_overdue(edit @assignments, now)
   match action {
     :propose(channel) => @assign(band, candidate, channel, :pending, none)
     :approve(channel) => @assign(band, candidate, channel, :active, now + term)
     :reject => @reject(band, candidate)
+    :renew => @renew(candidate.id, now)
+  }
+}
+
+spec fn as_of(assignment: Assignment, now: Moment) -> Assignment {
+  if assignment.state == :active and assignment.expires_at is some(end) and now >= end {
+    Assignment { ..assignment, state: :lapsed }
+  } else {
+    assignment
+  }
+}
+
+// Nothing runs at the moment that an assignment expires. Its lapse is saved with the band's next
+// decision, and until then access.assignments shows it as lapsed.
+fn lapse_overdue(edit assignments: Assignments, now: Moment) {
+  for _, edit assignment in assignments {
+    if assignment.state == :active and assignment.expires_at is some(end) and end <= now {
+      assignment.state = :lapsed
+    }
+  }
+}
+
+// The new term runs from now, so renewing many times doesn't add up.
+fn Docket.renew(edit self, id: Int, now: Moment) {
+  if edit @assignments.get(id) is some(own) and own.state == :active {
+    end = own.expires_at else panic("a constraint gives each approved assignment an expiry")
+    own.expires_at = max(end, now + term)
+  } else {
+    fail error.conflict("Only an active assignment can be renewed.", code: "not_active")
   }
 }
 

@@ -43,3 +43,24 @@ test "a channel has to be in the band" {
     ..,
   }
 }
+
+test "a pair goes back into the pool at the end of its term, and not before" {
+  var docket = Docket {}
+  docket.act(1, 0, :approve(1))
+  expect docket.act(2, 0, :approve(1), days: 364) fails Blocked { .. }
+  docket.act(2, 0, :approve(1), days: 365)
+  expect docket.holding(1) == (1, :lapsed) and docket.holding(2) == (1, :active)
+
+  // Even a server whose clock is behind can't renew it now.
+  expect docket.act(1, 0, :renew, days: 364) fails error.Error { status: 409, .. }
+}
+
+test "a renewal runs from the day that it's made" {
+  var docket = Docket {}
+  docket.act(1, 0, :propose(1))
+  expect docket.act(1, 0, :renew) fails error.Error { status: 409, .. }
+  docket.act(1, 0, :approve(none), days: 1_000)
+  for _ in 0..3 { docket.act(1, 0, :renew, days: 1_100) }
+  expect docket.assignments[1].expires_at == start + 24h * 1_465
+  expect docket.act(1, 0, :renew, days: 1_465) fails error.Error { status: 409, .. }
+}

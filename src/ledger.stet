@@ -1,10 +1,9 @@
 // The one way to change an assignment or an outcome. It locks the band, so decisions on one band
 // take turns, and each is checked against all that came before it.
 
-import sql
 import server/db { Tx }
 import server/db_group
-import ./access
+import ./access { CurrentAssignment }
 import ./band_plan { Band }
 import ./decisions { Action, Docket }
 import ./spacing { Assignment, Assignments, Candidate }
@@ -38,10 +37,10 @@ pub fn record(edit tx: Tx, band: Band, candidate: Candidate, action: Action) {
   )
 }
 
-data Stored is sql.Row { id: Int, assignment: Assignment }
-
 // The band as a decision would find it now. This takes no lock, so it's only for advice.
 pub fn look(edit tx: Tx, band: Band) -> Assignments {
-  rows = tx.all<Stored>("select * from {access.assignments()} where band = {band} order by id")
+  rows = tx.all<CurrentAssignment>(
+    "select * from {access.assignments()} where band = {band} order by id"
+  )
   Map.of(rows, row => (row.id, row.assignment))
 }

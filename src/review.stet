@@ -1,7 +1,8 @@
-// The routes with which coordinators review the queue, and decide each application.
+// The routes with which coordinators review the queue and decide each application, and with which
+// its applicant keeps it up.
 import json { Json }
 import server/db { Page, Tx }
-import server/http
+import server/http { MaybeStaff }
 import server/row_ids
 import server/verbs { Verbs }
 import ./access { Coordinator }
@@ -17,6 +18,7 @@ pub fn add_routes(edit router: http.Router<Text>) {
   router.change("POST /applications/:id/propose", propose)
   router.change("POST /applications/:id/approve", approve)
   router.change("POST /applications/:id/reject", reject)
+  router.change("POST /applications/:id/renew", renew)
 }
 
 // Oldest first.
@@ -67,7 +69,12 @@ fn reject(coordinator: Coordinator, edit tx: Tx, id: Int) -> Decision {
   decide(coordinator.user, edit tx, id, :reject)
 }
 
-fn decide(user: http.MaybeStaff<Text>, edit tx: Tx, id: Int, action: Action) -> Decision {
+fn renew(user: MaybeStaff<Text>, edit tx: Tx, id: Int) -> Decision {
+  decide(user, edit tx, id, :renew)
+}
+
+// This fails with 404 unless the user is a coordinator, or the application is their own.
+fn decide(user: MaybeStaff<Text>, edit tx: Tx, id: Int, action: Action) -> Decision {
   application = applications.show(user, edit tx, id)
   ledger.record(edit tx, application.band, application.candidate(), action) catch Blocked(blocked) {
     return :blocked(Refusal { blockers: blocked.blockers })

@@ -1,5 +1,5 @@
 import tasks
-import server/scenarios
+import server/scenarios { day, move_clock }
 import ./scenes { act, applicant, application_body, coordinator, submit, with_server }
 
 with scenarios
@@ -126,5 +126,28 @@ test "an application can be rejected only when no channel fits, and is told who 
     expect coordinator().get("/queue").int_at("items.size") == 0
     expect act(coordinator(), id, "approve").text_at("code") == "already_decided"
     expect act(coordinator(), id + 1, "reject").text_at("code") == "already_decided"
+  })
+}
+
+test "an assignment lapses unless it's renewed, and its pair can then be given to another" {
+  with_server(() => {
+    ann = applicant("ann")
+    (kept, dropped, waiting) = (submit(ann), submit(ann), submit(ann))
+    expect act(coordinator(), kept, "approve", channel: 1).status() == 200
+    expect act(coordinator(), dropped, "approve", channel: 3).status() == 200
+
+    move_clock(day * 365 - 1m)
+    back = applicant("ann")
+    expect act(applicant("bo"), kept, "renew").status() == 404
+    expect act(back, kept, "renew").text_at("expires_at").starts_with("2029-02-28T")
+    expect back.get("/applications/{dropped}").text_at("status") == "active"
+    expect act(coordinator(), waiting, "approve", channel: 3).status() == 409
+
+    move_clock(1m)
+    expect back.get("/applications/{dropped}").text_at("status") == "lapsed"
+    expect act(back, dropped, "renew").text_at("code") == "not_active"
+    expect coordinator().get("/applications/{waiting}/channels").int_at("suggested.channel") == 3
+    expect act(coordinator(), waiting, "approve").int_at("channel") == 3
+    expect back.get("/applications/{kept}").text_at("status") == "active"
   })
 }
