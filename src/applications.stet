@@ -23,7 +23,7 @@ pub fn add_routes(edit router: http.Router<Text>) {
   router.query("GET /applications/:id", show)
 }
 
-pub type Status = queued | pending | active | lapsed | rejected
+pub type Status = queued | pending | active | lapsed | rejected | withdrawn
 pub Status is Json, Row
 
 pub data Application is Json, Row {

@@ -11,13 +11,13 @@ import ./spacing { Assignment, Assignments, Blocker, Candidate, State }
 const term = 24h * 365
 
 // Where an action names no channel, it's for the suggested one.
-pub type Action = propose(Int?) | approve(Int?) | reject | renew
+pub type Action = propose(Int?) | approve(Int?) | reject | renew | withdraw
 
 // A proposal or an approval that can't fit.
 pub data Blocked { blockers: List<Blocker> }
 
 // How an application ended without an assignment.
-pub type Outcome = rejected
+pub type Outcome = rejected | withdrawn
 pub Outcome is Row
 
 pub type Blockers = distinct List<Blocker>
@@ -46,8 +46,9 @@ pub fn Docket.apply(edit self, band: Band, candidate: Candidate, action: Action,
     }
   }
 
-  // An approved assignment never moves, and never loses time that it was given.
+  // Unless it's withdrawn, an approved assignment never moves or loses time that it was given.
   claim if succeeds
+      and action != :withdraw
       and (old @assignments).get(candidate.id) is some(before)
       and before.state == :active {
     @assignments.get(candidate.id) is some(after)
@@ -76,6 +77,9 @@ pub fn Docket.apply(edit self, band: Band, candidate: Candidate, action: Action,
       }
   }
 
+  // A closed application holds no pair.
+  claim if succeeds and @ruling.outcome is not none { not @assignments.has(candidate.id) }
+
   // An outcome is final.
   claim if (old @ruling).outcome is not none { fails }
 
@@ -89,6 +93,7 @@ pub fn Docket.apply(edit self, band: Band, candidate: Candidate, action: Action,
     :approve(channel) => @assign(band, candidate, channel, :active, now + term)
     :reject => @reject(band, candidate)
     :renew => @renew(candidate.id, now)
+    :withdraw => @withdraw(candidate.id)
   }
 }
 
@@ -120,10 +125,13 @@ fn Docket.renew(edit self, id: Int, now: Moment) {
   }
 }
 
-fn Docket.require_undecided(self, id: Int) {
-  if @assignments.get(id) is some(own) and own.state != :pending {
-    fail error.conflict("That application has already been approved.", code: "already_decided")
+fn Docket.withdraw(edit self, id: Int) {
+  if @assignments.get(id) is some(own) and own.state == :lapsed {
+    fail error.conflict("That assignment has already lapsed.", code: "already_decided")
   }
+
+  _ = @assignments.swap_remove(id)
+  @ruling = Ruling { outcome: :withdrawn }
 }
 
 fn Docket.assign(
@@ -134,7 +142,10 @@ fn Docket.assign(
   state: State,
   expires_at: Moment?,
 ) {
-  @require_undecided(candidate.id)
+  if @assignments.get(candidate.id) is some(own) and own.state != :pending {
+    fail error.conflict("That application has already been approved.", code: "already_decided")
+  }
+
   pair = choose_pair(band, @assignments, candidate, channel)
   @assignments[candidate.id] = Assignment {
     callsign: candidate.callsign,
@@ -146,7 +157,10 @@ fn Docket.assign(
 }
 
 fn Docket.reject(edit self, band: Band, candidate: Candidate) {
-  @require_undecided(candidate.id)
+  if @assignments.has(candidate.id) {
+    fail error.conflict("That application has been given a pair.", code: "already_decided")
+  }
+
   if spacing.suggest(band, @assignments, candidate) is some(pair) {
     fail error.conflict("Channel {pair.channel} fits, so that can't be rejected.", code: "fits")
   }

@@ -1,5 +1,5 @@
 // The routes with which coordinators review the queue and decide each application, and with which
-// its applicant keeps it up.
+// its applicant renews or withdraws it.
 import json { Json }
 import server/db { Page, Tx }
 import server/http { MaybeStaff }
@@ -19,6 +19,7 @@ pub fn add_routes(edit router: http.Router<Text>) {
   router.change("POST /applications/:id/approve", approve)
   router.change("POST /applications/:id/reject", reject)
   router.change("POST /applications/:id/renew", renew)
+  router.change("POST /applications/:id/withdraw", withdraw)
 }
 
 // Oldest first.
@@ -71,6 +72,10 @@ fn reject(coordinator: Coordinator, edit tx: Tx, id: Int) -> Decision {
 
 fn renew(user: MaybeStaff<Text>, edit tx: Tx, id: Int) -> Decision {
   decide(user, edit tx, id, :renew)
+}
+
+fn withdraw(user: MaybeStaff<Text>, edit tx: Tx, id: Int) -> Decision {
+  decide(user, edit tx, id, :withdraw)
 }
 
 // This fails with 404 unless the user is a coordinator, or the application is their own.

@@ -1,5 +1,6 @@
 import tasks
 import server/scenarios { day, move_clock }
+import server/test_db
 import ./scenes { act, applicant, application_body, coordinator, submit, with_server }
 
 with scenarios
@@ -149,5 +150,34 @@ test "an assignment lapses unless it's renewed, and its pair can then be given t
     expect coordinator().get("/applications/{waiting}/channels").int_at("suggested.channel") == 3
     expect act(coordinator(), waiting, "approve").int_at("channel") == 3
     expect back.get("/applications/{kept}").text_at("status") == "active"
+  })
+}
+
+test "a withdrawal frees the pair, and is final" {
+  with_server(() => {
+    ann = applicant("ann")
+    (first, second, third) = (submit(ann), submit(ann), submit(ann))
+    expect act(coordinator(), first, each("propose", "approve"), channel: 7).status() == 200
+    expect act(applicant("bo"), first, "withdraw").status() == 404
+    expect act(ann, first, "withdraw").text_at("status") == "withdrawn"
+    expect not ann.get("/applications/{first}").contains("output_khz")
+    expect act(coordinator(), second, "approve", channel: 7).status() == 200
+    expect act(coordinator(), first, "approve").text_at("code") == "already_decided"
+
+    expect act(coordinator(), third, "withdraw").text_at("status") == "withdrawn"
+    expect coordinator().get("/queue").int_at("items.size") == 0
+  })
+}
+
+test "an approval that races a withdrawal leaves no pair held" {
+  with_server(() => {
+    ann = applicant("ann")
+    id = submit(ann)
+    (clients, actions) = ([coordinator(), ann], ["approve", "withdraw"])
+    statuses =
+      simulate(only: [], () => tasks.map_index(2, i => act(clients[i], id, actions[i]).status()))
+    expect statuses[0] is 200 | 409 and statuses[1] == 200
+    expect ann.get("/applications/{id}").text_at("status") == "withdrawn"
+    expect test_db.rows("select id from assignment").is_empty()
   })
 }
