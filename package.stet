@@ -9,6 +9,7 @@ limits src/main.stet
   // One file says which rows a statement can reach.
   only src/access may use server/tables
   only src/applicants may use src/access.all_applicants
+  only src/directory may use src/access.listings
 
   // A band's group is made of everyone's assignments.
   only src/ledger may use db.unchecked

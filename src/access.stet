@@ -10,7 +10,7 @@ import server/row_ids
 import server/tables
 import server/verbs
 import ./band_plan { Band }
-import ./spacing { Assignment }
+import ./spacing { Assignment, State }
 
 // ## Callers
 
@@ -116,5 +116,33 @@ pub fn assignments() -> sql.Rows<CurrentAssignment> {
     select id, band, callsign, x_cm, y_cm, z_cm, channel, output_khz, input_khz, expires_at,
       case when expires_at <= now() then 'lapsed' else state end as state
     from {Assignments.rows()}
+    """
+}
+
+// An assignment, with what its application says of the repeater, and nothing of the applicant.
+pub data Listing is Row {
+  id: Int,
+  callsign: Text,
+  town: Text,
+  town_key: Text,
+  latitude: F64,
+  longitude: F64,
+  antenna_height_m: Int,
+  band: Band,
+  channel: Int,
+  output_khz: Int,
+  input_khz: Int,
+  status: State,
+  expires_at: Moment?,
+}
+
+// Everyone's, published or not. package.stet lets only directory.stet call this.
+pub fn listings() -> sql.Rows<Listing> {
+  """
+    select application.id, application.callsign, town, town_key, latitude, longitude,
+      antenna_height_m, application.band, channel, output_khz, input_khz, state as status,
+      expires_at
+    from {assignments()} assignment
+    join {Applications.whole().shared().read_only()} on application.id = assignment.id
     """
 }

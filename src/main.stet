@@ -14,12 +14,14 @@ import ./applicants
 import ./applications
 import ./bands
 import ./database
+import ./directory
 import ./review
 
 fn add_routes(edit router: http.Router<Text>) {
   applicants.add_routes(edit router)
   applications.add_routes(edit router)
   bands.add_routes(edit router)
+  directory.add_routes(edit router)
   review.add_routes(edit router)
   router.health("/healthz", () => true)
 }

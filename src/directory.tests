@@ -1,0 +1,58 @@
+import server/scenarios { anonymous, day, move_clock }
+import ./scenes { act, applicant, application_body, coordinator, submit, with_server }
+
+with scenarios
+
+fn found(query: Str) -> List<Text> {
+  reply = anonymous().get("/directory?{query}")
+  List.filled_by(reply.int_at("items.size"), i => reply.text_at("items.{i}.callsign"))
+}
+
+// Leaves an application in each status, whose callsign says which.
+fn fill_directory() {
+  ann = applicant("ann")
+  for (callsign, band, town, action) in [
+    ("LAPSED", "2m", "York", "approve"),
+    ("ACTIVE-10M", "10m", "New York", "approve"),
+    ("PENDING", "10m", "York", "propose"),
+    ("REJECTED", "10m", "York", "reject"),
+    ("WITHDRAWN", "2m", "York", "withdraw"),
+    ("ACTIVE-2M", "2m", "Évry", "approve"),
+  ] {
+    id = submit(ann, application_body(band: band, callsign: callsign, town: town))
+    expect act(coordinator(), id, action).status() == 200
+    if callsign == "LAPSED" { move_clock(day) }
+  }
+
+  _ = submit(ann, application_body(callsign: "QUEUED"))
+  move_clock(day * 364)
+}
+
+test "the directory has only what was approved, by frequency, with no address or site" {
+  with_server(() => {
+    fill_directory()
+    expect found("") == ["ACTIVE-10M", "LAPSED", "ACTIVE-2M"]
+    whole = anonymous().get("/directory")
+    expect whole.int_at("items.0.output_khz") == 29_620
+    expect whole.int_at("items.0.input_khz") == 29_520
+    expect not whole.contains("example.com") and not whole.contains("latitude")
+
+    next = anonymous().get("/directory?limit=2").text_at("next")
+    expect found("after={next}") == ["ACTIVE-2M"]
+  })
+}
+
+test "the directory can be searched by band, town and status" {
+  with_server(() => {
+    fill_directory()
+    expect found("band=2m") == ["LAPSED", "ACTIVE-2M"]
+    expect found("status=lapsed") == ["LAPSED"]
+    expect found("town=york") == ["ACTIVE-10M", "LAPSED"]
+    expect found("town=%C3%A9VRY") == ["ACTIVE-2M"]
+    expect found("town=york&status=active&band=10m") == ["ACTIVE-10M"]
+    expect found("town=%25").is_empty() and found("band=6m").is_empty()
+    for query in ["status=pending", "band=3m", "town=%00"] {
+      expect anonymous().get("/directory?{query}").status() == 400
+    }
+  })
+}
