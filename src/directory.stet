@@ -1,4 +1,6 @@
-// The public directory, of the assignments that have been approved.
+// The public directory, of the assignments that have been approved, and the full table for other
+// clubs' coordinators.
+import csv
 import filters { Filter }
 import json { Json }
 import sql { Row }
@@ -6,12 +8,16 @@ import unicode
 import server/db { Page }
 import server/db_query { column }
 import server/http { Anyone }
+import server/sheets
 import server/verbs { Verbs }
-import ./access { Listing }
+import ./access { Coordinator }
 import ./applications { Paging }
 import ./band_plan { Band }
 
-pub fn add_routes(edit router: http.Router<Text>) { router.read("GET /directory", search) }
+pub fn add_routes(edit router: http.Router<Text>) {
+  router.read("GET /directory", search)
+  router.read("GET /assignments.csv", download)
+}
 
 // The states in which an assignment is published.
 type Published = active | lapsed
@@ -71,4 +77,35 @@ fn search(_: Anyone, wanted: Search, paging: Paging) -> Page<Entry> {
   db_query.build("directory", wanted.filter(), by_frequency, _ => published_table()).page<Entry>(
     paging.page()
   )
+}
+
+data Line is csv.Csv, Row {
+  id: Int,
+  callsign: Text,
+  town: Text,
+  latitude: F64,
+  longitude: F64,
+  antenna_height_m: Int,
+  band: Band,
+  channel: Int,
+  output_khz: Int,
+  input_khz: Int,
+  status: Text,
+  expires_at: Moment?,
+}
+
+// This has sites and pending assignments too, since a neighbouring club has to keep clear of them.
+fn download(_: Coordinator) -> http.Response {
+  var sheet = csv.Writer.for_people(',')
+  sheet.write_header<Line>()
+  db.each_batch(
+    "select * from {access.listings()} order by output_khz, id",
+    (batch: List<Line>) => {
+      for line in batch {
+        sheet.write_record(line) catch _ { panic("each of its fields is one cell") }
+      }
+    },
+  )
+
+  sheets.download("assignments.csv", sheet)
 }

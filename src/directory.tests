@@ -1,3 +1,4 @@
+import csv
 import server/scenarios { anonymous, day, move_clock }
 import ./scenes { act, applicant, application_body, coordinator, submit, with_server }
 
@@ -54,5 +55,35 @@ test "the directory can be searched by band, town and status" {
     for query in ["status=pending", "band=3m", "town=%00"] {
       expect anonymous().get("/directory?{query}").status() == 400
     }
+  })
+}
+
+// The rows of the download, beginning with its header.
+fn downloaded() -> List<List<Text>> {
+  reply = coordinator().get("/assignments.csv")
+  expect reply.header("content-type") == "text/csv; charset=utf-8"
+  expect not reply.contains("example.com")
+  csv.rows(reply.body, ',')
+}
+
+test "a coordinator can download every assignment, with its site" {
+  with_server(() => {
+    expect downloaded().size == 1
+    fill_directory()
+    rows = downloaded()
+    expect rows[0].join(",")
+      == "id,callsign,town,latitude,longitude,antenna_height_m,band,channel,output_khz,input_khz,status,expires_at"
+    expect rows[2].join(",") == "3,PENDING,York,41,-72,30,10m,3,29660,29560,pending,"
+    expect rows[1..].map(row => row[10]) == ["active", "pending", "lapsed", "active"]
+    expect anonymous().get("/assignments.csv").status() == 401
+    expect applicant("ann").get("/assignments.csv").status() == 403
+  })
+}
+
+test "a town can't run as a formula in the download" {
+  with_server(() => {
+    id = submit(applicant("ann"), application_body(town: `=HYPERLINK("x"), 1`))
+    expect act(coordinator(), id, "approve").status() == 200
+    expect downloaded()[1][2] == `'=HYPERLINK("x"), 1`
   })
 }
