@@ -13,3 +13,4 @@ limits src/main.stet
 
   // A band's group is made of everyone's assignments.
   only src/ledger may use db.unchecked
+  only src/review may use src/ledger.record

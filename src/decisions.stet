@@ -35,6 +35,7 @@ pub fn Ruling.named(self) -> [Blocker] { @blockers.value.value }
 pub data Docket { ruling: Ruling = Ruling {}, assignments: Assignments = Map() }
 
 pub fn Docket.apply(edit self, band: Band, candidate: Candidate, action: Action, now: Moment) {
+  // spacing.nobody_interferes says what this means for any two repeaters.
   claim if succeeds and spacing.is_coordinated(band, old @assignments) {
     spacing.is_coordinated(band, @assignments)
   }
@@ -61,6 +62,24 @@ pub fn Docket.apply(edit self, band: Band, candidate: Candidate, action: Action,
     fails
   }
 
+  // A pair is held at the applicant's own site, and is the one that the coordinator named.
+  claim if succeeds and action is :propose(wanted) | :approve(wanted) {
+    @assignments.get(candidate.id) is some(own)
+      and own.position == candidate.position
+      and own.holds_pair()
+      and if wanted is some(channel) { own.pair.channel == channel }
+  }
+
+  // A queued application can always have a channel that fits.
+  claim if action is :propose(some(channel)) | :approve(some(channel))
+      and (old @ruling).outcome is none
+      and not (old @assignments).has(candidate.id)
+      and 1 <= channel <= band.channels
+      and spacing.fits(old @assignments, candidate.id, channel, candidate.position) {
+    succeeds
+  }
+
+  // A proposal that can't fit names a blocker.
   claim if fails Blocked { blockers } { not blockers.is_empty() }
 
   // An application is rejected only if no channel fits, and it's told who is in the way.

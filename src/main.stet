@@ -15,7 +15,11 @@ import ./applications
 import ./bands
 import ./database
 import ./directory
+import ./ledger
 import ./review
+
+// Only these functions write to the database. The last two don't touch an assignment or an outcome.
+claim never uses Db.write except [ledger.record, applications.apply, applicants.confirm_address]
 
 fn add_routes(edit router: http.Router<Text>) {
   applicants.add_routes(edit router)
