@@ -127,6 +127,10 @@ spec fn as_of(assignment: Assignment, now: Moment) -> Assignment {
 // Nothing runs at the moment that an assignment expires. Its lapse is saved with the band's next
 // decision, and until then access.assignments shows it as lapsed.
 fn lapse_overdue(edit assignments: Assignments, now: Moment) {
+  claim every id: Int {
+    assignments.get(id) == (old assignments).get(id).map(was => as_of(was, now))
+  }
+
   for _, edit assignment in assignments {
     if assignment.state == :active and assignment.expires_at is some(end) and end <= now {
       assignment.state = :lapsed

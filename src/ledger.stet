@@ -19,7 +19,9 @@ pub fn record(edit tx: Tx, band: Band, candidate: Candidate, action: Action) {
         db_group.key(["{band}"]),
         edit docket.assignments,
         (assignments, tables) => tables.rows("assignment (band, id)", edit assignments),
-        assignments => spacing.is_coordinated(band, assignments),
+        // Checking every two would take seconds on a large band, and Docket.apply is proved to keep
+        // the others in order. So this checks only the one that's being decided.
+        assignments => spacing.is_in_order(band, assignments, candidate.id),
       )
 
       // The table's own constraint says that a rejection names a blocker.

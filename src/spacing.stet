@@ -42,13 +42,16 @@ pub fn fits(assignments: Assignments, id: Int, channel: Channel, position: Posit
   every other_id, other in assignments { other_id == id or not other.blocks(channel, position) }
 }
 
-// Whether each pair is the band plan's, and no assignment blocks another.
+// Whether an application's assignment, if it has one, is a pair of the band plan that nothing
+// blocks.
+pub fn is_in_order(band: Band, assignments: Assignments, id: Int) -> Bool {
+  own = assignments.get(id) else return true
+  band.pair(own.pair.channel) == own.pair
+    and (not own.holds_pair() or fits(assignments, id, own.pair.channel, own.position))
+}
+
 pub fn is_coordinated(band: Band, assignments: Assignments) -> Bool {
-  every id, assignment in assignments {
-    band.pair(assignment.pair.channel) == assignment.pair
-      and (not assignment.holds_pair()
-        or fits(assignments, id, assignment.pair.channel, assignment.position))
-  }
+  every id, _ in assignments { is_in_order(band, assignments, id) }
 }
 
 // The pair that the service proposes. That's the one that the application already holds, or else

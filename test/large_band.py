@@ -1,0 +1,50 @@
+#!/usr/bin/env python3
+"""Every route works on a band with far more assignments than a region has."""
+import os, subprocess, time
+from harness import COORDINATORS, Server
+
+SITES = int(os.environ.get("SITES", 40))  # at most 90
+CHANNELS = range(1, 240, 2)  # Every other one of 23 cm's, which leaves a site no room.
+PAT = COORDINATORS[0]
+
+
+def fill_band():
+    """Puts the sites on the equator, 2 degrees apart. Approving each would take minutes."""
+    subprocess.run(["psql", "-q", "-v", "ON_ERROR_STOP=1", os.environ["DATABASE_URL"]], check=True, text=True, input=f"""
+        insert into application (applicant_id, callsign, town, town_key, latitude, longitude,
+            antenna_height_m, band, preferred_channel, applied_at)
+          select 1, repeat('W', 16), repeat('é', 100), repeat('é', 100), 0, site * 2, 1000, '23cm',
+            channel, now() - interval '60 days'
+          from generate_series(0, {SITES - 1}) site, unnest(array{list(CHANNELS)}) channel;
+        insert into assignment
+          select id, band, callsign, round(637813700 * cosd(longitude)),
+            round(637813700 * sind(longitude)), 0, preferred_channel,
+            1281975 + 25 * preferred_channel, 1269975 + 25 * preferred_channel, 'active',
+            now() + interval '300 days'
+          from application;
+        analyze application, assignment""")
+
+
+with Server(0) as server:
+    def timed(status, method, path, *rest):
+        began = time.monotonic()
+        body = server.expect(status, method, path, *rest)
+        print(f"{time.monotonic() - began:6.2f} s  {method} {path}")
+        return body
+
+    ann = server.confirm("ann@example.com")
+    fill_band()
+    crowded = server.apply(ann, band="23cm", latitude=0, longitude=0)
+    clear = server.apply(ann, band="23cm", latitude=45, longitude=0)
+
+    assert len(timed(200, "GET", f"/applications/{crowded}/channels", PAT)["blocked"]) == 240
+    assert len(timed(409, "POST", f"/applications/{crowded}/propose", PAT, {})["blockers"]) == 120
+    assert len(timed(200, "GET", "/queue", PAT)["items"]) == 2
+    assert len(timed(200, "POST", f"/applications/{crowded}/reject", PAT)["blockers"]) == 120
+    timed(200, "POST", f"/applications/{clear}/propose", PAT, {})
+    timed(200, "POST", f"/applications/{clear}/approve", PAT, {})
+    timed(200, "POST", f"/applications/{clear}/renew", ann)
+    timed(200, "POST", f"/applications/{clear}/withdraw", ann)
+    assert len(timed(200, "GET", "/applications", ann)["items"]) == 100
+    assert len(timed(200, "GET", "/directory?band=23cm&town=%C3%89&status=active")["items"]) == 100
+    assert timed(200, "GET", "/assignments.csv", PAT).count("\n") == 1 + SITES * len(CHANNELS)
