@@ -30,6 +30,13 @@ pub data Candidate { id: Int, callsign: Text, position: Position, preferred_chan
 pub fn Assignment.holds_pair(self) -> Bool { @state is :pending | :active }
 
 pub fn Assignment.blocks(self, channel: Channel, position: Position) -> Bool {
+  // Nothing blocks a channel unless SPEC.md's rule calls for it.
+  claim if result {
+    @state != :lapsed
+      and (@pair.channel - channel).abs() <= 1
+      and not are_farther_than(if @pair.channel == channel { 120 } else { 40 }, @position, position)
+  }
+
   @holds_pair() and match @pair.channel - channel {
     0 => @position.is_within(co_channel_km, position)
     -1 | 1 => @position.is_within(adjacent_km, position)
