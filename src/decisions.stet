@@ -107,6 +107,9 @@ pub fn Docket.apply(edit self, band: Band, candidate: Candidate, action: Action,
   }
 
   lapse_overdue(edit @assignments, now)
+  proof lapsing_keeps_order(band, old @assignments, @assignments, now)
+  spec swept = @assignments
+
   match action {
     :propose(channel) => @assign(band, candidate, channel, :pending, none)
     :approve(channel) => @assign(band, candidate, channel, :active, now + term)
@@ -114,6 +117,8 @@ pub fn Docket.apply(edit self, band: Band, candidate: Candidate, action: Action,
     :renew => @renew(candidate.id, now)
     :withdraw => @withdraw(candidate.id)
   }
+
+  proof one_change_keeps_order(band, swept, @assignments, candidate.id)
 }
 
 spec fn as_of(assignment: Assignment, now: Moment) -> Assignment {
@@ -121,6 +126,19 @@ spec fn as_of(assignment: Assignment, now: Moment) -> Assignment {
     Assignment { ..assignment, state: :lapsed }
   } else {
     assignment
+  }
+}
+
+// The two ways in which a band changes. They're apart from Docket.apply to keep its proof quick.
+proof fn lapsing_keeps_order(band: Band, before: Assignments, after: Assignments, now: Moment) {
+  require every id: Int { after.get(id) == before.get(id).map(was => as_of(was, now)) }
+  claim if spacing.is_coordinated(band, before) { spacing.is_coordinated(band, after) }
+}
+
+proof fn one_change_keeps_order(band: Band, before: Assignments, after: Assignments, id: Int) {
+  require every other: Int { other == id or after.get(other) == before.get(other) }
+  claim if spacing.is_coordinated(band, before) and spacing.is_in_order(band, after, id) {
+    spacing.is_coordinated(band, after)
   }
 }
 
