@@ -27,3 +27,25 @@
 6. No application enters the queue unless its applicant has confirmed their address.
 7. The public sees only published assignments, and no other applicant can read or change my
    application.
+
+## Other rules
+- A mailed code works once, within an hour. A token lasts 30 days, or until its address is confirmed
+  again. The case of an address's ASCII letters doesn't matter.
+- An applicant can apply 100 times in 30 days.
+- A callsign has 3 to 16 letters, digits, slashes or hyphens, and is kept in capitals. It isn't
+  checked against a licence, and needn't be unique.
+- A town is one line of up to 100 characters. A search finds any part of it, in any case.
+- An antenna's height is in whole metres above the ground, up to 1,000.
+- An application can't be edited. To move a repeater, withdraw it and apply again.
+- Exactly 120 km or 40 km is too close. A distance is the straight line between two sites at sea
+  level, which at 120 km is 2 m less than over the ground.
+- An applicant's own repeaters block each other, as anyone's do.
+- A queued application holds no channel, even its preferred one. A pending one holds its pair until
+  it's approved, proposed another or withdrawn, however long that takes.
+- The service suggests the pair that an application already holds, or else its preferred one, or
+  else the lowest that fits.
+- A blocker is shown with its callsign, channel and distance, even if it's only pending. A rejection
+  keeps its blockers as they were then.
+- There's no grace period, so the holder of a lapsed assignment has to apply again. A lapsed one
+  stays in the directory, and a withdrawn one leaves it.
+- Only codes are mailed. An applicant looks up a decision or an expiry for themselves.
