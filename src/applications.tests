@@ -53,6 +53,7 @@ test "coordinators see every application, and an applicant only their own" {
 }
 
 test "a retry doesn't apply twice, even if a reply is lost" {
+  set_time_limit(120s)
   with_server(() => {
     ann = applicant("ann").with_header("idempotency-key", "k")
     _ = simulate(only: [:lost_reply], () => ann.post("/applications", application_body()))

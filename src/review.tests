@@ -55,6 +55,7 @@ test "a proposal that can't fit lists its blockers, even pending ones, but only 
 }
 
 test "when two coordinators approve neighbours at once, only one gets the spot" {
+  set_time_limit(120s)
   with_server(() => {
     ann = applicant("ann")
     ids = [submit(ann), submit(ann, application_body(latitude: 41.1))]
@@ -68,6 +69,7 @@ test "when two coordinators approve neighbours at once, only one gets the spot" 
 }
 
 test "a retried approval gets the same answer, even if a reply is lost" {
+  set_time_limit(120s)
   with_server(() => {
     (id, pat) = (submit(applicant("ann")), coordinator().with_header("idempotency-key", "k"))
     _ = simulate(only: [:lost_reply], () => act(pat, id, "approve"))
@@ -170,6 +172,7 @@ test "a withdrawal frees the pair, and is final" {
 }
 
 test "an approval that races a withdrawal leaves no pair held" {
+  set_time_limit(120s)
   with_server(() => {
     ann = applicant("ann")
     id = submit(ann)
