@@ -46,6 +46,8 @@
   else the lowest that fits.
 - A blocker is shown with its callsign, channel and distance, even if it's only pending. A rejection
   keeps its blockers as they were then.
+- A term ends by the database's clock. A renewal that's begun in time may be saved just after that,
+  unless another decision on its band is saved first.
 - There's no grace period, so the holder of a lapsed assignment has to apply again. A lapsed one
   stays in the directory, and a withdrawn one leaves it.
 - Only codes are mailed. An applicant looks up a decision or an expiry for themselves.

@@ -3,6 +3,7 @@
 
 import server/db { Tx }
 import server/db_group
+import server/row
 import ./access { CurrentAssignment }
 import ./band_plan { Band }
 import ./decisions { Action, Docket }
@@ -10,7 +11,7 @@ import ./spacing { Assignment, Assignments, Candidate }
 
 // The caller has to have checked that this user may take this action.
 pub fn record(edit tx: Tx, band: Band, candidate: Candidate, action: Action) {
-  now = Clock.now()
+  now = database_time(edit tx)
   _ = db_group.update_several(
     edit tx,
     Docket {},
@@ -38,6 +39,10 @@ pub fn record(edit tx: Tx, band: Band, candidate: Candidate, action: Action) {
     docket => docket.apply(band, candidate, action, now),
   )
 }
+
+// This is the time that access.assignments goes by, so a decision and a reply agree on what has
+// lapsed, whatever each server's own clock says.
+fn database_time(edit tx: Tx) -> Moment { row.required(tx.one<Moment>("select now()")) }
 
 // The band as a decision would find it now. This takes no lock, so it's only for advice.
 pub fn look(edit tx: Tx, band: Band) -> Assignments {

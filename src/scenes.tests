@@ -10,14 +10,28 @@ import server/test_db
 import ./database
 import ./main
 
-pub fn with_server(scene: fn()) {
+// A server's own clock. The database's is always right.
+type ServerClock { ahead_by: Duration }
+
+ServerClock is Clock {
+  fn now(self) -> Moment { Clock.now() + @ahead_by }
+  forward monotonic, monotonic_micros
+}
+
+fn serve(clock_ahead_by: Duration) -> u8 {
+  with Clock = ServerClock { ahead_by: clock_ahead_by } { main.main() }
+}
+
+pub fn with_server(scene: fn()) { with_clock_ahead(0s, scene) }
+
+pub fn with_clock_ahead(ahead_by: Duration, scene: fn()) {
   settings = [
     "SMTP={mail_relay_address("smtp")}",
     "MAIL_FROM=club@example.org",
     // The second name is also the first applicant's id.
     "COORDINATOR_TOKENS=pat:a-token-for-tests-pat,1:a-token-for-tests-1",
   ]
-  test_db.run(main.main, database.Migrations.steps, settings: settings, scene)
+  test_db.run(() => serve(ahead_by), database.Migrations.steps, settings: settings, scene)
 }
 
 // Asks for a code, and reads it from the mail.
