@@ -1,6 +1,10 @@
+import tasks
 import time
-import server/scenarios { Reply, move_clock }
-import ./scenes { act, applicant, coordinator, submit, with_clock_ahead }
+import server/scenarios { Reply, day, move_clock, set_peer, wait }
+import server/test_db
+import ./scenes {
+  act, applicant, application_body, coordinator, submit, with_clock_ahead, with_server,
+}
 
 with scenarios
 
@@ -24,5 +28,127 @@ test "a term ends when its replies say, even on a server whose clock is wrong" {
     expect pat.get("/applications/{holder}").text_at("status") == "lapsed"
     expect act(pat, holder, "renew").status() == 409
     expect act(pat, neighbour, "approve", channel: 5).status() == 200
+  })
+}
+
+// ## Races
+// Each test stops one decision at every point in its transaction, and makes another there. It ends
+// by checking that each side won at some point, so it can't pass without having raced.
+
+// A decision makes fewer trips to the database than this.
+const most_trips = 10
+
+// When `interrupt` starts its second function, after it's called.
+fn time_for(trips: Int) -> Duration { 1s * trips + 500ms }
+
+// Makes `first` take a second for each of its trips to the database, and starts `second` at full
+// speed after so many of those.
+fn interrupt<T>(trips: Int, first: fn() -> Reply, second: concurrent fn() -> T) -> (Reply, T) {
+  set_peer("sql", :slow(1s))
+  tasks.all(first, () => {
+    wait(time_for(trips))
+    set_peer("sql", :ok)
+    second()
+  })
+}
+
+fn status_of(id: Int) -> Text { coordinator().get("/applications/{id}").text_at("status") }
+
+// An application that's out of range of those of the other rounds.
+fn round_body(trips: Int) -> Text { application_body(latitude: F64(trips * 5), band: "10m") }
+
+test "of a renewal and a neighbour's approval as the term ends, exactly one gets the pair" {
+  with_server(() => {
+    var winners = Set<Text>()
+    for trips in 0..most_trips {
+      (ann, pat) = (applicant("ann{trips}"), coordinator())
+      (holder, neighbour) = (submit(ann, round_body(trips)), submit(ann, round_body(trips)))
+      end = expiry_in(act(pat, holder, "approve", channel: 1))
+
+      // The renewal is sent before the end, and the approval just as it comes.
+      move_clock_to(end - time_for(trips))
+      (renewal, approval) = interrupt(
+        trips,
+        () => act(pat, holder, "renew"),
+        () => act(coordinator("1"), neighbour, "approve", channel: 1),
+      )
+
+      if renewal.status() == 200 {
+        winners.add("renewal")
+        expect renewal.text_at("status") == "active" and expiry_in(renewal) > end + day * 364
+        expect approval.status() == 409 and approval.int_at("blockers.0.id") == holder
+        expect status_of(holder) == "active" and status_of(neighbour) == "queued"
+      } else {
+        winners.add("approval")
+        expect renewal.text_at("code") == "not_active" and approval.status() == 200
+        expect status_of(holder) == "lapsed" and status_of(neighbour) == "active"
+      }
+    }
+
+    expect winners.size == 2
+  })
+}
+
+test "a rejection that races its blocker's withdrawal comes wholly before it or after it" {
+  with_server(() => {
+    (ann, pat, sam) = (applicant("ann"), coordinator(), coordinator("1"))
+    var winners = Set<Text>()
+    for trips in 0..most_trips {
+      [stays, leaves, id] =
+        List.filled_by(3, _ => submit(ann, round_body(trips))) else panic("three")
+      expect act(pat, stays, "approve", channel: 1).status() == 200
+      expect act(pat, leaves, "approve", channel: 3).status() == 200
+
+      // The other coordinator then gives the freed pair to the application that's being rejected.
+      (rejection, approval) = interrupt(
+        trips,
+        () => act(pat, id, "reject"),
+        () => {
+          expect act(ann, leaves, "withdraw").status() == 200
+          act(sam, id, "approve")
+        },
+      )
+
+      held = test_db.rows("select id from assignment").has([some("{id}")])
+      if rejection.status() == 200 {
+        winners.add("rejection")
+        expect rejection.int_at("blockers.size") == 2
+        expect rejection.int_at("blockers.0.id") == stays
+        expect rejection.int_at("blockers.1.id") == leaves
+        expect approval.text_at("code") == "already_decided"
+        expect status_of(id) == "rejected" and not held
+      } else {
+        winners.add("withdrawal")
+        expect rejection.text_at("code") is "fits" | "already_decided"
+        expect approval.int_at("channel") == 3
+        expect status_of(id) == "active" and held
+      }
+
+      expect status_of(leaves) == "withdrawn"
+    }
+
+    expect winners.size == 2
+  })
+}
+
+test "of two approvals for neighbours, exactly one gets the spot, wherever they overlap" {
+  with_server(() => {
+    (ann, other_channel) = (applicant("ann"), each(2, 3))
+    var winners = Set<Int>()
+    for trips in 0..most_trips {
+      (first, second) = (submit(ann, round_body(trips)), submit(ann, round_body(trips)))
+      (slow, fast) = interrupt(
+        trips,
+        () => act(coordinator(), first, "approve", channel: 2),
+        () => act(coordinator("1"), second, "approve", channel: other_channel),
+      )
+
+      (made, refused) = if slow.status() == 200 { (slow, fast) } else { (fast, slow) }
+      winners.add(made.int_at("id") - first)
+      expect refused.status() == 409 and refused.int_at("blockers.0.id") == made.int_at("id")
+      expect [status_of(first), status_of(second)].sorted() == ["active", "queued"]
+    }
+
+    expect winners.size == 2
   })
 }
