@@ -1,8 +1,8 @@
 // The band plan, and the conversions between channel numbers and frequencies. Frequencies are whole
 // kilohertz, so nothing is ever rounded.
 //
-// Stored assignments keep to this plan. So a band can gain channels at its top, but any other
-// change needs a migration for the assignments that it affects.
+// Stored assignments keep to this plan, and a constraint says so. A band can gain channels at its
+// top, but any other change needs a migration for that and for the assignments that it affects.
 
 import json { Json }
 import sql { Row }

@@ -1,9 +1,25 @@
 // The tables. Every statement in the program is checked against them.
 import server/db
 import server/db_group
+import server/db_rules
 import server/idempotency_sql
 import server/jobs_sql
 import server/members_sql
+
+// The spacing rules, for a row that has been written. Squared distances are in square centimetres,
+// and the limits are 120 km and 40 km. It's part of the steps below, so it can't be edited.
+const keeps_its_distance: Literal = """
+  new.state = 'lapsed' or not exists (
+    select 1 from assignment other
+    where other.band = new.band
+      and other.channel between new.channel - 1 and new.channel + 1
+      and other.id <> new.id
+      and other.state <> 'lapsed'
+      and (other.x_cm - new.x_cm) * (other.x_cm - new.x_cm)
+        + (other.y_cm - new.y_cm) * (other.y_cm - new.y_cm)
+        + (other.z_cm - new.z_cm) * (other.z_cm - new.z_cm)
+        <= case when other.channel = new.channel then 144000000000000 else 16000000000000 end)
+  """
 
 pub type Migrations {}
 
@@ -73,5 +89,29 @@ pub Migrations is db.Schema {
             check ((outcome is not distinct from 'rejected') = (jsonb_array_length(blockers) > 0))
         """,
     ),
+    // The routes are proved to keep the rules below. These also stop other programs' writes, and
+    // a build whose band plan or distances have changed without a migration.
+    db.step(
+      "add_pair_is_in_band_plan",
+      """
+        alter table assignment add constraint pair_is_in_band_plan check (
+          channel >= 1 and (band, output_khz, input_khz - output_khz) in (
+            ('10m', 29620 + 20 * (channel - 1), -100),
+            ('6m', 51620 + 20 * (channel - 1), -500),
+            ('2m', 146610 + 15 * (channel - 1), -600),
+            ('1.25m', 223860 + 20 * (channel - 1), -1600),
+            ('70cm', 442000 + 25 * (channel - 1), 5000),
+            ('23cm', 1282000 + 25 * (channel - 1), -12000)))
+        """,
+    ).ignorable(),
+    db.step(
+      "index_assignment_by_channel",
+      "create index concurrently if not exists assignment_by_channel on assignment (band, channel)",
+    ),
+    db_rules.on_insert("added_keeps_its_distance", "assignment", keeps_its_distance).ignorable(),
+    db_rules.on_update("changed_keeps_its_distance", "assignment", keeps_its_distance).ignorable(),
+    // This changes nothing, but has that rule check the rows that were saved before it.
+    db.step("check_saved_distances", "update assignment set state = state where state <> 'lapsed'")
+      .ignorable(),
   ]
 }

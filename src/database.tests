@@ -1,9 +1,15 @@
 import error
+import sql
 import server/scenarios
 import server/test_db
+import ./band_plan { Band, Pair }
+import ./spacing { State }
+import ./main
 import ./scenes { applicant, submit, with_server }
 
-test "the database refuses a rejection that names nobody" with scenarios {
+with scenarios
+
+test "the database refuses a rejection that names nobody" {
   with_server(() => {
     _ = submit(applicant("ann"))
     with db.Pool = db.new_pool(), db.Db = test_db.of_scene() {
@@ -12,4 +18,123 @@ test "the database refuses a rejection that names nobody" with scenarios {
       ) fails error.Error { cause: :constraint("rejection_names_a_blocker"), .. }
     }
   })
+}
+
+// Makes a write as another program would, with no lock and none of the server's checks.
+fn write_directly(statement: sql.Statement) {
+  with db.Pool = db.new_pool(), db.Db = test_db.of_scene() {
+    db.transaction(tx => tx.execute(statement))
+  }
+}
+
+fn add(id: Int, band: Band, pair: Pair, at_cm: (Int, Int, Int), state: State = :active) {
+  write_directly("""
+    insert into assignment values (
+      {id}, {band}, 'W1AW', {at_cm.0}, {at_cm.1}, {at_cm.2}, {pair.channel}, {pair.output_khz},
+      {pair.input_khz}, {state}, case when {state != :pending} then now() end)
+    """)
+}
+
+fn pair_of(band: Band, channel: Int) -> Pair { band.pair(channel) else panic("it's in the band") }
+
+test "the database refuses an assignment at the limit, and takes one a centimetre beyond it" {
+  with_server(() => {
+    ann = applicant("ann")
+    (first, second, state) = (submit(ann), submit(ann), each(State.pending, State.active))
+    add(first, :m2, pair_of(:m2, 5), (0, 0, 0), state)
+    for (channel, km) in [
+      (5, spacing.co_channel_km),
+      (4, spacing.adjacent_km),
+      (6, spacing.adjacent_km),
+    ] {
+      // 9, 12 and 20 make a diagonal of 25.
+      (x, y, z) = (km * 36_000, km * 48_000, km * -80_000)
+      expect add(second, :m2, pair_of(:m2, channel), (x, y, z), state) fails error.Error {
+        reason: "it broke the rule added_keeps_its_distance",
+        ..,
+      }
+
+      add(second, :m2, pair_of(:m2, channel), (x + 1, y, z), state)
+      expect write_directly("update assignment set x_cm = 1 where id = {first}") fails error.Error {
+        reason: "it broke the rule changed_keeps_its_distance",
+        ..,
+      }
+
+      write_directly("delete from assignment where id = {second}")
+    }
+  })
+}
+
+test "the database lets a site have other channels, other bands and lapsed assignments" {
+  with_server(() => {
+    ann = applicant("ann")
+    site = (637_813_700, 0, 0)
+    add(submit(ann), :m2, pair_of(:m2, 5), site, :lapsed)
+    add(submit(ann), :m2, pair_of(:m2, 5), site)
+    add(submit(ann), :m2, pair_of(:m2, 5), site, :lapsed)
+    add(submit(ann), :m2, pair_of(:m2, 5), (-637_813_700, 0, 0))
+    add(submit(ann), :m2, pair_of(:m2, 3), site)
+    add(submit(ann), :m2, pair_of(:m2, 7), site)
+    add(submit(ann), :m6, pair_of(:m6, 5), site)
+    expect write_directly("update assignment set state = 'active' where id = 1") fails error.Error {
+      reason: "it broke the rule changed_keeps_its_distance",
+      ..,
+    }
+  })
+}
+
+test "the database takes each band's pairs, and none that's a kilohertz off" {
+  with_server(() => {
+    ann = applicant("ann")
+    for band in Band.all {
+      for channel in [1, band.channels] {
+        (id, pair) = (submit(ann), pair_of(band, channel))
+        for (output_off_by, input_off_by) in [(0, 1), (1, 0), (1, 1)] {
+          wrong = Pair {
+            ..pair,
+            output_khz: pair.output_khz + output_off_by,
+            input_khz: pair.input_khz + input_off_by,
+          }
+
+          expect add(id, band, wrong, (0, 0, 0)) fails error.Error {
+            cause: :constraint("pair_is_in_band_plan"),
+            ..,
+          }
+        }
+
+        add(id, band, pair, (0, 0, 0))
+      }
+    }
+  })
+}
+
+// Two assignments for one channel, which are 120 km apart.
+const too_close: Sql = """
+  insert into applicant values (1, 'ann@example.com', '', now());
+  insert into application
+    select id, 1, 'W1AW', 'York', 'york', 0, 0, 30, '2m' from generate_series(1, 2) id;
+  insert into assignment
+    select id, band, callsign, id * 12000000, 0, 0, 1, 146610, 146010, 'pending' from application
+  """
+
+test "the spacing rules can be added to a database only if its assignments keep them" {
+  (steps, settings) = (Migrations.steps[..9], scenes.settings())
+  if each(true, false) {
+    test_db.run(
+      main.main,
+      steps,
+      autostart: false,
+      settings: settings,
+      inserts: [too_close],
+      () => {
+        failed = scenarios.run_command("")
+        expect failed.exit_code == 2 and failed.stderr.contains("changed_keeps_its_distance")
+      },
+    )
+  } else {
+    inserts: [Sql] = [too_close, "update assignment set y_cm = id"]
+    test_db.run(main.main, steps, settings: settings, inserts: inserts, () => {
+      expect scenes.coordinator().get("/queue").int_at("items.size") == 2
+    })
+  }
 }

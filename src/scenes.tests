@@ -10,6 +10,15 @@ import server/test_db
 import ./database
 import ./main
 
+pub fn settings() -> List<Text> {
+  [
+    "SMTP={mail_relay_address("smtp")}",
+    "MAIL_FROM=club@example.org",
+    // The second name is also the first applicant's id.
+    "COORDINATOR_TOKENS=pat:a-token-for-tests-pat,1:a-token-for-tests-1",
+  ]
+}
+
 // A server's own clock. The database's is always right.
 type ServerClock { ahead_by: Duration }
 
@@ -25,13 +34,7 @@ fn serve(clock_ahead_by: Duration) -> u8 {
 pub fn with_server(scene: fn()) { with_clock_ahead(0s, scene) }
 
 pub fn with_clock_ahead(ahead_by: Duration, scene: fn()) {
-  settings = [
-    "SMTP={mail_relay_address("smtp")}",
-    "MAIL_FROM=club@example.org",
-    // The second name is also the first applicant's id.
-    "COORDINATOR_TOKENS=pat:a-token-for-tests-pat,1:a-token-for-tests-1",
-  ]
-  test_db.run(() => serve(ahead_by), database.Migrations.steps, settings: settings, scene)
+  test_db.run(() => serve(ahead_by), database.Migrations.steps, settings: settings(), scene)
 }
 
 // Asks for a code, and reads it from the mail.

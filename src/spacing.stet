@@ -5,7 +5,7 @@ import sql { Row }
 import ./band_plan { Band, Channel, Pair }
 import ./geography { Position, RoundedKm }
 
-// Stored assignments keep to these, so raising one needs a migration for those that are too close.
+// The database's rules have these too, so changing one needs a migration.
 pub const co_channel_km = 120
 pub const adjacent_km = 40
 
