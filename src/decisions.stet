@@ -42,7 +42,7 @@ pub fn Docket.apply(edit self, band: Band, candidate: Candidate, action: Action,
 
   // Nobody else's assignment changes, except that it lapses once its time has come.
   claim every id: Int {
-    if succeeds and id != candidate.id {
+    if (succeeds or fails Blocked { .. }) and id != candidate.id {
       @assignments.get(id) == (old @assignments).get(id).map(other => as_of(other, now))
     }
   }
@@ -79,18 +79,21 @@ pub fn Docket.apply(edit self, band: Band, candidate: Candidate, action: Action,
     succeeds
   }
 
-  // A proposal that can't fit names a blocker.
-  claim if fails Blocked { blockers } { not blockers.is_empty() }
+  // A proposal that can't fit names a blocker, and lists those of the channel that it was for.
+  claim if fails Blocked { blockers } {
+    not blockers.is_empty()
+      and if action is :propose(some(channel)) | :approve(some(channel)) {
+        1 <= channel <= band.channels
+          and spacing.are_the_blockers(blockers, @assignments, candidate, channel, channel)
+      } else {
+        spacing.are_the_blockers(blockers, @assignments, candidate, 1, band.channels)
+      }
+  }
 
   // An application is rejected only if no channel fits, and it's told who is in the way.
   claim if succeeds and @ruling != old @ruling and @ruling.outcome == :rejected {
     not @ruling.named().is_empty()
-      and (every blocker in @ruling.named() {
-        blocker.id != candidate.id
-          and @assignments.get(blocker.id) is some(other)
-          and other.callsign == blocker.callsign
-          and other.blocks_any(1, band.channels, candidate.position)
-      })
+      and spacing.are_the_blockers(@ruling.named(), @assignments, candidate, 1, band.channels)
       and every channel in 1..=band.channels {
         not spacing.fits(@assignments, candidate.id, channel, candidate.position)
       }

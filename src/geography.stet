@@ -53,5 +53,14 @@ pub fn Position.is_within(self, km: Kilometres, other: Position) -> Bool {
 pub type RoundedKm = Decimal(1)
 
 pub fn Position.km_to(self, other: Position) -> RoundedKm {
+  claim is_rounded_distance(result, self, other)
+
   RoundedKm.units((@squared_cm_to(other).isqrt() + 5_000) / 10_000)
+}
+
+// Whether `km` is within 50 m of the distance between the two, with a half rounded up.
+pub spec fn is_rounded_distance(km: RoundedKm, a: Position, b: Position) -> Bool {
+  (x, y, z) = (a.x_cm - b.x_cm, a.y_cm - b.y_cm, a.z_cm - b.z_cm)
+  (least_cm, beyond_cm) = (max(km.units * 10_000 - 5_000, 0), km.units * 10_000 + 5_000)
+  km.units >= 0 and least_cm * least_cm <= x * x + y * y + z * z < beyond_cm * beyond_cm
 }

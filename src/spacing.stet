@@ -30,12 +30,15 @@ pub data Candidate { id: Int, callsign: Text, position: Position, preferred_chan
 pub fn Assignment.holds_pair(self) -> Bool { @state is :pending | :active }
 
 pub fn Assignment.blocks(self, channel: Channel, position: Position) -> Bool {
-  // Nothing blocks a channel unless SPEC.md's rule calls for it.
-  claim if result {
-    @state != :lapsed
+  // It blocks a channel exactly where SPEC.md's rule calls for it.
+  claim result
+    == (@state != :lapsed
       and (@pair.channel - channel).abs() <= 1
-      and not are_farther_than(if @pair.channel == channel { 120 } else { 40 }, @position, position)
-  }
+      and not are_farther_than(
+        if @pair.channel == channel { 120 } else { 40 },
+        @position,
+        position,
+      ))
 
   @holds_pair() and match @pair.channel - channel {
     0 => @position.is_within(co_channel_km, position)
@@ -75,6 +78,9 @@ pub fn suggest(band: Band, assignments: Assignments, candidate: Candidate) -> Pa
     }
   }
 
+  // It's the held channel if that fits, or else the preferred one, or else the lowest.
+  claim if result is some(pair) { is_first_choice(pair.channel, band, assignments, candidate) }
+
   for wanted in [assignments.get(candidate.id)?.pair.channel, candidate.preferred_channel] {
     if wanted is some(channel) and free_pair(band, assignments, candidate, channel) is some(pair) {
       return pair
@@ -86,6 +92,27 @@ pub fn suggest(band: Band, assignments: Assignments, candidate: Candidate) -> Pa
   }
 
   none
+}
+
+spec fn is_first_choice(
+  chosen: Int,
+  band: Band,
+  assignments: Assignments,
+  candidate: Candidate,
+) -> Bool {
+  if assignments.get(candidate.id) is some(own)
+      and is_open(own.pair.channel, band, assignments, candidate) {
+    chosen == own.pair.channel
+  } else if candidate.preferred_channel is some(preferred)
+      and is_open(preferred, band, assignments, candidate) {
+    chosen == preferred
+  } else {
+    every lower in 1..chosen { not is_open(lower, band, assignments, candidate) }
+  }
+}
+
+spec fn is_open(channel: Int, band: Band, assignments: Assignments, candidate: Candidate) -> Bool {
+  1 <= channel <= band.channels and fits(assignments, candidate.id, channel, candidate.position)
 }
 
 fn free_pair(band: Band, assignments: Assignments, candidate: Candidate, channel: Int) -> Pair? {
@@ -104,21 +131,23 @@ pub fn blockers(
   first: Channel,
   last: Channel,
 ) -> List<Blocker> {
-  claim every blocker in result {
-    blocker.id != candidate.id
-      and assignments.get(blocker.id) is some(other)
-      and other.callsign == blocker.callsign
-      and other.blocks_any(first, last, candidate.position)
-  }
-
-  claim every id, other in assignments {
-    if id != candidate.id and other.blocks_any(first, last, candidate.position) {
-      result.any(blocker => blocker.id == id)
-    }
-  }
+  claim are_the_blockers(result, assignments, candidate, first, last)
 
   var found = List<Blocker>()
   for id, other in assignments {
+    invariant every blocker in found { not _rest.has(blocker.id) }
+    invariant every i in 0..found.size {
+      every j in 0..i { found[i].id != found[j].id }
+    }
+
+    invariant every done_id, done in assignments {
+      if not _rest.has(done_id)
+          and done_id != candidate.id
+          and done.blocks_any(first, last, candidate.position) {
+        found.any(blocker => blocker.id == done_id)
+      }
+    }
+
     if id == candidate.id or not other.blocks_any(first, last, candidate.position) { continue }
     found.push(Blocker {
       id,
@@ -130,6 +159,40 @@ pub fn blockers(
   }
 
   found
+}
+
+// Whether the list has each repeater that's in the way just once, and has no others.
+pub spec fn are_the_blockers(
+  listed: [Blocker],
+  assignments: Assignments,
+  candidate: Candidate,
+  first: Channel,
+  last: Channel,
+) -> Bool {
+  (every blocker in listed {
+    blocker.id != candidate.id
+      and assignments.get(blocker.id) is some(other)
+      and other.blocks_any(first, last, candidate.position)
+      and describes(blocker, other, candidate.position)
+  })
+    and (every id, other in assignments {
+      if id != candidate.id and other.blocks_any(first, last, candidate.position) {
+        listed.any(blocker => blocker.id == id)
+      }
+    })
+    and every i in 0..listed.size {
+      every j in 0..i { listed[i].id != listed[j].id }
+    }
+}
+
+// This is all that an applicant is told of someone else's repeater. The pattern has every field, so
+// a new one won't compile until it's listed here.
+spec fn describes(blocker: Blocker, other: Assignment, site: Position) -> Bool {
+  Blocker { id: _, callsign, channel, output_khz, distance_km } = blocker
+  callsign == other.callsign
+    and channel == other.pair.channel
+    and output_khz == other.pair.output_khz
+    and geography.is_rounded_distance(distance_km, other.position, site)
 }
 
 pub fn Assignment.blocks_any(self, first: Channel, last: Channel, position: Position) -> Bool {
