@@ -4,7 +4,7 @@
 import error
 import json { Json }
 import sql { Row }
-import ./band_plan { Band, Pair }
+import ./band_plan { Band, Channel, Pair }
 import ./spacing { Assignment, Assignments, Blocker, Candidate, State }
 
 // How long an approval or a renewal lasts.
@@ -65,18 +65,84 @@ pub fn Docket.apply(edit self, band: Band, candidate: Candidate, action: Action,
   // A pair is held at the applicant's own site, and is the one that the coordinator named.
   claim if succeeds and action is :propose(wanted) | :approve(wanted) {
     @assignments.get(candidate.id) is some(own)
+      and own.callsign == candidate.callsign
       and own.position == candidate.position
       and own.holds_pair()
       and if wanted is some(channel) { own.pair.channel == channel }
   }
 
-  // A queued application can always have a channel that fits.
+  // Nobody is moved off the pair that they were proposed, unless a coordinator names another.
+  claim if action is :propose(none) | :approve(none)
+      and is_undecided(old self, candidate.id)
+      and spacing.is_coordinated(band, old @assignments)
+      and (old @assignments).get(candidate.id) is some(before)
+      and before.position == candidate.position {
+    succeeds and @assignments.get(candidate.id)?.pair == before.pair
+  }
+
+  // A proposal is only pending, and has no term. An approval is active, for 365 days.
+  claim if succeeds and action is :propose(_) {
+    @assignments.get(candidate.id) is some(own) and own.state == :pending and own.expires_at is none
+  }
+
+  claim if succeeds and action is :approve(_) {
+    @assignments.get(candidate.id) is some(own)
+      and own.state == :active
+      and own.expires_at == now + 24h * 365
+  }
+
+  // An active assignment can be renewed until its term ends, and then lasts 365 days from now,
+  // unless it already had longer. Nothing else can be renewed.
+  claim if action == :renew and (old @ruling).outcome is none {
+    if (old @assignments).get(candidate.id) is some(before)
+        and before.state == :active
+        and before.expires_at is some(end)
+        and now < end {
+      succeeds and @assignments.get(candidate.id)?.expires_at == max(end, now + 24h * 365)
+    } else {
+      fails
+    }
+  }
+
+  // A queued or pending application can have any channel that's in the pool, and is told that any
+  // other is blocked.
   claim if action is :propose(some(channel)) | :approve(some(channel))
-      and (old @ruling).outcome is none
-      and not (old @assignments).has(candidate.id)
-      and 1 <= channel <= band.channels
-      and spacing.fits(old @assignments, candidate.id, channel, candidate.position) {
+      and is_undecided(old self, candidate.id)
+      and 1 <= channel <= band.channels {
+    if is_in_pool(old @assignments, candidate, channel, now) {
+      succeeds
+    } else {
+      fails Blocked { .. }
+    }
+  }
+
+  // If the service is to choose, it finds a channel whenever there is one.
+  claim if action is :propose(none) | :approve(none) and is_undecided(old self, candidate.id) {
+    if has_room(band, old @assignments, candidate, now) { succeeds } else { fails Blocked { .. } }
+  }
+
+  // If there's none, a queued application can be rejected. Nothing else can.
+  claim if action == :reject {
     succeeds
+      == ((old @ruling).outcome is none
+        and not (old @assignments).has(candidate.id)
+        and not has_room(band, old @assignments, candidate, now))
+  }
+
+  // Anything that hasn't ended can be withdrawn.
+  claim if action == :withdraw
+      and (old @ruling).outcome is none
+      and (old @assignments).get(candidate.id).map(own => as_of(own, now).state) != :lapsed {
+    succeeds
+  }
+
+  // Only a rejection or a withdrawal closes an application.
+  claim if succeeds {
+    match action {
+      :reject => @ruling.outcome == :rejected
+      :withdraw => @ruling.outcome == :withdrawn and @ruling.named().is_empty()
+      else => @ruling == old @ruling
+    }
   }
 
   // A proposal that can't fit names a blocker, and lists those of the channel that it was for.
@@ -130,6 +196,29 @@ spec fn as_of(assignment: Assignment, now: Moment) -> Assignment {
   } else {
     assignment
   }
+}
+
+// It's queued or pending.
+spec fn is_undecided(docket: Docket, id: Int) -> Bool {
+  docket.ruling.outcome is none
+    and if docket.assignments.get(id) is some(own) { own.state == :pending }
+}
+
+// Nobody else keeps the candidate off this channel. One whose term has ended doesn't count, even if
+// its lapse hasn't been saved.
+spec fn is_in_pool(
+  assignments: Assignments,
+  candidate: Candidate,
+  channel: Channel,
+  now: Moment,
+) -> Bool {
+  every id, other in assignments {
+    id == candidate.id or not as_of(other, now).blocks(channel, candidate.position)
+  }
+}
+
+spec fn has_room(band: Band, assignments: Assignments, candidate: Candidate, now: Moment) -> Bool {
+  any channel in 1..=band.channels { is_in_pool(assignments, candidate, channel, now) }
 }
 
 // The two ways in which a band changes. They're apart from Docket.apply to keep its proof quick.

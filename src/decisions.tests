@@ -64,3 +64,21 @@ test "a renewal runs from the day that it's made" {
   expect docket.assignments[1].expires_at == start + 24h * 1_465
   expect docket.act(1, 0, :renew, days: 1_465) fails error.Error { status: 409, .. }
 }
+
+test "a lapsed pair isn't a reason to reject, and a pending one is however old it is" {
+  var docket = Docket {}
+  docket.act(1, 0, :propose(1))
+  docket.act(2, 0, :approve(3))
+  expect docket.act(3, 0, :reject, days: 365) fails error.Error { status: 409, .. }
+
+  docket.act(4, 0, :propose(3), days: 365)
+  docket.act(3, 0, :reject, days: 1_000_000)
+  expect docket.ruling.named().map(blocker => blocker.id) == [1, 4]
+}
+
+test "a renewal never shortens a term, even if the clock has been set back" {
+  var docket = Docket {}
+  docket.act(1, 0, :approve(1), days: 10)
+  docket.act(1, 0, :renew)
+  expect docket.assignments[1].expires_at == start + 24h * 375
+}
