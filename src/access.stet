@@ -49,7 +49,7 @@ pub Applicant is verbs.Caller<Text> {
 }
 
 // This is `Staff`, in the form that the functions below take.
-pub check Coordinator { pub readonly user: MaybeStaff<Text> }
+pub check Coordinator { pub readonly user: MaybeStaff<Text> } where user.staff is not none
 
 pub Coordinator is verbs.Caller<Text> {
   checks = ["coordinator"]

@@ -1,7 +1,7 @@
 // The one way to change an assignment or an outcome. It locks the band, so decisions on one band
 // take turns, and each is checked against all that came before it.
 
-import server/db { Tx }
+import server/db { Db, Tx }
 import server/db_group
 import server/row
 import ./access { CurrentAssignment }
@@ -11,6 +11,10 @@ import ./spacing { Assignment, Assignments, Candidate }
 
 // The caller has to have checked that this user may take this action.
 pub fn record(edit tx: Tx, band: Band, candidate: Candidate, action: Action) {
+  // All that's saved is what the last closure below leaves, so its claims cover every route.
+  claim never uses Db.write except [db_group.update_several]
+  claim db_group.update_several.calls.size <= 1
+
   now = database_time(edit tx)
   _ = db_group.update_several(
     edit tx,
@@ -36,7 +40,26 @@ pub fn record(edit tx: Tx, band: Band, candidate: Candidate, action: Action) {
         _ => true,
       )
     },
-    docket => docket.apply(band, candidate, action, now),
+    docket => {
+      // The whole band keeps the spacing rules and the band plan.
+      claim if succeeds and spacing.is_coordinated(band, old docket.assignments) {
+        spacing.is_coordinated(band, docket.assignments)
+      }
+
+      // Nobody else loses their pair before their term ends.
+      claim every id: Int {
+        if succeeds and id != candidate.id and (old docket.assignments).get(id) is some(other) {
+          docket.assignments.get(id) == other or other.expires_at is some(end) and end <= now
+        }
+      }
+
+      // A rejection names a blocker.
+      claim if succeeds and docket.ruling.outcome == :rejected {
+        not docket.ruling.named().is_empty()
+      }
+
+      docket.apply(band, candidate, action, now)
+    },
   )
 }
 

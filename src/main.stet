@@ -7,6 +7,7 @@ import smtp
 import system
 import server/config
 import server/db { Db }
+import server/db_group
 import server/http
 import server/mail
 import ./access { Role }
@@ -20,6 +21,10 @@ import ./review
 
 // Only these functions write to the database. The last two don't touch an assignment or an outcome.
 claim never uses Db.write except [ledger.record, applications.apply, applicants.confirm_address]
+
+// A band is only saved by ledger.record, and only for a user who may take that action.
+claim never uses db_group.update_several except [ledger.record]
+claim never uses ledger.record except [review.decide]
 
 fn add_routes(edit router: http.Router<Text>) {
   applicants.add_routes(edit router)

@@ -80,6 +80,17 @@ fn withdraw(user: MaybeStaff<Text>, edit tx: Tx, id: Int) -> Decision {
 
 // This fails with 404 unless the user is a coordinator, or the application is their own.
 fn decide(user: MaybeStaff<Text>, edit tx: Tx, id: Int, action: Action) -> Decision {
+  // An applicant can only renew or withdraw.
+  proved require user.staff is not none or action is :renew | :withdraw
+
+  // The decision is on an application that was looked up for this user, at its own band and site.
+  claim before applications.show(asker, _, asked_id) { identical(asker, user) and asked_id == id }
+  claim before ledger.record(_, band, candidate, taken) {
+    taken == action and any applications.show(_, _, _) returned found {
+      band == found.band and candidate == found.candidate()
+    }
+  }
+
   application = applications.show(user, edit tx, id)
   ledger.record(edit tx, application.band, application.candidate(), action) catch Blocked(blocked) {
     return :blocked(Refusal { blockers: blocked.blockers })
