@@ -14,6 +14,10 @@
   the application, as its applicant can.
 - **Who may download the full table?** It has exact sites and pending assignments, so only this
   club's coordinators may, and they pass it on. The public directory has the town but not the site.
+- **Is a blocker's distance too much to tell?** It's given to 100 m, even of a pending repeater. So
+  someone who has three applications rejected near one can work out where it is.
+- **May the number of applications be public?** They're numbered in order, so the gaps between ids
+  count the unpublished ones. They tell nothing else about them.
 - **Is "their address" an email address?** It's taken to be. No postal address is asked for.
 
 ## Rules that must always hold
@@ -44,8 +48,8 @@
   it's approved, proposed another or withdrawn, however long that takes.
 - The service suggests the pair that an application already holds, or else its preferred one, or
   else the lowest that fits.
-- A blocker is shown with its callsign, channel and distance, even if it's only pending. A rejection
-  keeps its blockers as they were then.
+- A blocker is shown with its id, callsign, channel, output frequency and distance, even if it's only
+  pending, and with nothing else. A rejection keeps its blockers as they were then.
 - A term ends by the database's clock. A renewal that's begun in time may be saved just after that,
   unless another decision on its band is saved first.
 - There's no grace period, so the holder of a lapsed assignment has to apply again. A lapsed one

@@ -1,11 +1,15 @@
 // The routes that show the band plan, to anyone.
 import error
 import json { Json }
+import server/db { Db }
 import server/http { Anyone }
 import server/verbs { Verbs }
 import ./band_plan { Band, Pair }
 
 pub fn add_routes(edit router: http.Router<Text>) {
+  // So they can't give anything away.
+  claim never uses Db
+
   router.read("GET /bands", list_bands)
   router.read("GET /bands/:band/outputs/:output_khz", find_output)
 }

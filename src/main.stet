@@ -26,10 +26,10 @@ claim never uses Db.write except [ledger.record, applications.apply, applicants.
 claim never uses db_group.update_several except [ledger.record]
 claim never uses ledger.record except [review.decide]
 
-fn add_routes(edit router: http.Router<Text>) {
+fn add_routes(edit router: http.Router<Text>, shows_band_plan: Bool) {
+  if shows_band_plan { bands.add_routes(edit router) }
   applicants.add_routes(edit router)
   applications.add_routes(edit router)
-  bands.add_routes(edit router)
   directory.add_routes(edit router)
   review.add_routes(edit router)
   router.health("/healthz", () => true)
@@ -41,7 +41,10 @@ fn open_relay() -> mail.Relay {
 }
 
 // HOSTS lists the names that the server answers to, and DATABASE_URL names the database.
-pub fn main() {
+pub fn main() { serve(shows_band_plan: true) }
+
+// Only privacy.tests leaves the band plan out, and it says why.
+pub fn serve(shows_band_plan: Bool) {
   system.private_file_modes()
   host = settings.host("HOST") else "127.0.0.1"
   port = settings.port("PORT") else 8080
@@ -68,7 +71,7 @@ pub fn main() {
         request => access.sign_in(request, coordinators),
         http.json_errors,
         router => {
-          add_routes(edit router)
+          add_routes(edit router, shows_band_plan)
           router.background(() => applicants.send_codes(relay, mail_from))
         },
       )

@@ -1,0 +1,135 @@
+// Each scene is played in two worlds that differ only in a secret, and fails if an outsider is sent
+// anything different, by any route. That catches a leak through a count, an order or a refusal.
+import server/scenarios { Reply, TestClient, anonymous }
+import server/test_db
+import server/two_worlds
+import ./database
+import ./main as program
+import ./scenes { act, applicant, application_body, coordinator, submit }
+
+with scenarios
+
+// two_worlds tries each number that it's shown as an input, and can't cope with the 1,400 in the
+// band plan. Those routes never use the database, so this server is without them.
+fn with_server(scene: fn()) {
+  test_db.run(main, database.Migrations.steps, settings: scenes.settings(), scene)
+}
+
+// Being a main gives each world's server its own rate limits.
+fn main() { program.serve(shows_band_plan: false) }
+
+const searches: List<Text> = [
+  "/directory?limit=1",
+  "/directory?band=10m&limit=2",
+  "/directory?town=york",
+  "/directory?town=hidden",
+  "/directory?status=active",
+  "/directory?status=lapsed",
+  "/applications?limit=1",
+]
+
+// Returns the reply to the coordinator's action.
+fn decided(client: TestClient, body: Str, action: Str, channel: Int? = none) -> Reply {
+  reply = act(coordinator(), submit(client, body), action, channel)
+  expect reply.status() == 200
+  reply
+}
+
+fn on_10m(latitude: F64, callsign: Str = "K1AAA", town: Str = "York") -> Text {
+  application_body(latitude: latitude, band: "10m", callsign: callsign, town: town)
+}
+
+// Fills the band around this latitude, with two published assignments.
+fn crowd(client: TestClient, latitude: F64) {
+  for channel in [1, 3] { _ = decided(client, on_10m(latitude), "approve", channel) }
+}
+
+// Applications are numbered in order, so a new one's id does tell how many came before it.
+test "nobody else can tell that there's an application, unless it's published" {
+  set_time_limit(5m)
+  status = each("queued", "pending", "rejected", "withdrawn")
+  two_worlds.run(
+    with_server,
+    worlds => {
+      (ann, bo) = (applicant("ann"), applicant("bo"))
+      crowd(bo, 41.0)
+      _ = submit(bo, on_10m(50.0))
+      _ = worlds.secretly(owner: ann, outsiders: [bo, anonymous()], () => {
+        hidden = on_10m(if status == "rejected" { 41.1 } else { 50.0 }, "K1SECRET", "Hidden York")
+        reply = match status {
+          "queued" => ann.post("/applications", hidden)
+          "pending" => decided(ann, hidden, "propose")
+          "rejected" => decided(ann, hidden, "reject")
+          else => act(ann, decided(ann, hidden, "approve").int_at("id"), "withdraw")
+        }
+
+        expect reply.text_at("status") == status
+        reply
+      })
+
+      worlds.also_get(searches)
+    },
+    except: ["POST /applications"],
+  )
+}
+
+test "a later application and its listing tell nothing of what became of an earlier one" {
+  set_time_limit(5m)
+  two_worlds.run(with_server, worlds => {
+    (ann, bo) = (applicant("ann"), applicant("bo"))
+    _ = worlds.secretly_either(
+      owner: ann,
+      outsiders: [bo, anonymous()],
+      () => decided(ann, on_10m(50.0, "K1SECRET", "Hidden York"), "propose"),
+      () => ann.post("/applications", application_body(band: "70cm", preferred_channel: 9)),
+    )
+
+    crowd(bo, 41.0)
+    worlds.also_get(searches)
+  })
+}
+
+// At another longitude, with another antenna.
+fn moved(body: Str, longitude: Str, height_m: Int) -> Text {
+  body.replace(":-72,", ":{longitude},").replace(":30,", ":{height_m},")
+}
+
+test "a listing gives away neither its site, its antenna nor its holder's address" {
+  set_time_limit(5m)
+  two_worlds.run(with_server, worlds => {
+    (ann, cy, bo) = (applicant("ann"), applicant("cy"), applicant("bo"))
+
+    // This shares a frequency with the secret one, so an order by site would show.
+    _ = decided(bo, on_10m(45.0), "approve", 1)
+    _ = worlds.secretly_either(
+      owner: ann,
+      outsiders: [bo, anonymous()],
+      () => decided(ann, moved(on_10m(41.0), "-73", 5), "approve", 1),
+      () => decided(cy, moved(on_10m(49.0), "-71", 900), "approve", 1),
+    )
+
+    expect anonymous().get("/directory").int_at("items.size") == 2
+    worlds.also_get(searches)
+  })
+}
+
+test "a rejection tells no more of a pending blocker than its id, callsign, channel and distance" {
+  set_time_limit(5m)
+  two_worlds.run(with_server, worlds => {
+    (ann, cy, bo) = (applicant("ann"), applicant("cy"), applicant("bo"))
+    _ = decided(bo, on_10m(41.0), "approve", 1)
+
+    // The two sites are as far to the west of Bo's as to the east.
+    _ = worlds.secretly_either(
+      owner: ann,
+      outsiders: [bo, anonymous()],
+      () => decided(ann, moved(on_10m(41.0, "K1BBB", "Hidden"), "-72.1", 5), "propose", 3),
+      () => decided(cy, moved(on_10m(41.0, "K1BBB", "York"), "-71.9", 900), "propose", 3),
+    )
+
+    id = decided(bo, on_10m(41.0), "reject").int_at("id")
+    expect bo.get("/applications/{id}").json_at("blockers.1")
+      == `{"id":2,"callsign":"K1BBB","channel":3,"output_khz":29660,"distance_km":8.4}`
+    worlds.also_get(searches)
+  })
+}
