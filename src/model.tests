@@ -1,0 +1,149 @@
+// Takes generated steps on the server and on a plain list that's written from SPEC.md and NOTES.md.
+// This covers what the proofs leave out: the routes, the loading and saving, and the replies.
+import csv
+import server/scenarios { Reply, anonymous, day, move_clock }
+import ./scenes { act, applicant, application_body, coordinator, submit, with_server }
+
+type Index = Int where 0 <= it <= 4
+type Channel = Int where 1 <= it <= 4  // They're all on 10 m.
+
+type Step =
+  | propose(Index, Channel?)
+  | approve(Index, Channel?)
+  | reject(Index)
+  | renew(Index)
+  | withdraw(Index)
+  | wait_200_days
+
+type Steps = List<Step> where it.size <= 16
+
+data Repeater {
+  latitude: F64,
+  preferred: Int? = none,
+  status: Text = "queued",
+  channel: Int = 0,
+  days_left: Int = 0,
+}
+
+fn in_the_way(all: [Repeater], at: Int, channel: Int) -> List<Int> {
+  List.filled_by(all.size, i => i).filter(i => {
+    km = (all[i].latitude - all[at].latitude).abs() * 111.0
+    apart = (all[i].channel - channel).abs()
+    i != at
+      and all[i].status is "pending" | "active"
+      and (apart == 0 and km <= 120.0 or apart == 1 and km <= 40.0)
+  })
+}
+
+fn suggestion(all: [Repeater], at: Int) -> Int? {
+  in_order: List<Int> = [all[at].channel, all[at].preferred else 0, 1, 2, 3, 4]
+  in_order.first_where(channel => channel != 0 and in_the_way(all, at, channel).is_empty())
+}
+
+fn expect_blockers(reply: Reply, all: [Repeater], at: Int, channels: [Int]) {
+  named = List.filled_by(reply.int_at("blockers.size"), i => reply.int_at("blockers.{i}.id") - 1)
+  expect named.size == Set.of(named).size
+  expect Set.of(named) == Set.of(channels.flat_map(channel => in_the_way(all, at, channel)))
+}
+
+fn assign(edit all: List<Repeater>, at: Int, action: Str, wanted: Int?, status: Str) {
+  reply = act(coordinator(), at + 1, action, wanted)
+  if all[at].status is not "queued" | "pending" {
+    expect reply.text_at("code") == "already_decided"
+  } else if (wanted else suggestion(all, at)) is some(channel)
+      and in_the_way(all, at, channel).is_empty() {
+    expect reply.status() == 200
+    all[at] = Repeater { ..all[at], status, channel, days_left: 365 }
+  } else if wanted is some(channel) {
+    expect_blockers(reply, all, at, [channel])
+  } else {
+    expect_blockers(reply, all, at, [1, 2, 3, 4])
+  }
+}
+
+fn take_step(edit all: List<Repeater>, step: Step) {
+  match step {
+    :propose(at, wanted) => assign(edit all, at, "propose", wanted, "pending")
+    :approve(at, wanted) => assign(edit all, at, "approve", wanted, "active")
+    :reject(at) => {
+      reply = act(coordinator(), at + 1, "reject")
+      if all[at].status == "queued" and suggestion(all, at) is none {
+        expect_blockers(reply, all, at, [1, 2, 3, 4])
+        all[at].status = "rejected"
+      } else {
+        expect reply.status() == 409
+      }
+    }
+    :renew(at) => {
+      is_active = all[at].status == "active"
+      expect act(coordinator(), at + 1, "renew").status() == if is_active { 200 } else { 409 }
+      if is_active { all[at].days_left = 365 }
+    }
+    :withdraw(at) => {
+      is_open = all[at].status is "queued" | "pending" | "active"
+      expect act(coordinator(), at + 1, "withdraw").status() == if is_open { 200 } else { 409 }
+      if is_open {
+        all[at] = Repeater { ..all[at], status: "withdrawn", channel: 0 }
+      }
+    }
+    :wait_200_days => {
+      move_clock(day * 200)
+      for edit repeater in all {
+        repeater.days_left -= 200
+        if repeater.status == "active" and repeater.days_left <= 0 { repeater.status = "lapsed" }
+      }
+    }
+  }
+}
+
+// Each as its id, status, channel, output and input.
+fn expected_lines(all: [Repeater], statuses: [Str]) -> List<Text> {
+  List.filled_by(all.size, i => i).filter(i => statuses.has(all[i].status)).map(i => {
+    output_khz = 29_600 + 20 * all[i].channel
+    "{i + 1} {all[i].status} {all[i].channel} {output_khz} {output_khz - 100}"
+  })
+}
+
+fn expect_same(all: [Repeater]) {
+  listed = coordinator().get("/applications")
+  for i, repeater in all { expect listed.text_at("items.{i}.status") == repeater.status }
+
+  directory = anonymous().get("/directory")
+  published = List.filled_by(directory.int_at("items.size"), i => {
+    ["id", "status", "channel", "output_khz", "input_khz"]
+      .map(field => directory.text_at("items.{i}.{field}"))
+      .join(" ")
+  })
+
+  expect published.sorted() == expected_lines(all, ["active", "lapsed"])
+
+  rows = csv.rows(coordinator().get("/assignments.csv").body, ',')
+  downloaded = rows[1..].map(row => "{row[0]} {row[10]} {row[7]} {row[8]} {row[9]}")
+  expect downloaded.sorted() == expected_lines(all, ["pending", "active", "lapsed"])
+}
+
+test "the server agrees with a plain list of repeaters" (steps: Steps) with scenarios {
+  set_time_limit(120s)
+  with_server(() => {
+    // They're 0, 11, 33, 100 and 144 km from the first.
+    var all: List<Repeater> = [
+      Repeater { latitude: 41.0 },
+      Repeater { latitude: 41.1, preferred: 3 },
+      Repeater { latitude: 41.3 },
+      Repeater { latitude: 41.9, preferred: 4 },
+      Repeater { latitude: 42.3 },
+    ]
+
+    ann = applicant("ann")
+    for repeater in all {
+      _ = submit(ann, application_body(repeater.latitude, "10m", repeater.preferred))
+    }
+
+    // These leave the third no room, so that a short run can reach a rejection or a lapse.
+    opening: List<Step> = [:approve(0, none), :wait_200_days, :propose(1, none)]
+    for step in opening + steps {
+      take_step(edit all, step)
+      expect_same(all)
+    }
+  })
+}
