@@ -121,7 +121,21 @@ pub fn Docket.apply(edit self, band: Band, candidate: Candidate, action: Action,
     if has_room(band, old @assignments, candidate, now) { succeeds } else { fails Blocked { .. } }
   }
 
-  // If there's none, a queued application can be rejected. Nothing else can.
+  // For a queued application, that's its preferred channel, or else the lowest.
+  claim if succeeds
+      and action is :propose(none) | :approve(none)
+      and not (old @assignments).has(candidate.id)
+      and @assignments.get(candidate.id) is some(own) {
+    if candidate.preferred_channel is some(preferred)
+        and 1 <= preferred <= band.channels
+        and is_in_pool(old @assignments, candidate, preferred, now) {
+      own.pair.channel == preferred
+    } else {
+      every lower in 1..own.pair.channel { not is_in_pool(old @assignments, candidate, lower, now) }
+    }
+  }
+
+  // If no channel is in the pool, a queued application can be rejected. Nothing else can.
   claim if action == :reject {
     succeeds
       == ((old @ruling).outcome is none

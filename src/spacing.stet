@@ -196,6 +196,9 @@ spec fn describes(blocker: Blocker, other: Assignment, site: Position) -> Bool {
 }
 
 pub fn Assignment.blocks_any(self, first: Channel, last: Channel, position: Position) -> Bool {
+  // The code and are_the_blockers both call this, so a slip here wouldn't show in their claims.
+  claim result != every channel in first..=last { not @blocks(channel, position) }
+
   any channel in first..=last { @blocks(channel, position) }
 }
 
