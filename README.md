@@ -64,28 +64,67 @@ An application or a decision can be retried safely under an `Idempotency-Key` he
 
 ## What's proved
 
+The claims about a decision cover the calls that finish, so they don't rule out a 500.
+
+**Frequencies**
 - Every channel in the band plan converts to a whole number of kilohertz and back, and no other
   frequency converts to a channel. No channel's output is on or next to any input.
-- If a band's assignments keep these rules, they still do after any decision: each input is its
-  output plus the band's offset, no two pending or active ones on a channel are within 120 km, and no
-  two on adjacent channels are within 40 km. That's the straight line between the sites' stored
-  positions. Working out a position from its latitude and longitude is only tested.
-- A queued application can be given any channel that fits, and a proposal that can't fit has at
-  least one blocker.
-- An application is rejected only if no channel fits. The rejection names at least one repeater, and
-  each that it names really is in the way.
+
+**Spacing**
+- If a band keeps these rules when it's loaded, it keeps them when any route saves it: each input is
+  its output plus the band's offset, no two pending or active assignments on a channel are within
+  120 km, and no two on adjacent channels are within 40 km. That's the straight line between the
+  sites' stored positions.
+- A queued or pending application can be given any channel that nobody else's assignment blocks. One
+  whose term has ended blocks nothing.
+- The suggested channel is the one that's held, or else the preferred one, or else the lowest that
+  fits. Unless a coordinator names another, an application keeps the pair that it was proposed.
+
+**Blockers**
+- A proposal or an approval that can't fit, and a rejection, name at least one repeater. They list
+  each that's in the way just once, and no others.
+- A blocker has that repeater's id, callsign, channel and output, its distance to the nearest 100 m,
+  and nothing else.
+- A queued application can be rejected exactly when no channel fits.
+
+**Terms**
+- A proposal is pending, with no term. An approval is active, for 365 days.
+- An active assignment can be renewed until its term ends, for 365 days from then, and not after.
 - A decision changes nobody else's assignment, except to lapse one that has expired. Unless it's
-  withdrawn, an approved assignment never moves or has its term cut. A lapse, a rejection or a
-  withdrawal is final.
+  withdrawn, an approved assignment never moves or has its term cut.
+- Anything that's queued, pending or active can be withdrawn, which frees its pair. A lapse, a
+  rejection or a withdrawal is final.
 
-## What's checked at run time, or only tested
+**Who decides**
+- Only a caller who is signed in as a coordinator can propose, approve or reject. Every decision is
+  on an application that was looked up for its caller, at that application's band and site.
+- Confirming an address succeeds only if the check of its code has passed.
 
-Those proofs are about one decision at a time. Loading and saving a band under its lock, so that two
-coordinators take turns, is tested in simulation and by racing two real servers. Before each save,
-the assignment that's being decided is checked once more against the rest, and the database refuses
-a rejection with no blockers. Nothing checks rows that another program writes.
+The proofs stop at the database, since they can't see what a statement does. So they take on trust
+that a band is loaded and saved whole under its lock, that a lookup finds only what its caller may
+see, and that applying and confirming write no assignment or outcome. They also stop short of
+sign-in, of which action and time each route passes to a decision, and of the JSON and CSV that are
+sent. All of those are only tested.
 
-Confirming an address, who may see and do what, the choice of a suggested channel, the length of a
-term, the replies, the directory and the download are only tested.
+## What's checked at run time
+
+Postgres refuses a commit that leaves two assignments too close, a pair off its band's spacing or
+offset, or a rejection with no blockers, whichever program makes it. The migration that adds the
+spacing rules checks the saved assignments too, and the server won't start until they keep them.
+Before each save, the server also checks the assignment that's being decided against the rest.
+
+## What's only tested
+
+- **Taking turns.** Two approvals, a renewal against a neighbour's approval as the term ends, and a
+  rejection against its blocker's withdrawal are each tried with one stopped at every point in its
+  transaction. An approval against its own withdrawal is simulated, and two real servers are raced.
+- **Expiry in replies.** They agree with decisions on when a term ends, even if a server's clock is
+  wrong.
+- **Privacy.** No reply to the public or to another applicant depends on a site, an antenna, an
+  address or an unpublished application, apart from what NOTES.md says of blockers and of ids. The
+  channels that coordinators assign do depend on nearby sites. How long a reply takes isn't tested.
+- **The replies, the directory and the download,** by examples and against a plain list of repeaters.
+- Working out a position from its latitude and longitude, mailed codes, tokens, and who may read
+  what.
 
 A decision reads its whole band, and took about 0.1 s on one of 10,800 assignments.
