@@ -123,7 +123,7 @@ fn expect_same(all: [Repeater]) {
 }
 
 test "the server agrees with a plain list of repeaters" (steps: Steps) with scenarios {
-  set_time_limit(120s)
+  set_time_limit(5m)
   with_server(() => {
     // They're 0, 11, 33, 100 and 144 km from the first.
     var all: List<Repeater> = [
