@@ -1,5 +1,6 @@
+import time
 import server/scenarios { anonymous, becomes_true, checkpoint, day, move_clock, set_peer, wait }
-import ./scenes { applicant, confirm, coordinator, mailed_code, with_server }
+import ./scenes { applicant, confirm, coordinator, mailed_code, with_clock_ahead, with_server }
 
 with scenarios
 
@@ -46,6 +47,17 @@ test "a token lasts 30 days, or until its address is confirmed again in any case
     expect second.get("/me").text_at("email") == "ann@example.com"
     move_clock(day)
     expect second.get("/me").status() == 401
+  })
+}
+
+test "a token ends when its account says, even on a server whose clock is wrong" {
+  with_clock_ahead(each(10m, -10m), () => {
+    ann = applicant("ann")
+    end = time.parse(ann.get("/me").text_at("token_expires_at")) else panic("it's a time")
+    move_clock(end - 1s - Clock.now())
+    expect ann.get("/me").status() == 200
+    move_clock(1s)
+    expect ann.get("/me").status() == 401
   })
 }
 
