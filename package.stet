@@ -14,3 +14,6 @@ limits src/main.stet
   // A band's group is made of everyone's assignments.
   only src/ledger may use db.unchecked
   only src/review may use src/ledger.record
+
+  // Every expiry is set and judged by the database's clock, which all copies of the server share.
+  only deps/server may use Clock.now
