@@ -33,8 +33,8 @@
    application.
 
 ## Other rules
-- A mailed code works once, within an hour. A token lasts 30 days, or until its address is confirmed
-  again. The case of an address's ASCII letters doesn't matter.
+- A mailed code works once, within an hour. A token lasts 30 days by the database's clock, or until
+  its address is confirmed again. The case of an address's ASCII letters doesn't matter.
 - An applicant can apply 100 times in 30 days.
 - A callsign has 3 to 16 letters, digits, slashes or hyphens, and is kept in capitals. It isn't
   checked against a licence, and needn't be unique.

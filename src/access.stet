@@ -5,6 +5,7 @@ import error
 import sql { Row }
 import server/auth
 import server/config
+import server/db
 import server/http { MaybeStaff, SignedIn }
 import server/row_ids
 import server/tables
@@ -17,8 +18,6 @@ import ./spacing { Assignment, State }
 // In order of rank, since the library knows a role by its number.
 pub type Role = applicant | coordinator
 
-data TokenOwner is Row { id: Int, token_expires_at: Moment }
-
 // A coordinator's token is a setting. An applicant's is stored, as its hash.
 pub fn sign_in(request: http.SignInRequest, coordinators: config.Tokens) -> auth.SignIn<Text> {
   proof = auth.verify_token(request.bearer(), coordinators)
@@ -30,9 +29,9 @@ pub fn sign_in(request: http.SignInRequest, coordinators: config.Tokens) -> auth
   }
 
   auth.by_hash(request.bearer(), hash => {
-    owner = Applicants.whole().find_by_token<TokenOwner>("token_hash", hash) else return :unknown
-    if owner.token_expires_at <= Clock.now() { return :unknown }
-    :found("{owner.id}", Int(Role.applicant))
+    signed_in = all_applicants().read_only().where("token_expires_at > now()")
+    id = db.one<Int>("select id from {signed_in} where token_hash = {hash}") else return :unknown
+    :found("{id}", Int(Role.applicant))
   })
 }
 
@@ -89,7 +88,7 @@ pub fn own_account(applicant: Applicant) -> sql.Writable<Applicants> {
   Applicants.writable(applicant.user.caller.owner())
 }
 
-// Everyone's, since whoever is confirming an address isn't signed in yet. package.stet lets only
+// Everyone's, for a caller who isn't signed in yet. package.stet lets no other module but
 // applicants.stet call this.
 pub fn all_applicants() -> sql.Writable<Applicants, sql.Everyone> { Applicants.whole().shared() }
 

@@ -61,6 +61,26 @@ test "a token ends when its account says, even on a server whose clock is wrong"
   })
 }
 
+test "a code lasts an hour, even on a server whose clock is wrong" {
+  with_clock_ahead(each(10m, -10m), () => {
+    (anns, bos) = (mailed_code("ann@example.com"), mailed_code("bo@example.com"))
+    move_clock(59m)
+    expect confirm("ann@example.com", anns).status() == 201
+    move_clock(2m)
+    expect confirm("bo@example.com", bos).status() == 403
+  })
+}
+
+test "a token isn't called wrong when the database is down" {
+  with_server(() => {
+    ann = applicant("ann")
+    set_peer("sql", :down)
+    expect ann.get("/me").status() == 503
+    set_peer("sql", :ok)
+    expect becomes_true(1m, () => ann.get("/me").status() == 200)
+  })
+}
+
 test "a coordinator isn't taken for an applicant" {
   with_server(() => {
     _ = applicant("ann")
