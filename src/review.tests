@@ -155,6 +155,19 @@ test "an assignment lapses unless it's renewed, and its pair can then be given t
   })
 }
 
+test "renewing again and again stores nothing more" {
+  with_server(() => {
+    ann = applicant("ann")
+    id = submit(ann)
+    expect act(coordinator(), id, "approve").status() == 200
+    for key in 0..20 {
+      expect act(ann.with_header("idempotency-key", "{key}"), id, "renew").status() == 200
+    }
+
+    expect test_db.rows("select key from acted_once").size <= 1
+  })
+}
+
 test "a withdrawal frees the pair, and is final" {
   with_server(() => {
     ann = applicant("ann")
