@@ -60,7 +60,8 @@ A coordinator decides, and the repeater is then in the directory:
 fit, they answer 409 with the code `blocked` and a list of `blockers`.
 
 A list has up to `limit` (100) `items`. If it has a `next`, pass that as `after` for the next page.
-An application or a decision can be retried safely under an `Idempotency-Key` header.
+An application or a decision can be retried safely under an `Idempotency-Key` header. A renewal
+needs none, and ignores one: a retry just renews again, and terms don't add up.
 
 ## What's proved
 

@@ -18,7 +18,10 @@ pub fn add_routes(edit router: http.Router<Text>) {
   router.change("POST /applications/:id/propose", propose)
   router.change("POST /applications/:id/approve", approve)
   router.change("POST /applications/:id/reject", reject)
-  router.change("POST /applications/:id/renew", renew)
+
+  // A holder can renew any number of times, so storing each reply would let them fill the database.
+  // A retry just renews again, and terms don't add up.
+  router.change("POST /applications/:id/renew", renew, key: :ignored)
   router.change("POST /applications/:id/withdraw", withdraw)
 }
 

@@ -155,7 +155,7 @@ test "an assignment lapses unless it's renewed, and its pair can then be given t
   })
 }
 
-test "renewing again and again stores nothing more" {
+test "renewing again and again stores no replies, and gives just one term" {
   with_server(() => {
     ann = applicant("ann")
     id = submit(ann)
@@ -164,7 +164,20 @@ test "renewing again and again stores nothing more" {
       expect act(ann.with_header("idempotency-key", "{key}"), id, "renew").status() == 200
     }
 
-    expect test_db.rows("select key from acted_once").size <= 1
+    expect test_db.rows("select key from acted_once").is_empty()
+    expect ann.get("/applications/{id}").text_at("expires_at").starts_with("2028-02-29T09:")
+  })
+}
+
+test "a renewal can be retried if its reply is lost" {
+  set_time_limit(120s)
+  with_server(() => {
+    ann = applicant("ann")
+    (id, retrying) = (submit(ann), ann.with_header("idempotency-key", "k"))
+    expect act(coordinator(), id, "approve").status() == 200
+    move_clock(day * 10)
+    _ = simulate(only: [:lost_reply], () => act(retrying, id, "renew"))
+    expect act(retrying, id, "renew").text_at("expires_at").starts_with("2028-03-10T09:")
   })
 }
 
