@@ -89,23 +89,26 @@ The claims about a decision cover the calls that finish, so they don't rule out 
 - A queued application can be rejected exactly when no channel fits.
 
 **Terms**
-- A proposal is pending, with no term. An approval is active, for 365 days.
-- An active assignment can be renewed until its term ends, for 365 days from then, and not after.
+- A proposal is pending, with no term. An approval is active, for 365 days. Only a queued or
+  pending application can be proposed or approved.
+- An active assignment can be renewed until its term ends, and not after. It then lasts 365 days
+  from the renewal.
 - A decision changes nobody else's assignment, except to lapse one that has expired. Unless it's
   withdrawn, an approved assignment never moves or has its term cut.
-- Anything that's queued, pending or active can be withdrawn, which frees its pair. A lapse, a
-  rejection or a withdrawal is final.
+- Anything that's queued, pending or active can be withdrawn, which frees its pair. No decision
+  that begins after a lapse, a rejection or a withdrawal can undo it.
 
 **Who decides**
 - Only a caller who is signed in as a coordinator can propose, approve or reject. Every decision is
   on an application that was looked up for its caller, at that application's band and site.
+- A renewal or a withdrawal gives nobody a pair, and makes nothing active that wasn't.
 - Confirming an address succeeds only if the check of its code has passed.
 
 The proofs stop at the database, since they can't see what a statement does. So they take on trust
 that a band is loaded and saved whole under its lock, that a lookup finds only what its caller may
-see, and that applying and confirming write no assignment or outcome. They also stop short of
-sign-in, of which action and time each route passes to a decision, and of the JSON and CSV that are
-sent. All of those are only tested.
+see, and that applying and confirming write no assignment or outcome. They also stop short of sign-
+in, of which address a token is saved for, of which action and time each route passes to a decision,
+and of the JSON and CSV that are sent. All of those are only tested.
 
 ## What's checked at run time
 

@@ -40,7 +40,7 @@ Confirmations is http.Limit { rate = rate.Rate { name: "confirmations", n: 600, 
 
 // The address's last token stops working.
 fn confirm_address(_: Anyone<Confirmations>, edit tx: Tx, given: Confirmation) -> http.Response {
-  // A failure is rolled back, so nobody is added or given a token unless their code was accepted.
+  // A failure is rolled back, so nothing is saved unless the code was accepted for that address.
   claim if succeeds { email_codes.use_up(_, given.email, given.code, _) returned _ }
 
   email_codes.use_up(edit tx, given.email, given.code, codes)

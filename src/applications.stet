@@ -49,6 +49,10 @@ pub data Application is Json, Row {
 pub Application is row_ids.Searchable { skip blockers }
 
 pub fn Application.candidate(self) -> Candidate {
+  // review.decide's claim calls this too, so a slip here wouldn't show there.
+  claim result.id == @id.value and result.position == geography.position_of(@latitude, @longitude)
+  claim result.callsign == @callsign and result.preferred_channel == @preferred_channel
+
   Candidate {
     id: @id.value,
     callsign: @callsign,

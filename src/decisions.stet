@@ -71,6 +71,9 @@ pub fn Docket.apply(edit self, band: Band, candidate: Candidate, action: Action,
       and if wanted is some(channel) { own.pair.channel == channel }
   }
 
+  // Only a queued or pending application is given a pair, so a second approval can't add a term.
+  claim if succeeds and action is :propose(_) | :approve(_) { is_undecided(old self, candidate.id) }
+
   // Nobody is moved off the pair that they were proposed, unless a coordinator names another.
   claim if action is :propose(none) | :approve(none)
       and is_undecided(old self, candidate.id)

@@ -14,6 +14,7 @@ pub fn record(edit tx: Tx, band: Band, candidate: Candidate, action: Action) {
   // All that's saved is what the last closure below leaves, so its claims cover every route.
   claim never uses Db.write except [db_group.update_several]
   claim db_group.update_several.calls.size <= 1
+  claim if succeeds { db_group.update_several returned _ }
 
   now = database_time(edit tx)
   _ = db_group.update_several(
@@ -57,6 +58,19 @@ pub fn record(edit tx: Tx, band: Band, candidate: Candidate, action: Action) {
       claim if succeeds and docket.ruling.outcome == :rejected {
         not docket.ruling.named().is_empty()
       }
+
+      // An applicant may renew or withdraw, and neither gives anyone a pair or an approval.
+      claim every id: Int {
+        if succeeds and action is :renew | :withdraw and docket.assignments.get(id) is some(after) {
+          (old docket.assignments).get(id) is some(before)
+            and after.pair == before.pair
+            and (after.state == before.state or after.state == :lapsed)
+        }
+      }
+
+      // Docket.apply's claims are about the decision that was asked for.
+      claim if succeeds { Docket.apply(_, band, candidate, action, now) returned _ }
+      claim Docket.apply.calls.size <= 1
 
       docket.apply(band, candidate, action, now)
     },
