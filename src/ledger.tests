@@ -152,3 +152,30 @@ test "of two approvals for neighbours, exactly one gets the spot, wherever they 
     expect winners.size == 2
   })
 }
+
+test "a withdrawal leaves no pair held, wherever it overlaps a decision on the same application" {
+  set_time_limit(120s)
+  with_server(() => {
+    ann = applicant("ann")
+    (action, is_withdrawal_slow) = (each("propose", "approve", "renew"), each(true, false))
+    var statuses = Set<Int>()
+    for trips in 0..most_trips {
+      id = submit(ann, round_body(trips))
+      if action == "renew" { expect act(coordinator(), id, "approve").status() == 200 }
+      (withdrawal, decision) = if is_withdrawal_slow {
+        interrupt(trips, () => act(ann, id, "withdraw"), () => act(coordinator(), id, action))
+      } else {
+        (slow, fast) =
+          interrupt(trips, () => act(coordinator(), id, action), () => act(ann, id, "withdraw"))
+        (fast, slow)
+      }
+
+      statuses.add(decision.status())
+      expect decision.status() == 200 or decision.text_at("code") == "already_decided"
+      expect withdrawal.status() == 200 and status_of(id) == "withdrawn"
+      expect test_db.rows("select id from assignment").is_empty()
+    }
+
+    expect statuses.size == 2
+  })
+}
