@@ -15,9 +15,15 @@
 - **Who may download the full table?** It has exact sites and pending assignments, so only this
   club's coordinators may, and they pass it on. The public directory has the town but not the site.
 - **Is a blocker's distance too much to tell?** It's given to 100 m, even of a pending repeater. So
-  someone who has three applications rejected near one can work out where it is.
+  someone who has three applications rejected near one can work out where it is, to about 40 m,
+  though the directory hides sites. The alternative is to show distances only to coordinators.
 - **May the number of applications be public?** They're numbered in order, so the gaps between ids
-  count the unpublished ones. They tell nothing else about them.
+  count the unpublished ones. They tell nothing else about them. The alternative is random ids.
+- **Should anything limit how many applicants one person can be?** The quota is for each address,
+  and ann+1@ and ann+2@ are two. So one mailbox can bury the queue, which a coordinator can only
+  clear by withdrawing applications one at a time. The alternative is a way to bar an applicant.
+- **Should the club have a record of who decided what?** None is kept. The log has the coordinator
+  and the action, but not the application, and a withdrawal doesn't say whose choice it was.
 - **Is "their address" an email address?** It's taken to be. No postal address is asked for.
 
 ## Rules that must always hold
@@ -35,6 +41,8 @@
 ## Other rules
 - A mailed code works once, within an hour. A token lasts 30 days by the database's clock, or until
   its address is confirmed again. The case of an address's ASCII letters doesn't matter.
+- One IP address can ask for 600 codes an hour, and try as many. An address is mailed 5 an hour, and
+  further requests for it succeed and send nothing. Each copy of the server counts for itself.
 - An applicant can apply 100 times in 30 days.
 - A callsign has 3 to 16 letters, digits, slashes or hyphens, and is kept in capitals. It isn't
   checked against a licence, and needn't be unique.
@@ -47,11 +55,13 @@
 - A queued application holds no channel, even its preferred one. A pending one holds its pair until
   it's approved, proposed another or withdrawn, however long that takes.
 - The service suggests the pair that an application already holds, or else its preferred one, or
-  else the lowest that fits.
-- A blocker is shown with its id, callsign, channel, output frequency and distance, even if it's only
-  pending, and with nothing else. A rejection keeps its blockers as they were then.
+  else the lowest that fits. It lists the channels that suit a site even if its application has
+  ended.
+- A blocker is shown with its id, callsign, channel, output frequency and distance, even if it's
+  only pending, and with nothing else. A rejection keeps its blockers as they were then.
 - A term ends by the database's clock. A renewal that's begun in time may be saved just after that,
-  unless another decision on its band is saved first.
+  unless another decision on its band is saved first. Until it's saved, the assignment is shown as
+  lapsed.
 - There's no grace period, so the holder of a lapsed assignment has to apply again. A lapsed one
   stays in the directory, and a withdrawn one leaves it.
 - Only codes are mailed. An applicant looks up a decision or an expiry for themselves.

@@ -19,6 +19,7 @@ Any number of copies can share one.
 | `SMTP`, `SMTP_LOGIN` | The mail relay's `HOST:PORT`, and `user:password@HOST` if it needs a login. `SMTP=log` prints mail, for trying it out |
 | `MAIL_FROM` | The address that codes are mailed from |
 | `HOST`, `PORT`, `HOSTS` | Where it listens (127.0.0.1:8080), and the names that it answers to |
+| `STET_BEHIND_PROXY` | Set it to `https` behind the proxy that provides TLS. Otherwise all callers count as one client, and a stranger can use up everyone's hourly allowance for confirming addresses |
 
 An applicant confirms their address, with the code from the mail, and applies:
 
@@ -119,15 +120,18 @@ Before each save, the server also checks the assignment that's being decided aga
 
 ## What's only tested
 
-- **Taking turns.** Two approvals, a renewal against a neighbour's approval as the term ends, and a
-  rejection against its blocker's withdrawal are each tried with one stopped at every point in its
-  transaction. An approval against its own withdrawal is simulated, and two real servers are raced.
+- **Taking turns.** Two approvals, a renewal against a neighbour's approval as the term ends, a
+  rejection against its blocker's withdrawal, and a proposal, approval or renewal against its own
+  withdrawal are each tried with one stopped at every point in its transaction. Two real servers are
+  raced too.
 - **Expiry in replies.** They agree with decisions on when a term ends, even if a server's clock is
   wrong.
 - **Privacy.** No reply to the public or to another applicant depends on a site, an antenna, an
   address or an unpublished application, apart from what NOTES.md says of blockers and of ids. The
   channels that coordinators assign do depend on nearby sites. How long a reply takes isn't tested.
 - **The replies, the directory and the download,** by examples and against a plain list of repeaters.
+- **Storage.** Repeating a write adds no rows to the database once its limit is reached, and a
+  renewal adds none at all.
 - Working out a position from its latitude and longitude, mailed codes, tokens, and who may read
   what.
 
