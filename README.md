@@ -2,7 +2,7 @@
 
 An HTTP service on Postgres, with which a radio club assigns repeater frequency pairs. Repeaters on
 one channel are kept more than 120 km apart, and those on adjacent channels more than 40 km.
-NOTES.md has the open questions, and the smaller rules.
+NOTES.md has the rules that must always hold, and the smaller ones.
 
 ## Running it
 
