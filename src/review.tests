@@ -132,6 +132,37 @@ test "an application can be rejected only when no channel fits, and is told who 
   })
 }
 
+test "only coordinators see how far away a blocker is, even if it's the applicant's own" {
+  with_server(() => {
+    (ann, pat) = (applicant("ann"), coordinator())
+    refused = if each(true, false) { ann } else { applicant("bo") }
+    pending = submit(ann, application_body(band: "10m", callsign: "W1AA"))
+    active = submit(ann, application_body(band: "10m", callsign: "W1AB"))
+    expect act(pat, pending, "propose", channel: 1).status() == 200
+    expect act(pat, active, "approve", channel: 3).status() == 200
+
+    first = `{"id":1,"callsign":"W1AA","channel":1,"output_khz":29620}`
+    second = `{"id":2,"callsign":"W1AB","channel":3,"output_khz":29660}`
+    without_distances = "[{first},{second}]"
+    with_distances = without_distances.replace(`}`, `,"distance_km":11.1}`)
+
+    id = submit(refused, application_body(latitude: 41.1, band: "10m"))
+    expect act(coordinator("sam"), id, "reject").json_at("blockers") == with_distances
+    for are_withdrawn in [false, true] {
+      if are_withdrawn {
+        expect act(pat, pending, "withdraw").status() == 200
+        expect act(ann, active, "withdraw").status() == 200
+      }
+
+      for (client, blockers) in [(pat, with_distances), (refused, without_distances)] {
+        expect client.get("/applications/{id}").json_at("blockers") == blockers
+        listed = client.get("/applications")
+        expect listed.json_at("items.{listed.int_at("items.size") - 1}.blockers") == blockers
+      }
+    }
+  })
+}
+
 test "an assignment lapses unless it's renewed, and its pair can then be given to another" {
   with_server(() => {
     ann = applicant("ann")

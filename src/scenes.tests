@@ -14,8 +14,8 @@ pub fn settings() -> List<Text> {
   [
     "SMTP={mail_relay_address("smtp")}",
     "MAIL_FROM=club@example.org",
-    // The second name is also the first applicant's id.
-    "COORDINATOR_TOKENS=pat:a-token-for-tests-pat,1:a-token-for-tests-1",
+    // The last name is also the first applicant's id.
+    "COORDINATOR_TOKENS=pat:a-token-for-tests-pat,sam:a-token-for-tests-sam,1:a-token-for-tests-1",
   ]
 }
 
