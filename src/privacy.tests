@@ -113,23 +113,24 @@ test "a listing gives away neither its site, its antenna nor its holder's addres
   })
 }
 
-test "a rejection tells no more of a pending blocker than its id, callsign, channel and distance" {
+// One secret site is nearer to the rejected one than Bo's own repeater is, and the other is
+// farther, so an order by distance would show too.
+test "a rejection tells no more of where its blocker is than the directory does" {
   set_time_limit(5m)
+  action = each("propose", "approve")
   two_worlds.run(with_server, worlds => {
     (ann, cy, bo) = (applicant("ann"), applicant("cy"), applicant("bo"))
-    _ = decided(bo, on_10m(41.0), "approve", 1)
+    _ = decided(bo, on_10m(41.1), "approve", 1)
 
-    // The two sites are as far to the west of Bo's as to the east.
+    unless_published = if action == "approve" { "York" } else { "Hidden" }
     _ = worlds.secretly_either(
       owner: ann,
       outsiders: [bo, anonymous()],
-      () => decided(ann, moved(on_10m(41.0, "K1BBB", "Hidden"), "-72.1", 5), "propose", 3),
-      () => decided(cy, moved(on_10m(41.0, "K1BBB", "York"), "-71.9", 900), "propose", 3),
+      () => decided(ann, moved(on_10m(41.01, "K1BBB", unless_published), "-72.05", 5), action, 3),
+      () => decided(cy, moved(on_10m(40.8, "K1BBB", "York"), "-71.7", 900), action, 3),
     )
 
-    id = decided(bo, on_10m(41.0), "reject").int_at("id")
-    expect bo.get("/applications/{id}").json_at("blockers.1")
-      == `{"id":2,"callsign":"K1BBB","channel":3,"output_khz":29660,"distance_km":8.4}`
+    expect decided(bo, on_10m(41.0), "reject").int_at("blockers.size") == 2
     worlds.also_get(searches)
   })
 }
