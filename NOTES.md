@@ -14,7 +14,9 @@ None.
 6. No application enters the queue unless its applicant has confirmed their address.
 7. The public sees only published assignments, and no other applicant can read or change my
    application.
-8. Every proposal, approval, rejection and withdrawal is saved together with the name of whoever
+8. No reply to another applicant tells them more of where my repeater is than its published town,
+   and that it blocks them.
+9. Every proposal, approval, rejection and withdrawal is saved together with the name of whoever
    really made it, even when two people act at once.
 
 ## Other rules
@@ -46,8 +48,9 @@ None.
 - An application shows who last proposed, approved or rejected it, who withdrew it, and when. A
   renewal, a lapse or a withdrawal leaves its last decision as it was. A refused request, or a repeat
   that's answered under its `Idempotency-Key`, changes neither.
-- A blocker is shown with its id, callsign, channel, output frequency and distance, even if it's
-  only pending, and with nothing else. A rejection keeps its blockers as they were then.
+- A blocker is shown with its id, callsign, channel and output frequency, even if it's only pending.
+  Only coordinators see its distance too, even if it's the applicant's own. A rejection keeps its
+  blockers as they were then.
 - A term is 365 days from an approval or the last renewal, and ends by the database's clock. A
   renewal that's begun in time may be saved just after that, unless another decision on its band is
   saved first. Until it's saved, the assignment is shown as lapsed.

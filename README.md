@@ -58,7 +58,8 @@ A coordinator decides, and the repeater is then in the directory:
 | | `GET /assignments.csv` | The full table, with sites and pending assignments |
 
 `propose` and `approve` take `{"channel": 23}`, or `{}` to let the service choose. If that can't
-fit, they answer 409 with the code `blocked` and a list of `blockers`.
+fit, they answer 409 with the code `blocked` and a list of `blockers`. Only coordinators see a
+blocker's `distance_km`.
 
 A list has up to `limit` (100) `items`. If it has a `next`, pass that as `after` for the next page.
 An application or a decision can be retried safely under an `Idempotency-Key` header. A renewal
@@ -87,6 +88,9 @@ The claims about a decision cover the calls that finish, so they don't rule out 
   each that's in the way just once, and no others.
 - A blocker has that repeater's id, callsign, channel and output, its distance to the nearest 100 m,
   and nothing else.
+- An application that's looked up or listed for an applicant has none of its blockers' distances.
+  Taking those out drops no blocker, and changes nothing else about one. Only a coordinator is
+  answered `blocked`.
 - A queued application can be rejected exactly when no channel fits.
 
 **Terms**

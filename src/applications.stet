@@ -9,10 +9,9 @@ import server/owned
 import server/row
 import server/row_ids { Id }
 import server/verbs { Verbs }
-import ./access { Applicant, Applications }
+import ./access { Applicant, Applications, Coordinator }
 import ./band_plan { Band }
-import ./decisions { Blockers }
-import ./geography { Latitude, Longitude }
+import ./geography { Latitude, Longitude, RoundedKm }
 import ./spacing { Candidate }
 
 const max_applications_in_30_days = 100
@@ -25,6 +24,19 @@ pub fn add_routes(edit router: http.Router<Text>) {
 
 pub type Status = queued | pending | active | lapsed | rejected | withdrawn
 pub Status is Json, Row
+
+// What a reply has of a blocker that a rejection saved. Only a coordinator's has the distance.
+pub data ShownBlocker {
+  id: Int,
+  callsign: Text,
+  channel: Int,
+  output_khz: Int,
+  distance_km: RoundedKm?,
+}
+
+pub ShownBlocker is Json { is_saved = true }
+pub type ShownBlockers = distinct List<ShownBlocker>
+pub ShownBlockers is Json { is_saved = true }
 
 pub data Application is Json, Row {
   id: Id<Applications>,
@@ -42,7 +54,7 @@ pub data Application is Json, Row {
   output_khz: Int?,
   input_khz: Int?,
   expires_at: Moment?,
-  blockers: json.AsText<Blockers>,  // empty unless it was rejected
+  blockers: json.AsText<ShownBlockers>,  // empty unless it was rejected
 }
 
 // The blockers are stored in the application's own row.
@@ -61,8 +73,30 @@ pub fn Application.candidate(self) -> Candidate {
   }
 }
 
-// The applications that this caller may see, with all that's known of each.
-pub fn visible_to(user: MaybeStaff<Text>) -> sql.Rows<Application> {
+// A few distances from known sites would locate a repeater, which may be at someone's home.
+fn Application.redact_for(edit self, user: MaybeStaff<Text>) {
+  claim if user.staff is none { has_no_distances(self) } else { identical(self, old self) }
+
+  // Every blocker is still named.
+  claim @blockers.value.value.size == (old @blockers).value.value.size
+  claim every i, was in (old @blockers).value.value {
+    ShownBlocker { ..@blockers.value.value[i], distance_km: was.distance_km } == was
+  }
+
+  if user.staff is not none { return }
+  for edit blocker in @blockers.value.value { blocker.distance_km = none }
+}
+
+// The pattern has every field, so a new one won't compile until it's been considered here.
+spec fn has_no_distances(application: Application) -> Bool {
+  every blocker in application.blockers.value.value {
+    blocker is ShownBlocker { id: _, callsign: _, channel: _, output_khz: _, distance_km: none }
+  }
+}
+
+// The applications that this caller may see, with all that's known of each. It's private, since
+// they have to be redacted before an applicant is sent them.
+fn visible_to(user: MaybeStaff<Text>) -> sql.Rows<Application> {
   """
     select application.*, applicant.email, channel, output_khz, input_khz, expires_at,
       coalesce(outcome, assignment.state, 'queued') as status
@@ -74,13 +108,29 @@ pub fn visible_to(user: MaybeStaff<Text>) -> sql.Rows<Application> {
 
 // Someone else's application gets 404, as if it didn't exist.
 pub fn show(user: MaybeStaff<Text>, edit tx: Tx, id: Int) -> Application {
-  error.found(tx.one<Application>("select * from {visible_to(user)} where id = {id}"))
+  claim if succeeds and user.staff is none { has_no_distances(result) }
+
+  var found = error.found(tx.one<Application>("select * from {visible_to(user)} where id = {id}"))
+  found.redact_for(user)
+  found
 }
 
 pub type Paging = owned.Wanted<100>
 
 fn list(user: MaybeStaff<Text>, paging: Paging) -> Page<Application> {
-  db.page<Application>(visible_to(user), "id", paging.page())
+  claim if succeeds and user.staff is none {
+    every application in result.items { has_no_distances(application) }
+  }
+
+  var page = db.page<Application>(visible_to(user), "id", paging.page())
+  for edit application in page.items { application.redact_for(user) }
+  page
+}
+
+// Oldest first.
+pub fn list_queue(coordinator: Coordinator, paging: Paging) -> Page<Application> {
+  waiting = visible_to(coordinator.user).where("status in ('queued', 'pending')")
+  db.page<Application>(waiting, "id", paging.page())
 }
 
 fn is_callsign(text: Str) -> Bool {

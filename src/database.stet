@@ -113,5 +113,7 @@ pub Migrations is db.Schema {
     // This changes nothing, but has that rule check the rows that were saved before it.
     db.step("check_saved_distances", "update assignment set state = state where state <> 'lapsed'")
       .ignorable(),
+    // An older build would show applicants their blockers' distances again, so it must not start.
+    db.step("hide_blocker_distances", "select 1 as hide_blocker_distances").block_rollback(),
   ]
 }

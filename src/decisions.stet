@@ -162,6 +162,9 @@ pub fn Docket.apply(edit self, band: Band, candidate: Candidate, action: Action,
     }
   }
 
+  // Only a proposal or an approval can be blocked.
+  claim if fails Blocked { .. } { action is :propose(_) | :approve(_) }
+
   // A proposal that can't fit names a blocker, and lists those of the channel that it was for.
   claim if fails Blocked { blockers } {
     not blockers.is_empty()

@@ -6,7 +6,7 @@ import server/db_group
 import server/row
 import ./access { CurrentAssignment }
 import ./band_plan { Band }
-import ./decisions { Action, Docket }
+import ./decisions { Action, Blocked, Docket }
 import ./spacing { Assignment, Assignments, Candidate }
 
 // The caller has to have checked that this user may take this action.
@@ -15,6 +15,8 @@ pub fn record(edit tx: Tx, band: Band, candidate: Candidate, action: Action) {
   claim never uses Db.write except [db_group.update_several]
   claim db_group.update_several.calls.size <= 1
   claim if succeeds { db_group.update_several returned _ }
+
+  claim if fails Blocked { .. } { action is :propose(_) | :approve(_) }
 
   now = database_time(edit tx)
   _ = db_group.update_several(

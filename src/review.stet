@@ -1,19 +1,19 @@
 // The routes with which coordinators review the queue and decide each application, and with which
 // its applicant renews or withdraws it.
 import json { Json }
-import server/db { Page, Tx }
+import server/db { Tx }
 import server/http { MaybeStaff }
 import server/row_ids
 import server/verbs { Verbs }
 import ./access { Coordinator }
-import ./applications { Application, Paging }
+import ./applications { Application }
 import ./band_plan { Pair }
 import ./decisions { Action, Blocked }
 import ./ledger
 import ./spacing { Blocker }
 
 pub fn add_routes(edit router: http.Router<Text>) {
-  router.read("GET /queue", list_queue)
+  router.read("GET /queue", applications.list_queue)
   router.query("GET /applications/:id/channels", survey_channels)
   router.change("POST /applications/:id/propose", propose)
   router.change("POST /applications/:id/approve", approve)
@@ -23,12 +23,6 @@ pub fn add_routes(edit router: http.Router<Text>) {
   // A retry just renews again, and terms don't add up.
   router.change("POST /applications/:id/renew", renew, key: :ignored)
   router.change("POST /applications/:id/withdraw", withdraw)
-}
-
-// Oldest first.
-fn list_queue(coordinator: Coordinator, paging: Paging) -> Page<Application> {
-  waiting = applications.visible_to(coordinator.user).where("status in ('queued', 'pending')")
-  db.page<Application>(waiting, "id", paging.page())
 }
 
 data Survey { suggested: Pair?, free: List<Pair>, blocked: List<BlockedChannel> }
@@ -85,6 +79,9 @@ fn withdraw(user: MaybeStaff<Text>, edit tx: Tx, id: Int) -> Decision {
 fn decide(user: MaybeStaff<Text>, edit tx: Tx, id: Int, action: Action) -> Decision {
   // An applicant can only renew or withdraw.
   proved require user.staff is not none or action is :renew | :withdraw
+
+  // A refusal has its blockers' distances, so only a coordinator gets one.
+  claim if succeeds and result is :blocked(_) { user.staff is not none }
 
   // The decision is on an application that was looked up for this user, at its own band and site.
   claim before applications.show(asker, _, asked_id) { identical(asker, user) and asked_id == id }

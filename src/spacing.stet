@@ -120,7 +120,8 @@ fn free_pair(band: Band, assignments: Assignments, candidate: Candidate, channel
   if fits(assignments, candidate.id, pair.channel, candidate.position) { pair } else { none }
 }
 
-// A repeater that's in the way, as it was when it was checked. Rejections store these.
+// A repeater that's in the way, as it was when it was checked. Rejections store these. The distance
+// is only for coordinators, so an applicant is sent an applications.ShownBlocker.
 pub data Blocker { id: Int, callsign: Text, channel: Int, output_khz: Int, distance_km: RoundedKm }
 pub Blocker is Json { is_saved = true }
 
@@ -185,7 +186,7 @@ pub spec fn are_the_blockers(
     }
 }
 
-// This is all that an applicant is told of someone else's repeater. The pattern has every field, so
+// This is all that a blocker says of someone else's repeater. The pattern has every field, so
 // a new one won't compile until it's listed here.
 spec fn describes(blocker: Blocker, other: Assignment, site: Position) -> Bool {
   Blocker { id: _, callsign, channel, output_khz, distance_km } = blocker
