@@ -1,11 +1,11 @@
 import error
 import sql
-import server/scenarios
+import server/scenarios { anonymous }
 import server/test_db
 import ./band_plan { Band, Pair }
 import ./spacing { State }
 import ./main
-import ./scenes { applicant, submit, with_server }
+import ./scenes { act, applicant, coordinator, submit, with_server }
 
 with scenarios
 
@@ -134,7 +134,41 @@ test "the spacing rules can be added to a database only if its assignments keep 
   } else {
     inserts: [Sql] = [too_close, "update assignment set y_cm = id"]
     test_db.run(main.main, steps, settings: settings, inserts: inserts, () => {
-      expect scenes.coordinator().get("/queue").int_at("items.size") == 2
+      expect coordinator().get("/queue").int_at("items.size") == 2
     })
   }
+}
+
+// What the last release saved for an active repeater, a rejection that it blocked, and a queued
+// application whose town is invisible.
+const saved_earlier: Sql = """
+  insert into applicant (email, token_hash, token_expires_at) values ('ann@example.com', '', now());
+  insert into application (applicant_id, callsign, town, town_key, latitude, longitude,
+      antenna_height_m, band, outcome, blockers)
+    values
+      (1, 'W1AA', 'Montréal', 'montréal', 41, -72, 30, '10m', null, '[]'),
+      (1, 'W1AB', 'York', 'york', 41.1, -72, 30, '10m', 'rejected', jsonb_build_array(
+        jsonb_build_object(
+          'id', 1, 'callsign', 'W1AA', 'channel', 1, 'output_khz', 29620, 'distance_km', 11.1))),
+      (1, 'W1AC', chr(8203), chr(8203), 41, -72, 30, '10m', null, '[]');
+  insert into assignment
+    values (1, '10m', 'W1AA', 0, 0, 0, 1, 29620, 29520, 'active', now() + interval '300 days')
+  """
+
+test "what an earlier release saved can be searched, read and decided" {
+  (steps, settings) = (Migrations.steps[..14], scenes.settings())
+  test_db.run(main.main, steps, settings: settings, inserts: [saved_earlier], () => {
+    (ann, pat) = (applicant("ann"), coordinator())
+    found = anonymous().get("/directory?town=montreal")
+    expect found.int_at("items.size") == 1 and found.text_at("items.0.town") == "Montréal"
+
+    blockers = `[{"id":1,"callsign":"W1AA","channel":1,"output_khz":29620}]`
+    expect ann.get("/applications/2").json_at("blockers") == blockers
+    expect pat.get("/applications/2").json_at("blockers")
+      == blockers.replace(`}`, `,"distance_km":11.1}`)
+
+    expect pat.get("/queue").text_at("items.0.town") == "\u{200b}"
+    action = each("propose", "approve", "withdraw")
+    expect act(pat, 3, action).status() == 200
+  })
 }

@@ -58,6 +58,43 @@ test "the directory can be searched by band, town and status" {
   })
 }
 
+fn towns_found(search: Str) -> List<Text> {
+  reply = anonymous().get("/directory?town={search.percent_encode()}")
+  List.filled_by(reply.int_at("items.size"), i => reply.text_at("items.{i}.town"))
+}
+
+// The directory lists them in this order, since each is given the next free channel.
+fn publish(towns: [Text]) {
+  ann = applicant("ann")
+  for town in towns {
+    expect act(coordinator(), submit(ann, application_body(town: town)), "approve").status() == 200
+  }
+}
+
+test "a town is found by its letters and digits, and shown as it was written" {
+  with_server(() => {
+    towns: List<Text> = ["İzmir", "Montréal", "St. John's", "Saint-Étienne", "Straße", "東京"]
+    publish(towns)
+    for (search, town) in [
+      ("izmir", "İzmir"),
+      ("montreal", "Montréal"),
+      ("MONTRÉAL", "Montréal"),
+      ("john’s", "St. John's"),
+      ("st johns", "St. John's"),
+      ("saint etienne", "Saint-Étienne"),
+      ("strasse", "Straße"),
+      ("京", "東京"),
+    ] {
+      expect towns_found(search) == [town]
+    }
+
+    expect towns_found("quebec").is_empty()
+    for search in ["%", "", "\u{200b}", "\u{3164}", "\u{301}", "™"] {
+      expect towns_found(search) == towns
+    }
+  })
+}
+
 // The rows of the download, beginning with its header.
 fn downloaded() -> List<List<Text>> {
   reply = coordinator().get("/assignments.csv")
