@@ -1,4 +1,5 @@
 import csv
+import sim
 import server/scenarios { anonymous, day, move_clock }
 import ./scenes { act, applicant, application_body, coordinator, submit, with_server }
 
@@ -91,6 +92,51 @@ test "a town is found by its letters and digits, and shown as it was written" {
     expect towns_found("quebec").is_empty()
     for search in ["%", "", "\u{200b}", "\u{3164}", "\u{301}", "™"] {
       expect towns_found(search) == towns
+    }
+  })
+}
+
+// Each row has ways to write one letter or digit.
+const spellings: List<List<Text>> = [
+  ["e", "E", "é", "É", "e\u{301}", "Ệ", "ｅ"],
+  ["i", "I", "İ", "ı", "î"],
+  ["σ", "Σ", "ς"],
+  ["ω", "Ώ", "ὦ"],
+  ["е", "Ё", "ё"],  // Cyrillic
+  ["ب", "بَ", "ﺑ"],
+  ["서", "\u{1109}\u{1165}"],
+  ["선"],  // Taken apart, this begins with the one above.
+  ["京"],
+  ["9", "９"],
+]
+
+const fillers: List<Text> = ["", " ", "-", "’", "'", "%", "_", "\u{a0}", "\u{200b}", "\u{3164}"]
+
+type Letter = Int where 0 <= it <= 9
+type Word = List<Letter> where 1 <= it.size <= 5
+type Words = List<Word> where 1 <= it.size <= 5
+
+// Chooses a spelling for each letter, and something that doesn't count to follow it.
+fn written(letters: [Letter]) -> Text {
+  letters.map(letter => sim.one_of(spellings[letter]) + sim.one_of(fillers)).join("")
+}
+
+fn has_part(word: [Letter], part: [Letter]) -> Bool {
+  any at in 0..word.size { word[at..].first_items(part.size) == part }
+}
+
+test "a search finds just the towns that have its letters, however either is written" (
+  words: Words,
+) {
+  set_time_limit(5m)
+  with_server(() => {
+    towns = words.map(word => "({written(word)})")
+    publish(towns)
+    for word in words {
+      start = Sim.below(word.size)
+      part = word[start..].first_items(1 + Sim.below(word.size))
+      having = List.filled_by(words.size, i => i).filter(i => has_part(words[i], part))
+      expect towns_found(written(part)) == having.map(i => copy towns[i])
     }
   })
 }
