@@ -7,7 +7,7 @@ NOTES.md has the rules that must always hold, and the smaller ones.
 ## Running it
 
 Build it with `stet build`. It needs a database on Postgres 14 or later, and makes its own tables.
-Any number of copies can share one.
+Any number of copies can share one. When you upgrade, stop the old copies first.
 
     export DATABASE_URL=postgres://club@localhost/repeaters
     export PAT=$(openssl rand -hex 16)
@@ -61,6 +61,15 @@ A coordinator decides, and the repeater is then in the directory:
 fit, they answer 409 with the code `blocked` and a list of `blockers`. Only coordinators see a
 blocker's `distance_km`.
 
+A search by `town` finds any part of a town. It compares only the letters and digits of both texts,
+in any script, ignoring case and accents, so a search that has none narrows nothing.
+- The stroke or hook of a letter such as ø, ł or đ counts as an accent, and ı, ß, æ and œ match i,
+  ss, ae and oe.
+- Every combining mark counts as an accent, including Japanese voicing marks and the vowel signs of
+  Hindi or Thai. So a search in those scripts can find more than was meant.
+- A word isn't respelled: `muenchen` doesn't find München, `th` doesn't find þ, and `moskva`
+  doesn't find Москва.
+
 A list has up to `limit` (100) `items`. If it has a `next`, pass that as `after` for the next page.
 An application or a decision can be retried safely under an `Idempotency-Key` header. A renewal
 needs none, and ignores one: a retry just renews again, and terms don't add up.
@@ -111,9 +120,10 @@ The claims about a decision cover the calls that finish, so they don't rule out 
 
 The proofs stop at the database, since they can't see what a statement does. So they take on trust
 that a band is loaded and saved whole under its lock, that a lookup finds only what its caller may
-see, and that applying and confirming write no assignment or outcome. They also stop short of sign-
-in, of which address a token is saved for, of which action and time each route passes to a decision,
-and of the JSON and CSV that are sent. All of those are only tested.
+see, and that applying, confirming and correcting the towns' search keys write no assignment or
+outcome. They also stop short of sign-in, of which address a token is saved for, of which action and
+time each route passes to a decision, and of the JSON and CSV that are sent. All of those are only
+tested.
 
 ## What's checked at run time
 
@@ -134,6 +144,8 @@ Before each save, the server also checks the assignment that's being decided aga
   address or an unpublished application, apart from what NOTES.md says of blockers and of ids. The
   channels that coordinators assign do depend on nearby sites. How long a reply takes isn't tested.
 - **The replies, the directory and the download,** by examples and against a plain list of repeaters.
+- **Town searches,** on drawn towns and spellings, and on towns that an earlier release saved. Each
+  start corrects the saved search keys of those.
 - **Storage.** Repeating a write adds no rows to the database once its limit is reached, and a
   renewal adds none at all.
 - Working out a position from its latitude and longitude, mailed codes, tokens, and who may read

@@ -96,6 +96,11 @@ pub fn own_applications(applicant: Applicant) -> sql.Writable<Applications> {
   Applications.writable(applicant.user.caller.owner())
 }
 
+// Everyone's that are in the directory, or may yet be. package.stet lets only towns.stet call this.
+pub fn publishable_applications() -> sql.Writable<Applications, sql.Everyone> {
+  Applications.whole().shared().where("outcome is null")
+}
+
 // Coordinators see everyone's, and an applicant only their own.
 pub fn visible_applications(user: MaybeStaff<Text>) -> sql.Rows<Applications> {
   if user.staff is some(staff) { return Applications.whole().for_staff(staff).read_only() }

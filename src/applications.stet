@@ -13,6 +13,7 @@ import ./access { Applicant, Applications, Coordinator }
 import ./band_plan { Band }
 import ./geography { Latitude, Longitude, RoundedKm }
 import ./spacing { Candidate }
+import ./towns
 
 const max_applications_in_30_days = 100
 
@@ -174,7 +175,7 @@ fn apply(applicant: Applicant, edit tx: Tx, new: NewApplication) -> Created<Appl
     insert into {own}
       (callsign, town, town_key, latitude, longitude, antenna_height_m, band, preferred_channel)
     values (
-      {new.callsign.upper_ascii()}, {town}, {unicode.name_key(town)}, {new.latitude},
+      {new.callsign.upper_ascii()}, {town}, {towns.search_key(town)}, {new.latitude},
       {new.longitude}, {new.antenna_height_m}, {new.band}, {new.preferred_channel})
     returning id
     """))

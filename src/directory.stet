@@ -4,7 +4,6 @@ import csv
 import filters { Filter }
 import json { Json }
 import sql { Row }
-import unicode
 import server/db { Page }
 import server/db_query { column }
 import server/http { Anyone }
@@ -13,6 +12,7 @@ import server/verbs { Verbs }
 import ./access { Coordinator }
 import ./applications { Paging }
 import ./band_plan { Band }
+import ./towns
 
 pub fn add_routes(edit router: http.Router<Text>) {
   router.read("GET /directory", search)
@@ -66,7 +66,7 @@ fn Search.filter(self) -> Filter {
   }
 
   if @town is some(town) {
-    terms.push(filters.compare("town_key", :contains, :text(unicode.name_key(town))))
+    terms.push(filters.compare("town_key", :contains, :text(towns.search_key(town))))
   }
 
   :all_of(terms)

@@ -18,9 +18,15 @@ import ./database
 import ./directory
 import ./ledger
 import ./review
+import ./towns
 
-// Only these functions write to the database. The last two don't touch an assignment or an outcome.
-claim never uses Db.write except [ledger.record, applications.apply, applicants.confirm_address]
+// Only these functions write to the database. Only the first touches an assignment or a ruling.
+claim never uses Db.write except [
+  ledger.record,
+  applications.apply,
+  applicants.confirm_address,
+  towns.refresh_keys,
+]
 
 // A band is only saved by ledger.record, and only for a user who may take that action.
 claim never uses db_group.update_several except [ledger.record]
@@ -60,6 +66,7 @@ pub fn serve(shows_band_plan: Bool) {
   // Transactions behave as if they ran one at a time, across all copies of the server.
   var opened = db.open_from_settings(db.all_serializable())
   opened.migrate<database.Migrations>()
+  with Db = opened { towns.refresh_keys() }
 
   cores.each(config.core_count(port), _ => {
     relay = open_relay()

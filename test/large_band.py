@@ -1,6 +1,7 @@
 #!/usr/bin/env python3
 """Every route works on a band with far more assignments than a region has."""
 import os, subprocess, time
+from concurrent.futures import ThreadPoolExecutor
 from harness import COORDINATORS, Server
 
 SITES = int(os.environ.get("SITES", 40))  # at most 90
@@ -25,6 +26,19 @@ def fill_band():
         analyze application, assignment""")
 
 
+def count_found(server, town):
+    path = f"/directory?town={town}"
+    pages = [server.expect(200, "GET", path)]
+    while after := pages[-1].get("next"):
+        pages.append(server.expect(200, "GET", f"{path}&after={after}"))
+    return sum(len(page["items"]) for page in pages)
+
+
+def count_on_new_copy(number):
+    with Server(number) as copy:
+        return count_found(copy, "eee")
+
+
 with Server(0) as server:
     def timed(status, method, path, *rest):
         began = time.monotonic()
@@ -34,6 +48,12 @@ with Server(0) as server:
 
     ann = server.confirm("ann@example.com")
     fill_band()
+
+    # The towns' keys have accents, as an earlier release's did. Copies that start together each
+    # find every town as soon as they serve.
+    with ThreadPoolExecutor(3) as pool:
+        assert list(pool.map(count_on_new_copy, [1, 2, 3])) == [SITES * len(CHANNELS)] * 3
+
     crowded = server.apply(ann, band="23cm", latitude=0, longitude=0)
     clear = server.apply(ann, band="23cm", latitude=45, longitude=0)
 

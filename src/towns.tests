@@ -1,0 +1,32 @@
+test "a key keeps the letters and digits of any script" {
+  for (town, key) in [
+    ("Łódź", "lodz"),
+    ("Tromsø", "tromso"),
+    ("Ærøskøbing", "aeroskobing"),
+    ("DIYARBAKIR Diyarbakır", "diyarbakirdiyarbakir"),
+    ("Hawaiʻi", "hawaii"),
+    ("29 Palms™", "29palms"),
+    ("Pio Ⅻ", "pioxii"),
+    ("Йошкар-Ола", "иошкарола"),
+    ("Θρᾴκη", "θρακη"),
+    ("ｶﾞ が", "カか"),
+    ("서울", "서울"),
+    ("पुणे", "पण"),
+    ("٢٩ २९", "2929"),
+  ] {
+    expect search_key(town) == key
+  }
+}
+
+test "no character's key depends on its case or its form" {
+  set_time_limit(120s)
+  for code in 0..0x20000 {
+    c = Char.of(u32(code)) else continue
+    (text, key) = ("{c}", search_key("{c}"))
+    expect search_key(unicode.nfd(text)) == key and search_key(key) == key
+    expect search_key(unicode.lower(text)) == key
+
+    // Greek's iota subscript is an accent, though its capital is a letter.
+    if not unicode.nfd(text).contains("\u{345}") { expect search_key(unicode.upper(text)) == key }
+  }
+}
