@@ -41,6 +41,21 @@ test "an application with a bad field is refused, and the reply names the field"
   })
 }
 
+test "a town needs a visible letter or digit" {
+  with_server(() => {
+    ann = applicant("ann")
+    for town in ["\u{200b}", "\u{3164}", "---"] {
+      reply = ann.post("/applications", application_body(town: town))
+      expect reply.status() == 400 and reply.text_at("field") == "town"
+    }
+
+    for town in ["29", "東京"] {
+      reply = ann.post("/applications", application_body(town: town))
+      expect reply.status() == 201 and reply.text_at("town") == town
+    }
+  })
+}
+
 test "coordinators see every application, and an applicant only their own" {
   with_server(() => {
     (ann, bo) = (applicant("ann"), applicant("bo"))
