@@ -30,8 +30,8 @@ None.
 - Applications are numbered in order, so the gaps between ids count the unpublished ones.
 - A callsign has 3 to 16 letters, digits, slashes or hyphens, and is kept in capitals. It isn't
   checked against a licence, and needn't be unique.
-- A town is one line of up to 100 characters. It's shown as it was written, and README.md says how
-  it's searched.
+- A town is one line of up to 100 characters, and is shown as it was written. A new application's
+  needs a visible letter or digit. One that was saved without any can still be read and decided.
 - An antenna's height is in whole metres above the ground, up to 1,000.
 - An application can't be edited. To move a repeater, withdraw it and apply again.
 - The band plan follows common North American practice, cut down to one run of channels and one

@@ -140,12 +140,15 @@ fn is_callsign(text: Str) -> Bool {
 
 fn is_town(text: Str) -> Bool {
   text.char_count() <= 100
-    and not unicode.trim(text).is_empty()
+    and not towns.search_key(text).is_empty()
     and not text.char_list().any(c => c.is_unsafe_to_print())
 }
 
 type Callsign = Text where is_callsign(it), "must be 3 to 16 letters, digits, slashes or hyphens"
-type Town = Text where is_town(it), "must be one line of 1 to 100 characters"
+
+type Town = Text
+  where is_town(it), "must be one line of up to 100 characters, with a letter or a digit"
+
 type AntennaHeight = Int where 0 <= it <= 1_000  // above the ground
 
 data NewApplication is Json {

@@ -45,7 +45,7 @@ test "an application with a bad field is refused, and the reply names the field"
 test "a town needs a visible letter or digit" {
   with_server(() => {
     ann = applicant("ann")
-    for town in ["\u{200b}", "\u{3164}", "---"] {
+    for town in ["\u{200b}", "\u{3164}", "---", "\u{13441}"] {
       reply = ann.post("/applications", application_body(town: town))
       expect reply.status() == 400 and reply.text_at("field") == "town"
     }
