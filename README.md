@@ -61,6 +61,11 @@ A coordinator decides, and the repeater is then in the directory:
 fit, they answer 409 with the code `blocked` and a list of `blockers`. Only coordinators see a
 blocker's `distance_km`.
 
+An application's `decided_by` and `decided_at` say which coordinator last proposed, approved or
+rejected it, and when. `withdrawn_by` is a coordinator's name or the applicant's address, and comes
+with `withdrawn_at`. Each is absent until that has happened, and for what happened before they were
+kept.
+
 A search by `town` finds any part of a town. It compares only the letters and digits of both texts,
 in any script, ignoring case and accents, so a search that has none narrows nothing.
 - The stroke or hook of a letter such as ø, ł or đ counts as an accent, and ı, ß, æ and œ match i,
@@ -116,6 +121,9 @@ The claims about a decision cover the calls that finish, so they don't rule out 
 - Only a caller who is signed in as a coordinator can propose, approve or reject. Every decision is
   on an application that was looked up for its caller, at that application's band and site.
 - A renewal or a withdrawal gives nobody a pair, and makes nothing active that wasn't.
+- A proposal, an approval or a rejection is saved with its time and the name of the coordinator who
+  is signed in. A withdrawal is too, or with the application's address if the caller is an applicant.
+  Neither changes the other's name or time, and a renewal or a refusal changes none of them.
 - Confirming an address succeeds only if the check of its code has passed.
 
 The proofs stop at the database, since they can't see what a statement does. So they take on trust

@@ -18,13 +18,15 @@ import ./spacing { Assignment, State }
 // In order of rank, since the library knows a role by its number.
 pub type Role = applicant | coordinator
 
+// This keeps a coordinator whose name is a number apart from the applicant with that id.
+const coordinator_prefix = "coordinator:"
+
 // A coordinator's token is a setting. An applicant's is stored, as its hash.
 pub fn sign_in(request: http.SignInRequest, coordinators: config.Tokens) -> auth.SignIn<Text> {
   proof = auth.verify_token(request.bearer(), coordinators)
   if proof is not none {
-    // The prefix keeps a coordinator whose name is a number apart from the applicant with that id.
     return auth.by_proof_lookup(proof, known => {
-      :found("coordinator:{known.id}", Int(Role.coordinator))
+      :found("{coordinator_prefix}{known.id}", Int(Role.coordinator))
     })
   }
 
@@ -33,6 +35,18 @@ pub fn sign_in(request: http.SignInRequest, coordinators: config.Tokens) -> auth
     id = db.one<Int>("select id from {signed_in} where token_hash = {hash}") else return :unknown
     :found("{id}", Int(Role.applicant))
   })
+}
+
+// Their name in COORDINATOR_TOKENS, or none for an applicant.
+pub fn coordinator_name(user: MaybeStaff<Text>) -> Text? {
+  claim if user.staff is some(staff) {
+    result is some(name) and staff.id == coordinator_prefix + name
+  } else {
+    result is none
+  }
+
+  staff = try user.staff
+  staff.id.strip_prefix(coordinator_prefix) else panic("sign_in gives each coordinator the prefix")
 }
 
 // Someone who has confirmed their address. A coordinator's token has no address behind it.

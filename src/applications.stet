@@ -56,6 +56,10 @@ pub data Application is Json, Row {
   input_khz: Int?,
   expires_at: Moment?,
   blockers: json.AsText<ShownBlockers>,  // empty unless it was rejected
+  decided_by: Text?,
+  decided_at: Moment?,
+  withdrawn_by: Text?,
+  withdrawn_at: Moment?,
 }
 
 // The blockers are stored in the application's own row.

@@ -115,5 +115,16 @@ pub Migrations is db.Schema {
       .ignorable(),
     // An older build would show applicants their blockers' distances again, so it must not start.
     db.step("hide_blocker_distances", "select 1 as hide_blocker_distances").block_rollback(),
+    // An older build would decide without signing, and leave someone else's name on the decision.
+    db.step(
+      "add_signatures",
+      """
+        alter table application
+          add column decided_by text,
+          add column decided_at timestamptz,
+          add column withdrawn_by text,
+          add column withdrawn_at timestamptz
+        """,
+    ).block_rollback(),
   ]
 }

@@ -168,6 +168,11 @@ test "what an earlier release saved can be searched, read and decided" {
       == blockers.replace(`}`, `,"distance_km":11.1}`)
 
     expect pat.get("/queue").text_at("items.0.town") == "\u{200b}"
+    expect not pat.get("/applications").contains("decided_")
+    withdrawn = act(ann, 1, "withdraw")
+    expect withdrawn.text_at("withdrawn_by") == "ann@example.com"
+    expect not withdrawn.contains("decided_")
+
     action = each("propose", "approve", "withdraw")
     expect act(pat, 3, action).status() == 200
   })

@@ -23,10 +23,32 @@ pub Outcome is Row
 pub type Blockers = distinct List<Blocker>
 pub Blockers is Json { is_saved = true }
 
+// Who last proposed, approved or rejected an application, who withdrew it, and when. Each is none
+// until that happens, and for what happened before these were kept.
+pub data Signatures is Row {
+  decided_by: Text? = none,
+  decided_at: Moment? = none,
+  withdrawn_by: Text? = none,
+  withdrawn_at: Moment? = none,
+}
+
+fn Signatures.sign(edit self, action: Action, by: Str, now: Moment) {
+  match action {
+    :propose(_) | :approve(_) | :reject => self = Signatures {
+      ..self,
+      decided_by: by,
+      decided_at: now,
+    }
+    :withdraw => self = Signatures { ..self, withdrawn_by: by, withdrawn_at: now }
+    :renew => {}
+  }
+}
+
 // The outcome is none for an application that's queued, or has an assignment.
 pub data Ruling is Row {
   outcome: Outcome? = none,
   blockers: json.AsText<Blockers> = json.AsText(Blockers([])),
+  signatures: Signatures = Signatures {},
 }
 
 pub fn Ruling.named(self) -> [Blocker] { @blockers.value.value }
@@ -34,7 +56,15 @@ pub fn Ruling.named(self) -> [Blocker] { @blockers.value.value }
 // All that a decision on one application may change: its ruling, and its band's assignments.
 pub data Docket { ruling: Ruling = Ruling {}, assignments: Assignments = Map() }
 
-pub fn Docket.apply(edit self, band: Band, candidate: Candidate, action: Action, now: Moment) {
+// `by` is the name of whoever is acting.
+pub fn Docket.apply(
+  edit self,
+  band: Band,
+  candidate: Candidate,
+  action: Action,
+  by: Str,
+  now: Moment,
+) {
   // spacing.nobody_interferes says what this means for any two repeaters.
   claim if succeeds and spacing.is_coordinated(band, old @assignments) {
     spacing.is_coordinated(band, @assignments)
@@ -158,8 +188,24 @@ pub fn Docket.apply(edit self, band: Band, candidate: Candidate, action: Action,
     match action {
       :reject => @ruling.outcome == :rejected
       :withdraw => @ruling.outcome == :withdrawn and @ruling.named().is_empty()
-      else => @ruling == old @ruling
+      else => @ruling == Ruling { ..old @ruling, signatures: @ruling.signatures }
     }
+  }
+
+  // A proposal, an approval or a rejection has its maker's name and its time. Nothing else changes
+  // those, and the same goes for a withdrawal's.
+  claim if succeeds and action is :propose(_) | :approve(_) | :reject {
+    @ruling.signatures.decided_by == by and @ruling.signatures.decided_at == now
+  } else {
+    @ruling.signatures.decided_by == (old @ruling).signatures.decided_by
+      and @ruling.signatures.decided_at == (old @ruling).signatures.decided_at
+  }
+
+  claim if succeeds and action == :withdraw {
+    @ruling.signatures.withdrawn_by == by and @ruling.signatures.withdrawn_at == now
+  } else {
+    @ruling.signatures.withdrawn_by == (old @ruling).signatures.withdrawn_by
+      and @ruling.signatures.withdrawn_at == (old @ruling).signatures.withdrawn_at
   }
 
   // Only a proposal or an approval can be blocked.
@@ -207,6 +253,7 @@ pub fn Docket.apply(edit self, band: Band, candidate: Candidate, action: Action,
     :withdraw => @withdraw(candidate.id)
   }
 
+  @ruling.signatures.sign(action, by, now)
   proof one_change_keeps_order(band, swept, @assignments, candidate.id)
 }
 
@@ -284,7 +331,7 @@ fn Docket.withdraw(edit self, id: Int) {
   }
 
   _ = @assignments.swap_remove(id)
-  @ruling = Ruling { outcome: :withdrawn }
+  @ruling = Ruling { outcome: :withdrawn, signatures: @ruling.signatures }
 }
 
 fn Docket.assign(
@@ -319,7 +366,7 @@ fn Docket.reject(edit self, band: Band, candidate: Candidate) {
   }
 
   blockers = spacing.blockers(@assignments, candidate, 1, band.channels)
-  @ruling = Ruling { outcome: :rejected, blockers: json.AsText(Blockers(blockers)) }
+  @ruling = Ruling { ..@ruling, outcome: :rejected, blockers: json.AsText(Blockers(blockers)) }
 }
 
 fn choose_pair(band: Band, assignments: Assignments, candidate: Candidate, wanted: Int?) -> Pair {

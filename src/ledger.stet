@@ -9,8 +9,8 @@ import ./band_plan { Band }
 import ./decisions { Action, Blocked, Docket }
 import ./spacing { Assignment, Assignments, Candidate }
 
-// The caller has to have checked that this user may take this action.
-pub fn record(edit tx: Tx, band: Band, candidate: Candidate, action: Action) {
+// The caller has to have checked that this user may take this action. `by` is their name.
+pub fn record(edit tx: Tx, band: Band, candidate: Candidate, action: Action, by: Str) {
   // All that's saved is what the last closure below leaves, so its claims cover every route.
   claim never uses Db.write except [db_group.update_several]
   claim db_group.update_several.calls.size <= 1
@@ -70,11 +70,26 @@ pub fn record(edit tx: Tx, band: Band, candidate: Candidate, action: Action) {
         }
       }
 
+      // The application's pair or status never changes under someone else's name, or under none.
+      claim if succeeds and docket.ruling.outcome == :withdrawn {
+        docket.ruling.signatures.withdrawn_by == by
+      }
+
+      claim if succeeds
+          and docket.ruling.outcome != :withdrawn
+          and (docket.ruling.outcome == :rejected
+            or docket.assignments.get(candidate.id)?.pair
+              != (old docket.assignments).get(candidate.id)?.pair
+            or docket.assignments.get(candidate.id)?.state
+              != (old docket.assignments).get(candidate.id)?.state) {
+        docket.ruling.signatures.decided_by == by
+      }
+
       // Docket.apply's claims are about the decision that was asked for.
-      claim if succeeds { Docket.apply(_, band, candidate, action, now) returned _ }
+      claim if succeeds { Docket.apply(_, band, candidate, action, by, now) returned _ }
       claim Docket.apply.calls.size <= 1
 
-      docket.apply(band, candidate, action, now)
+      docket.apply(band, candidate, action, by, now)
     },
   )
 }

@@ -85,15 +85,20 @@ fn decide(user: MaybeStaff<Text>, edit tx: Tx, id: Int, action: Action) -> Decis
 
   // The decision is on an application that was looked up for this user, at its own band and site.
   claim before applications.show(asker, _, asked_id) { identical(asker, user) and asked_id == id }
-  claim before ledger.record(_, band, candidate, taken) {
+
+  // It's signed with their name, or for an applicant, with that application's address.
+  claim before ledger.record(_, band, candidate, taken, name) {
     taken == action and any applications.show(_, _, _) returned found {
-      band == found.band and candidate == found.candidate()
+      band == found.band
+        and candidate == found.candidate()
+        and name == (access.coordinator_name(user) else found.email)
     }
   }
 
   application = applications.show(user, edit tx, id)
-  ledger.record(edit tx, application.band, application.candidate(), action) catch Blocked(blocked) {
-    return :blocked(Refusal { blockers: blocked.blockers })
+  by = access.coordinator_name(user) else application.email
+  ledger.record(edit tx, application.band, application.candidate(), action, by) catch Blocked(why) {
+    return :blocked(Refusal { blockers: why.blockers })
   }
 
   :made(applications.show(user, edit tx, id))

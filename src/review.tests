@@ -1,7 +1,7 @@
 import tasks
-import server/scenarios { day, move_clock }
+import server/scenarios { anonymous, day, move_clock }
 import server/test_db
-import ./scenes { act, applicant, application_body, coordinator, submit, with_server }
+import ./scenes { act, applicant, application_body, coordinator, signature, submit, with_server }
 
 with scenarios
 
@@ -239,5 +239,67 @@ test "an approval that races a withdrawal leaves no pair held" {
     expect statuses[0] is 200 | 409 and statuses[1] == 200
     expect ann.get("/applications/{id}").text_at("status") == "withdrawn"
     expect test_db.rows("select id from assignment").is_empty()
+  })
+}
+
+test "an application shows who last decided it, and who withdrew it" {
+  with_server(() => {
+    (ann, bo, pat, sam) = (applicant("ann"), applicant("bo"), coordinator(), coordinator("sam"))
+    first = submit(ann, application_body(band: "10m", callsign: "W1AA"))
+    second = submit(ann, application_body(band: "10m", callsign: "W1AB"))
+    expect signature(ann.get("/applications/{first}"), "decided") is none
+    proposal =
+      signature(act(pat, first, "propose", channel: 1), "decided") else panic("it's signed")
+    expect proposal.0 == "pat"
+    expect act(pat, second, "approve", channel: 3).status() == 200
+
+    rejected = submit(bo, application_body(latitude: 41.1, band: "10m"))
+    expect act(sam, rejected, "reject").status() == 200
+    expect bo.get("/applications/{rejected}").text_at("decided_by") == "sam"
+    expect bo.get("/applications").text_at("items.0.decided_by") == "sam"
+
+    expect act(sam, first, "approve", channel: 2).json_at("blockers")
+      == `[{"id":2,"callsign":"W1AB","channel":3,"output_khz":29660,"distance_km":0.0}]`
+    expect signature(ann.get("/applications/{first}"), "decided") == proposal
+
+    approved = act(sam, first, "approve")
+    expect approved.text_at("status") == "active" and approved.int_at("channel") == 1
+    approval = signature(approved, "decided") else panic("it's signed")
+    expect approval.0 == "sam" and approval.1 > proposal.1
+    renewed = act(ann, first, "renew")
+    expect signature(renewed, "decided") == approval and signature(renewed, "withdrawn") is none
+    for public in [anonymous().get("/directory"), pat.get("/assignments.csv")] {
+      expect not public.contains("decided") and not public.body.contains("sam")
+    }
+
+    withdrawal = signature(act(pat, first, "withdraw"), "withdrawn")
+    expect withdrawal is some((name, at)) and name == "pat" and at > approval.1
+    expect act(ann, first, "withdraw").status() == 409
+    taken = ann.get("/applications/{first}")
+    expect taken.text_at("status") == "withdrawn"
+    expect signature(taken, "withdrawn") == withdrawal and signature(taken, "decided") == approval
+
+    given_up = act(ann, second, "withdraw")
+    expect given_up.text_at("withdrawn_by") == "ann@example.com"
+    expect given_up.text_at("decided_by") == "pat"
+    undecided = act(ann, submit(ann), "withdraw")
+    expect signature(undecided, "withdrawn") is not none and signature(undecided, "decided") is none
+  })
+}
+
+test "a repeat under its key doesn't sign again, even over someone else's later decision" {
+  with_server(() => {
+    ann = applicant("ann")
+    (id, retrying) = (submit(ann), coordinator().with_header("idempotency-key", "k"))
+    first = act(retrying, id, "propose")
+    later = signature(act(coordinator("sam"), id, "propose"), "decided")
+    expect later?.0 == "sam"
+    expect act(retrying, id, "propose").body == first.body
+    expect signature(ann.get("/applications/{id}"), "decided") == later
+
+    leaving = ann.with_header("idempotency-key", "k")
+    withdrawal = signature(act(leaving, id, "withdraw"), "withdrawn")
+    expect act(leaving, id, "withdraw").status() == 200
+    expect signature(ann.get("/applications/{id}"), "withdrawn") == withdrawal
   })
 }

@@ -1,6 +1,7 @@
 // Steps that the scenes share. A scene runs the real server beside an empty database, on a
 // simulated network and clock.
 import json
+import time
 import server/db { Schema }
 import server/scenarios {
   Reply, TestClient, anonymous, as_user, becomes_true, checkpoint, last_as_reply,
@@ -93,4 +94,11 @@ pub fn submit(client: TestClient, body: Str = application_body()) -> Int {
 // `action` is the last part of a route, such as "approve".
 pub fn act(client: TestClient, id: Int, action: Str, channel: Int? = none) -> Reply {
   client.post("/applications/{id}/{action}", json.object().put("channel", channel).finish())
+}
+
+// Who did it and when, if the reply's application says. `deed` is "decided" or "withdrawn".
+pub fn signature(reply: Reply, deed: Str) -> (Text, Moment)? {
+  expect reply.contains("{deed}_by") == reply.contains("{deed}_at")
+  if not reply.contains("{deed}_by") { return none }
+  (reply.text_at("{deed}_by"), time.parse(reply.text_at("{deed}_at")) else panic("it's a time"))
 }
