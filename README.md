@@ -144,13 +144,15 @@ Before each save, the server also checks the assignment that's being decided aga
 
 - **Taking turns.** Two approvals, a renewal against a neighbour's approval as the term ends, a
   rejection against its blocker's withdrawal, and a proposal, approval or renewal against its own
-  withdrawal are each tried with one stopped at every point in its transaction. Two real servers are
+  withdrawal are each tried with one stopped at every point in its transaction. So are two people
+  who take the same action on one application, to see whose name is saved. Two real servers are
   raced too.
 - **Expiry in replies.** They agree with decisions on when a term ends, even if a server's clock is
   wrong.
 - **Privacy.** No reply to the public or to another applicant depends on a site, an antenna, an
-  address or an unpublished application, apart from what NOTES.md says of blockers and of ids. The
-  channels that coordinators assign do depend on nearby sites. How long a reply takes isn't tested.
+  address or an unpublished application, apart from what NOTES.md says of blockers and of ids. Which
+  repeaters block an application, and the channels that coordinators assign, do depend on nearby
+  sites. How long a reply takes isn't tested.
 - **The replies, the directory and the download,** by examples and against a plain list of repeaters.
 - **Town searches,** on drawn towns and spellings, and on towns that an earlier release saved. Each
   start corrects the saved search keys of those.

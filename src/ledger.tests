@@ -3,7 +3,7 @@ import time
 import server/scenarios { Reply, day, move_clock, set_peer, wait }
 import server/test_db
 import ./scenes {
-  act, applicant, application_body, coordinator, submit, with_clock_ahead, with_server,
+  act, applicant, application_body, coordinator, signature, submit, with_clock_ahead, with_server,
 }
 
 with scenarios
@@ -174,8 +174,72 @@ test "a withdrawal leaves no pair held, wherever it overlaps a decision on the s
       expect decision.status() == 200 or decision.text_at("code") == "already_decided"
       expect withdrawal.status() == 200 and status_of(id) == "withdrawn"
       expect test_db.rows("select id from assignment").is_empty()
+
+      saved = ann.get("/applications/{id}")
+      expect saved.text_at("withdrawn_by") == "ann@example.com"
+      is_decided = decision.status() == 200 or action == "renew"
+      expect signature(saved, "decided")?.0 == if is_decided { some("pat") } else { none }
     }
 
     expect statuses.size == 2
+  })
+}
+
+test "of two people who act on one application at once, it's signed by the one whose act stands" {
+  set_time_limit(120s)
+  with_server(() => {
+    (ann, pat, action) = (applicant("ann"), coordinator(), each("approve", "reject", "withdraw"))
+    (other, other_name, deed) = if action == "withdraw" {
+      (copy ann, "ann@example.com", "withdrawn")
+    } else {
+      (coordinator("sam"), "sam", "decided")
+    }
+
+    var winners = Set<Text>()
+    for trips in 0..most_trips {
+      for _ in 0..(if action == "reject" { 2 } else { 0 }) {
+        expect act(pat, submit(ann, round_body(trips)), "approve").status() == 200
+      }
+
+      id = submit(ann, round_body(trips))
+      (slow, fast) = interrupt(trips, () => act(pat, id, action), () => act(other, id, action))
+      (name, made, refused) = if slow.status() == 200 {
+        ("pat", slow, fast)
+      } else {
+        (other_name, fast, slow)
+      }
+
+      winners.add(name)
+      expect made.text_at("{deed}_by") == name and refused.text_at("code") == "already_decided"
+      expect signature(ann.get("/applications/{id}"), deed) == signature(made, deed)
+    }
+
+    expect winners.size == 2
+  })
+}
+
+test "of two proposals at once, the one whose channel is kept is the last, and has its own name" {
+  with_server(() => {
+    ann = applicant("ann")
+    var kept = Set<Int>()
+    for trips in 0..most_trips {
+      id = submit(ann, round_body(trips))
+      (slow, fast) = interrupt(
+        trips,
+        () => act(coordinator(), id, "propose", channel: 1),
+        () => act(coordinator("sam"), id, "propose", channel: 2),
+      )
+
+      expect slow.text_at("decided_by") == "pat" and fast.text_at("decided_by") == "sam"
+      saved = ann.get("/applications/{id}")
+      kept.add(saved.int_at("channel"))
+      (last, first) = if saved.int_at("channel") == 1 { (slow, fast) } else { (fast, slow) }
+      expect signature(saved, "decided") == signature(last, "decided")
+      expect signature(last, "decided") is some((_, later))
+        and signature(first, "decided") is some((_, earlier))
+        and later > earlier
+    }
+
+    expect kept.size == 2
   })
 }

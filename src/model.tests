@@ -1,7 +1,9 @@
 // Takes generated steps on the server and on a plain list that's written from SPEC.md and NOTES.md.
 // This covers what the proofs leave out: the routes, the loading and saving, and the replies.
 import csv
-import server/scenarios { Reply, anonymous, day, move_clock }
+import json
+import sim
+import server/scenarios { Reply, TestClient, anonymous, day, move_clock }
 import ./scenes { act, applicant, application_body, coordinator, submit, with_server }
 
 type Index = Int where 0 <= it <= 4
@@ -23,6 +25,15 @@ data Repeater {
   status: Text = "queued",
   channel: Int = 0,
   days_left: Int = 0,
+  decided_by: Text? = none,
+  withdrawn_by: Text? = none,
+}
+
+data Person { client: TestClient, name: Text }
+
+fn some_coordinator() -> Person {
+  name = sim.one_of(["pat", "sam", "1"])
+  Person { client: coordinator(name), name }
 }
 
 fn in_the_way(all: [Repeater], at: Int, channel: Int) -> List<Int> {
@@ -47,13 +58,14 @@ fn expect_blockers(reply: Reply, all: [Repeater], at: Int, channels: [Int]) {
 }
 
 fn assign(edit all: List<Repeater>, at: Int, action: Str, wanted: Int?, status: Str) {
-  reply = act(coordinator(), at + 1, action, wanted)
+  by = some_coordinator()
+  reply = act(by.client, at + 1, action, wanted)
   if all[at].status is not "queued" | "pending" {
     expect reply.text_at("code") == "already_decided"
   } else if (wanted else suggestion(all, at)) is some(channel)
       and in_the_way(all, at, channel).is_empty() {
     expect reply.status() == 200
-    all[at] = Repeater { ..all[at], status, channel, days_left: 365 }
+    all[at] = Repeater { ..all[at], status, channel, days_left: 365, decided_by: by.name }
   } else if wanted is some(channel) {
     expect_blockers(reply, all, at, [channel])
   } else {
@@ -66,10 +78,11 @@ fn take_step(edit all: List<Repeater>, step: Step) {
     :propose(at, wanted) => assign(edit all, at, "propose", wanted, "pending")
     :approve(at, wanted) => assign(edit all, at, "approve", wanted, "active")
     :reject(at) => {
-      reply = act(coordinator(), at + 1, "reject")
+      by = some_coordinator()
+      reply = act(by.client, at + 1, "reject")
       if all[at].status == "queued" and suggestion(all, at) is none {
         expect_blockers(reply, all, at, [1, 2, 3, 4])
-        all[at].status = "rejected"
+        all[at] = Repeater { ..all[at], status: "rejected", decided_by: by.name }
       } else {
         expect reply.status() == 409
       }
@@ -81,9 +94,10 @@ fn take_step(edit all: List<Repeater>, step: Step) {
     }
     :withdraw(at) => {
       is_open = all[at].status is "queued" | "pending" | "active"
-      expect act(coordinator(), at + 1, "withdraw").status() == if is_open { 200 } else { 409 }
+      by = some_coordinator()
+      expect act(by.client, at + 1, "withdraw").status() == if is_open { 200 } else { 409 }
       if is_open {
-        all[at] = Repeater { ..all[at], status: "withdrawn", channel: 0 }
+        all[at] = Repeater { ..all[at], status: "withdrawn", channel: 0, withdrawn_by: by.name }
       }
     }
     :wait_200_days => {
@@ -106,7 +120,12 @@ fn expected_lines(all: [Repeater], statuses: [Str]) -> List<Text> {
 
 fn expect_same(all: [Repeater]) {
   listed = coordinator().get("/applications")
-  for i, repeater in all { expect listed.text_at("items.{i}.status") == repeater.status }
+  for i, repeater in all {
+    item = json.parse(listed.json_at("items.{i}"))
+    expect item.at("status").text() == repeater.status
+    expect item.at("decided_by").opt_text() == repeater.decided_by
+    expect item.at("withdrawn_by").opt_text() == repeater.withdrawn_by
+  }
 
   directory = anonymous().get("/directory")
   published = List.filled_by(directory.int_at("items.size"), i => {

@@ -39,6 +39,9 @@ with Server(0) as first:
     sheet = first.expect(200, "GET", "/assignments.csv", COORDINATORS[0])
     rows = {int(row["id"]): row for row in csv.DictReader(io.StringIO(sheet))}
     assert set(rows) == {id for id, status in zip(ids, statuses) if status == 200}
+    for id in ids:
+        decided_by = first.expect(200, "GET", f"/applications/{id}", ann).get("decided_by")
+        assert decided_by == (("pat", "sam")[id % 2] if id in rows else None), (id, decided_by)
     assert all(int(row["input_khz"]) == int(row["output_khz"]) - 100 for row in rows.values())
     for a, b in itertools.combinations(rows.values(), 2):
         least = required_km(a["output_khz"], b["output_khz"]) * (1 - SPHERE_ERROR)
