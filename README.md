@@ -7,7 +7,9 @@ NOTES.md has the rules that must always hold, and the smaller ones.
 ## Running it
 
 Build it with `stet build`. It needs a database on Postgres 14 or later, and makes its own tables.
-Any number of copies can share one. When you upgrade, stop the old copies first.
+Any number of copies can share one. When you upgrade, stop the old copies first, since one that's
+still serving goes on by its own rules. A build that shows applicants their blockers' distances, or
+doesn't record who decided, can't start again once this one has run.
 
     export DATABASE_URL=postgres://club@localhost/repeaters
     export PAT=$(openssl rand -hex 16)
@@ -155,7 +157,7 @@ Before each save, the server also checks the assignment that's being decided aga
   sites. How long a reply takes isn't tested.
 - **The replies, the directory and the download,** by examples and against a plain list of repeaters.
 - **Town searches,** on drawn towns and spellings, and on towns that an earlier release saved. Each
-  start corrects the saved search keys of those.
+  start checks the saved search keys. With 100,000 to correct, that took 6 s once, and then 0.4 s.
 - **Storage.** Repeating a write adds no rows to the database once its limit is reached, and a
   renewal adds none at all.
 - Working out a position from its latitude and longitude, mailed codes, tokens, and who may read
