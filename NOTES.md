@@ -6,8 +6,8 @@ None.
 ## Rules that must always hold
 1. A channel number and its frequency in kilohertz convert exactly, both ways.
 2. My repeater's input is its output plus the band's offset.
-3. Nobody holds my channel within the co-channel distance, or the channel next to mine within the
-   adjacent distance, even when two coordinators approve at once.
+3. Nobody that this club coordinates holds my channel within the co-channel distance, or the channel
+   next to mine within the adjacent distance, even when two coordinators approve at once.
 4. If my application is rejected, I'm told at least one repeater that blocks it.
 5. I keep my pair until I give it up or fail to renew it, or a coordinator withdraws it. Then it
    goes back into the pool.
@@ -18,6 +18,12 @@ None.
    and that it blocks them.
 9. Every proposal, approval, rejection and withdrawal is saved together with the name of whoever
    really made it, even when two people act at once.
+10. No proposal or approval gives a pair that a loaded neighbour's repeater blocks. If one races a
+    load that would block it, it's either refused that pair or listed in that load's `conflicts`.
+11. A neighbouring club's table is replaced whole or not at all, and loading or removing one never
+    changes any of our applications.
+12. Only coordinators learn more of a neighbour's repeater than its club, callsign and output, and
+    that it blocks them.
 
 ## Other rules
 - The address that an applicant confirms is an email address. No postal address is asked for.
@@ -42,16 +48,17 @@ None.
 - An applicant's own repeaters block each other, as anyone's do.
 - A queued application holds no channel, even its preferred one. A pending one holds its pair until
   it's approved, proposed another or withdrawn, however long that takes.
-- The service suggests the pair that an application already holds, or else its preferred one, or
-  else the lowest that fits. It lists the channels that suit a site even if its application has
-  ended.
+- The service suggests the first that fits of the pair that an application already holds, its
+  preferred one, and the rest from the lowest. It lists the channels that suit a site even if its
+  application has ended.
 - A bogus application is withdrawn by a coordinator, since a rejection has to name a blocker.
 - An application shows who last proposed, approved or rejected it, who withdrew it, and when. A
   renewal, a lapse or a withdrawal leaves its last decision as it was. A refused request, or a repeat
   that's answered under its `Idempotency-Key`, changes neither.
-- A blocker is shown with its id, callsign, channel and output frequency, even if it's only pending.
-  Only coordinators see its distance too, even if it's the applicant's own. A rejection keeps its
-  blockers as they were then.
+- A blocker of ours is shown with its id, callsign, channel and output frequency, even if it's only
+  pending. Neighbours' follow, by club and then in their table's order, each with its club, callsign
+  and output. Only coordinators see a blocker's distance too, even if it's the applicant's own. A
+  rejection keeps its blockers as they were then.
 - A term is 365 days from an approval or the last renewal, and ends by the database's clock. A
   renewal that's begun in time may be saved just after that, unless another decision on its band is
   saved first. Until it's saved, the assignment is shown as lapsed.
@@ -60,3 +67,20 @@ None.
   stays in the directory, and a withdrawn one leaves it.
 - Only coordinators may download the full table, since it has sites and pending assignments.
 - Only codes are mailed. An applicant looks up a decision or an expiry for themselves.
+- A neighbour's repeater is co-channel if its output is less than one of our band's steps from a
+  channel's, and adjacent from one step to less than two. It counts until its table is replaced or
+  removed, whatever that says of its expiry. Neighbours' aren't checked against each other, and are
+  never in our directory or download.
+- A table loads even if it blocks one of our assignments. An active one then keeps its pair, and can
+  be renewed. A pending one keeps holding its pair but can't be approved on it, and only a proposal
+  or a named channel moves it.
+- A club's name has 2 to 32 lowercase letters, digits or hyphens. Loading under any other gets 400,
+  with `club` as the `field`. Clubs are ordered by their ASCII codes.
+- A table's 5 MB is 5,000,000 bytes, and its lapsed rows count toward its 20,000. One that's too
+  large gets 413 even if it also has a bad value.
+- A table's column names, and `lapsed`, are in lower case, and no cell is trimmed. Every row needs as
+  many cells as the header, but a lapsed row's aren't checked further. Only a column that's ignored
+  may be repeated, or have text that isn't UTF-8.
+- A bad `row` is numbered as in a spreadsheet, so a blank line below the header counts, and a line
+  break inside quotes doesn't. Blank lines are otherwise ignored.
+- Each row of a table is a repeater, even if another row is the same.
