@@ -1,0 +1,111 @@
+// Reads a neighbouring club's table of repeaters, such as its download from this service.
+import csv
+import error
+import json { Json }
+import ./applications { Callsign }
+import ./geography { Latitude, Longitude, Position }
+
+pub const max_bytes = 5_000_000
+const max_rows = 20_000
+
+pub type OutputKhz = Int where it >= 28_000
+
+pub data Repeater { callsign: Text, position: Position, output_khz: OutputKhz }
+
+// This is the usual form of an error, with the row added. The header is row 1.
+pub data BadRow is Json { error: Text, row: Int, field: Text? = none }
+
+// Returns the repeaters that haven't lapsed, in the table's order.
+pub fn read(bytes: [u8]) -> List<Repeater> {
+  // Another encoding does no harm in a column that's ignored, and any other column refuses it.
+  text = bytes.utf8_lossy()
+  if count_rows(text) > 1 + max_rows {
+    fail error.new(413, "A table may have 20,000 rows below its header.")
+  }
+
+  var reader = csv.reader(text, ',')
+  _ = reader.next() catch e { fail BadRow { error: "{e.kind.message()}", row: 1 } }
+  (columns, above_header) = (Columns.of(reader.row), reader.row_number - 1)
+
+  var repeaters = List<Repeater>()
+  loop {
+    has_row = reader.next() catch e {
+      fail BadRow { error: "{e.kind.message()}", row: reader.row_number - above_header }
+    }
+
+    if not has_row { return repeaters }
+    if columns.read(reader.row, reader.row_number - above_header) is some(repeater) {
+      repeaters.push(repeater)
+    }
+  }
+}
+
+// This stops at a row that isn't CSV, which `read` goes on to report.
+fn count_rows(text: Str) -> Int {
+  var reader = csv.reader(text, ','), rows = 0
+  while reader.next() catch _ { false } { rows += 1 }
+  rows
+}
+
+// Where each of the columns that we read is, and how many there are in all.
+data Columns {
+  callsign: Int,
+  latitude: Int,
+  longitude: Int,
+  output_khz: Int,
+  status: Int?,
+  count: Int,
+}
+
+fn Columns.of(header: [Text]) -> Columns {
+  Columns {
+    callsign: required_column(header, "callsign"),
+    latitude: required_column(header, "latitude"),
+    longitude: required_column(header, "longitude"),
+    output_khz: required_column(header, "output_khz"),
+    status: find_column(header, "status"),
+    count: header.size,
+  }
+}
+
+fn required_column(header: [Text], name: Str) -> Int {
+  find_column(header, name) else fail bad_cell(1, name, "is a required column")
+}
+
+fn find_column(header: [Text], name: Str) -> Int? {
+  if header.count(cell => cell == name) > 1 { fail bad_cell(1, name, "names two columns") }
+  header.find_where(cell => cell == name)
+}
+
+// Returns none for a repeater that has lapsed.
+fn Columns.read(self, cells: [Text], row: Int) -> Repeater? {
+  if cells.size != @count {
+    fail BadRow { error: "The header has {@count} cells, and this row has {cells.size}.", row }
+  }
+
+  if @status is some(at) and cells[at] == "lapsed" { return none }
+
+  // A download puts a ' before a cell that a spreadsheet would run or change, such as -1-2.
+  callsign = Callsign.of(csv.unescape_formula(cells[@callsign]))
+    else fail bad_cell(row, "callsign", "must be 3 to 16 letters, digits, slashes or hyphens")
+  latitude = latitude_in(csv.unescape_formula(cells[@latitude]))
+    else fail bad_cell(row, "latitude", "must be a number from -90 to 90")
+  longitude = longitude_in(csv.unescape_formula(cells[@longitude]))
+    else fail bad_cell(row, "longitude", "must be a number from -180 to 180")
+  output_khz = output_in(cells[@output_khz])
+    else fail bad_cell(row, "output_khz", "must be a whole number of at least 28000")
+
+  Repeater {
+    callsign: callsign.upper_ascii(),
+    position: geography.position_of(latitude, longitude),
+    output_khz,
+  }
+}
+
+fn latitude_in(cell: Str) -> Latitude? { Latitude.of(try cell.to_float()) }
+fn longitude_in(cell: Str) -> Longitude? { Longitude.of(try cell.to_float()) }
+fn output_in(cell: Str) -> OutputKhz? { OutputKhz.of(try cell.to_int()) }
+
+fn bad_cell(row: Int, column: Str, problem: Str) -> BadRow {
+  BadRow { error: "{column} {problem}", row, field: column }
+}
