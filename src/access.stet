@@ -6,7 +6,7 @@ import sql { Row }
 import server/auth
 import server/config
 import server/db
-import server/http { MaybeStaff, SignedIn }
+import server/http { MaybeStaff, SignedIn, Staff }
 import server/row_ids
 import server/tables
 import server/verbs
@@ -45,8 +45,12 @@ pub fn coordinator_name(user: MaybeStaff<Text>) -> Text? {
     result is none
   }
 
-  staff = try user.staff
-  staff.id.strip_prefix(coordinator_prefix) else panic("sign_in gives each coordinator the prefix")
+  name_of(try user.staff)
+}
+
+pub fn name_of(coordinator: Staff<Text>) -> Text {
+  coordinator.id.strip_prefix(coordinator_prefix)
+    else panic("sign_in gives each coordinator the prefix")
 }
 
 // Someone who has confirmed their address. A coordinator's token has no address behind it.
@@ -97,6 +101,23 @@ pub Applications is row_ids.Table {
 // Only ledger.stet writes these.
 type Assignments {}
 Assignments is tables.Shared { name = "assignment" }
+
+// The neighbouring clubs whose tables are loaded.
+pub type Clubs {}
+Clubs is tables.Shared { name = "neighbour_club" }
+
+pub Clubs is row_ids.Table {
+  fn column() -> row_ids.Column { Clubs.whole().ids_in("club") }
+}
+
+pub type ClubsRepeaters {}
+ClubsRepeaters is tables.Shared { name = "neighbour" }
+
+pub fn clubs(_: Staff<Text>) -> sql.Writable<Clubs, sql.Everyone> { Clubs.rows() }
+
+pub fn clubs_repeaters(_: Staff<Text>) -> sql.Writable<ClubsRepeaters, sql.Everyone> {
+  ClubsRepeaters.rows()
+}
 
 pub fn own_account(applicant: Applicant) -> sql.Writable<Applicants> {
   Applicants.writable(applicant.user.caller.owner())

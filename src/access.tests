@@ -1,6 +1,8 @@
 import server/access_test { Customer }
 import server/scenarios
-import ./scenes { act, applicant, application_body, coordinator, submit, with_server }
+import ./scenes {
+  act, applicant, application_body, coordinator, upload, submit, table_of, with_server,
+}
 
 fn set_up_applicant(name: Str) -> Customer {
   person = applicant(name)
@@ -12,6 +14,10 @@ fn set_up_applicant(name: Str) -> Customer {
   expect act(person, approved, "renew").status() == 200
   expect act(coordinator(), queued, "propose").status() == 200
   _ = person.get("/applications?after={person.get("/applications?limit=1").text_at("next")}")
+  for club in ["north", "south"] {
+    expect upload(coordinator(), club, table_of([("VE2AA", 50.0, 146_610)])).status() == 200
+  }
+
   Customer {
     people: [person],
     staff: [coordinator()],
@@ -22,6 +28,7 @@ fn set_up_applicant(name: Str) -> Customer {
       "/applications/:id/propose",
       "/applications/:id/approve",
       "/applications/:id/reject",
+      "/neighbours/*",
     ],
   }
 }

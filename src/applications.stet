@@ -148,7 +148,8 @@ fn is_town(text: Str) -> Bool {
     and not text.char_list().any(c => c.is_unsafe_to_print())
 }
 
-pub type Callsign = Text where is_callsign(it), "must be 3 to 16 letters, digits, slashes or hyphens"
+pub type Callsign = Text
+  where is_callsign(it), "must be 3 to 16 letters, digits, slashes or hyphens"
 
 type Town = Text
   where is_town(it), "must be one line of up to 100 characters, with a letter or a digit"

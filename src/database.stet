@@ -126,5 +126,27 @@ pub Migrations is db.Schema {
           add column withdrawn_at timestamptz
         """,
     ).block_rollback(),
+    // An older build would give out pairs that a neighbour blocks, and couldn't read a rejection
+    // that names one. Clubs sort by their bytes, since a language's order may ignore hyphens.
+    db.step(
+      "create_neighbour",
+      """
+        create table neighbour_club (
+          club text collate "C" primary key,
+          repeaters bigint not null,
+          loaded_by text not null,
+          loaded_at timestamptz not null);
+        create table neighbour (
+          club text collate "C" not null references neighbour_club on delete cascade,
+          place bigint not null,
+          callsign text not null,
+          x_cm bigint not null,
+          y_cm bigint not null,
+          z_cm bigint not null,
+          output_khz bigint not null,
+          primary key (club, place));
+        create index neighbour_by_output on neighbour (output_khz)
+        """,
+    ).block_rollback(),
   ]
 }

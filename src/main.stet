@@ -17,6 +17,7 @@ import ./bands
 import ./database
 import ./directory
 import ./ledger
+import ./neighbours
 import ./review
 import ./towns
 
@@ -25,6 +26,8 @@ claim never uses Db.write except [
   ledger.record,
   applications.apply,
   applicants.confirm_address,
+  neighbours.load,
+  neighbours.remove,
   towns.refresh_keys,
 ]
 
@@ -37,6 +40,7 @@ fn add_routes(edit router: http.Router<Text>, shows_band_plan: Bool) {
   applicants.add_routes(edit router)
   applications.add_routes(edit router)
   directory.add_routes(edit router)
+  neighbours.add_routes(edit router)
   review.add_routes(edit router)
   router.health("/healthz", () => true)
 }

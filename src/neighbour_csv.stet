@@ -2,6 +2,8 @@
 import csv
 import error
 import json { Json }
+import sql { Row }
+import server/row_ids
 import ./applications { Callsign }
 import ./geography { Latitude, Longitude, Position }
 
@@ -10,10 +12,16 @@ const max_rows = 20_000
 
 pub type OutputKhz = Int where it >= 28_000
 
-pub data Repeater { callsign: Text, position: Position, output_khz: OutputKhz }
+pub data Repeater is Row { callsign: Text, position: Position, output_khz: OutputKhz }
 
 // This is the usual form of an error, with the row added. The header is row 1.
 pub data BadRow is Json { error: Text, row: Int, field: Text? = none }
+
+// A refusal is rolled back, so it's never stored for a repeat.
+pub BadRow is row_ids.Searchable {
+  skip error
+  skip field
+}
 
 // Returns the repeaters that haven't lapsed, in the table's order.
 pub fn read(bytes: [u8]) -> List<Repeater> {

@@ -102,3 +102,13 @@ pub fn signature(reply: Reply, deed: Str) -> (Text, Moment)? {
   if not reply.contains("{deed}_by") { return none }
   (reply.text_at("{deed}_by"), time.parse(reply.text_at("{deed}_at")) else panic("it's a time"))
 }
+
+// A neighbouring club's table, from each repeater's callsign, latitude and output.
+pub fn table_of(repeaters: [(Text, F64, Int)]) -> Text {
+  rows = repeaters.map(((callsign, latitude, khz)) => "{callsign},{latitude},-72,{khz}\n")
+  "callsign,latitude,longitude,output_khz\n{rows.join("")}"
+}
+
+pub fn upload(client: TestClient, club: Str, sheet: Str) -> Reply {
+  client.with_header("content-type", "text/csv").call_with_bytes("PUT", "/neighbours/{club}", sheet)
+}

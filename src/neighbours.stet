@@ -1,0 +1,82 @@
+// The routes with which coordinators load, list and remove neighbouring clubs' tables. These take
+// Staff and not Coordinator, so that anyone else is refused before a large body is read.
+import error
+import json { Json }
+import sql { Row }
+import server/db { Page, Tx }
+import server/http { Staff }
+import server/row
+import server/row_ids { Id }
+import server/verbs { Verbs }
+import ./access { Clubs }
+import ./applications { Paging }
+import ./neighbour_csv { BadRow, Repeater }
+
+pub fn add_routes(edit router: http.Router<Text>) {
+  router.with(
+    http.Options { max_body: neighbour_csv.max_bytes },
+    group => group.change("PUT /neighbours/:club", load),
+  )
+  router.query("GET /neighbours", list)
+  router.change("DELETE /neighbours/:club", remove)
+}
+
+fn is_club_name(text: Str) -> Bool {
+  2 <= text.size <= 32 and text.bytes.all(c => c is 'a'..='z' | '0'..='9' | '-')
+}
+
+type ClubName = Text where is_club_name(it)
+
+data Entry is Json, Row { club: Id<Clubs>, repeaters: Int, loaded_by: Text, loaded_at: Moment }
+
+// `place` keeps the table's order.
+data SavedRepeater is Row { club: Text, place: Int, repeater: Repeater }
+
+fn load(coordinator: Staff<Text>, edit tx: Tx, club: Str, body: http.Body) -> Loading {
+  _ = error.check_field(
+    "club",
+    ClubName.of(club),
+    "must be 2 to 32 lowercase letters, digits or hyphens",
+  )
+  repeaters = neighbour_csv.read(body.bytes) catch BadRow(bad) { return :refused(bad) }
+
+  entry = row.required(tx.execute_one<Entry>("""
+    insert into {access.clubs(coordinator)} (club, repeaters, loaded_by, loaded_at)
+    values ({club}, {repeaters.size}, {access.name_of(coordinator)}, now())
+    on conflict (club) do update
+    set repeaters = excluded.repeaters, loaded_by = excluded.loaded_by,
+      loaded_at = excluded.loaded_at
+    returning *
+    """))
+
+  saved = access.clubs_repeaters(coordinator)
+  tx.execute("delete from {saved} where club = {club}")
+  _ = tx.insert_all(saved, List.filled_by(repeaters.size, place => SavedRepeater {
+    club,
+    place,
+    repeater: repeaters[place],
+  }))
+
+  :loaded(entry)
+}
+
+type Loading = loaded(Entry) | refused(BadRow)
+Loading is row_ids.Searchable
+
+Loading is http.Reply {
+  fn respond(take self) -> http.Response {
+    match self {
+      :loaded(entry) => http.json(200, json.encode(entry))
+      :refused(bad) => http.json(400, json.encode(bad))
+    }
+  }
+}
+
+fn list(coordinator: Staff<Text>, edit tx: Tx, paging: Paging) -> Page<Entry> {
+  tx.page<Entry>(access.clubs(coordinator), "club", paging.page())
+}
+
+// Its repeaters are deleted with it.
+fn remove(coordinator: Staff<Text>, edit tx: Tx, club: ClubName) {
+  tx.must_change("delete from {access.clubs(coordinator)} where club = {club}")
+}
