@@ -10,6 +10,7 @@ limits src/main.stet
   only src/access may use server/tables
   only src/applicants may use src/access.all_applicants
   only src/directory may use src/access.listings
+  only src/ledger may use src/access.all_neighbours
   only src/towns may use src/access.publishable_applications
 
   // A band's group is made of everyone's assignments.

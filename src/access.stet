@@ -119,6 +119,9 @@ pub fn clubs_repeaters(_: Staff<Text>) -> sql.Writable<ClubsRepeaters, sql.Every
   ClubsRepeaters.rows()
 }
 
+// Every club's, whoever is calling. package.stet lets only ledger.stet call this.
+pub fn all_neighbours() -> sql.Rows<ClubsRepeaters> { ClubsRepeaters.rows().read_only() }
+
 pub fn own_account(applicant: Applicant) -> sql.Writable<Applicants> {
   Applicants.writable(applicant.user.caller.owner())
 }

@@ -28,9 +28,10 @@ pub Status is Json, Row
 
 // What a reply has of a blocker that a rejection saved. Only a coordinator's has the distance.
 pub data ShownBlocker {
-  id: Int,
+  id: Int?,
+  club: Text?,
   callsign: Text,
-  channel: Int,
+  channel: Int?,
   output_khz: Int,
   distance_km: RoundedKm?,
 }
@@ -95,7 +96,8 @@ fn Application.redact_for(edit self, user: MaybeStaff<Text>) {
 // The pattern has every field, so a new one won't compile until it's been considered here.
 spec fn has_no_distances(application: Application) -> Bool {
   every blocker in application.blockers.value.value {
-    blocker is ShownBlocker { id: _, callsign: _, channel: _, output_khz: _, distance_km: none }
+    blocker
+      is ShownBlocker { id: _, club: _, callsign: _, channel: _, output_khz: _, distance_km: none }
   }
 }
 

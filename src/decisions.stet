@@ -5,7 +5,7 @@ import error
 import json { Json }
 import sql { Row }
 import ./band_plan { Band, Channel, Pair }
-import ./spacing { Assignment, Assignments, Blocker, Candidate, State }
+import ./spacing { Assignment, Assignments, Blocker, Candidate, Neighbour, State }
 
 // How long an approval or a renewal lasts.
 const term = 24h * 365
@@ -60,6 +60,7 @@ pub data Docket { ruling: Ruling = Ruling {}, assignments: Assignments = Map() }
 pub fn Docket.apply(
   edit self,
   band: Band,
+  neighbours: [Neighbour],
   candidate: Candidate,
   action: Action,
   by: Str,
@@ -68,6 +69,13 @@ pub fn Docket.apply(
   // spacing.nobody_interferes says what this means for any two repeaters.
   claim if succeeds and spacing.is_coordinated(band, old @assignments) {
     spacing.is_coordinated(band, @assignments)
+  }
+
+  // No proposal or approval gives a pair that would interfere with a neighbour's repeater.
+  claim if succeeds and action is :propose(_) | :approve(_) {
+    @assignments.get(candidate.id) is some(own) and every neighbour in neighbours {
+      spacing.is_clear_of(neighbour, band, own.pair, own.position)
+    }
   }
 
   // Nobody else's assignment changes, except that it lapses once its time has come.
@@ -104,12 +112,14 @@ pub fn Docket.apply(
   // Only a queued or pending application is given a pair, so a second approval can't add a term.
   claim if succeeds and action is :propose(_) | :approve(_) { is_undecided(old self, candidate.id) }
 
-  // Nobody is moved off the pair that they were proposed, unless a coordinator names another.
+  // Nobody is moved off the pair that they were proposed, unless a coordinator names another or a
+  // neighbour blocks it.
   claim if action is :propose(none) | :approve(none)
       and is_undecided(old self, candidate.id)
       and spacing.is_coordinated(band, old @assignments)
       and (old @assignments).get(candidate.id) is some(before)
-      and before.position == candidate.position {
+      and before.position == candidate.position
+      and spacing.fits_neighbours(band, neighbours, before.pair.channel, before.position) {
     succeeds and @assignments.get(candidate.id)?.pair == before.pair
   }
 
@@ -142,7 +152,7 @@ pub fn Docket.apply(
   claim if action is :propose(some(channel)) | :approve(some(channel))
       and is_undecided(old self, candidate.id)
       and 1 <= channel <= band.channels {
-    if is_in_pool(old @assignments, candidate, channel, now) {
+    if is_in_pool(band, old @assignments, neighbours, candidate, channel, now) {
       succeeds
     } else {
       fails Blocked { .. }
@@ -151,7 +161,11 @@ pub fn Docket.apply(
 
   // If the service is to choose, it finds a channel whenever there is one.
   claim if action is :propose(none) | :approve(none) and is_undecided(old self, candidate.id) {
-    if has_room(band, old @assignments, candidate, now) { succeeds } else { fails Blocked { .. } }
+    if has_room(band, old @assignments, neighbours, candidate, now) {
+      succeeds
+    } else {
+      fails Blocked { .. }
+    }
   }
 
   // For a queued application, that's its preferred channel, or else the lowest.
@@ -161,10 +175,12 @@ pub fn Docket.apply(
       and @assignments.get(candidate.id) is some(own) {
     if candidate.preferred_channel is some(preferred)
         and 1 <= preferred <= band.channels
-        and is_in_pool(old @assignments, candidate, preferred, now) {
+        and is_in_pool(band, old @assignments, neighbours, candidate, preferred, now) {
       own.pair.channel == preferred
     } else {
-      every lower in 1..own.pair.channel { not is_in_pool(old @assignments, candidate, lower, now) }
+      every lower in 1..own.pair.channel {
+        not is_in_pool(band, old @assignments, neighbours, candidate, lower, now)
+      }
     }
   }
 
@@ -173,7 +189,7 @@ pub fn Docket.apply(
     succeeds
       == ((old @ruling).outcome is none
         and not (old @assignments).has(candidate.id)
-        and not has_room(band, old @assignments, candidate, now))
+        and not has_room(band, old @assignments, neighbours, candidate, now))
   }
 
   // Anything that hasn't ended can be withdrawn.
@@ -216,18 +232,36 @@ pub fn Docket.apply(
     not blockers.is_empty()
       and if action is :propose(some(channel)) | :approve(some(channel)) {
         1 <= channel <= band.channels
-          and spacing.are_the_blockers(blockers, @assignments, candidate, channel, channel)
+          and spacing.are_the_blockers(
+            blockers, band, @assignments, neighbours, candidate, channel, channel,
+          )
       } else {
-        spacing.are_the_blockers(blockers, @assignments, candidate, 1, band.channels)
+        spacing.are_the_blockers(
+          blockers,
+          band,
+          @assignments,
+          neighbours,
+          candidate,
+          1,
+          band.channels,
+        )
       }
   }
 
   // An application is rejected only if no channel fits, and it's told who is in the way.
   claim if succeeds and @ruling != old @ruling and @ruling.outcome == :rejected {
     not @ruling.named().is_empty()
-      and spacing.are_the_blockers(@ruling.named(), @assignments, candidate, 1, band.channels)
+      and spacing.are_the_blockers(
+        @ruling.named(),
+        band,
+        @assignments,
+        neighbours,
+        candidate,
+        1,
+        band.channels,
+      )
       and every channel in 1..=band.channels {
-        not spacing.fits(@assignments, candidate.id, channel, candidate.position)
+        not spacing.is_open(channel, band, @assignments, neighbours, candidate)
       }
   }
 
@@ -246,9 +280,9 @@ pub fn Docket.apply(
   spec swept = @assignments
 
   match action {
-    :propose(channel) => @assign(band, candidate, channel, :pending, none)
-    :approve(channel) => @assign(band, candidate, channel, :active, now + term)
-    :reject => @reject(band, candidate)
+    :propose(channel) => @assign(band, neighbours, candidate, channel, :pending, none)
+    :approve(channel) => @assign(band, neighbours, candidate, channel, :active, now + term)
+    :reject => @reject(band, neighbours, candidate)
     :renew => @renew(candidate.id, now)
     :withdraw => @withdraw(candidate.id)
   }
@@ -274,18 +308,29 @@ spec fn is_undecided(docket: Docket, id: Int) -> Bool {
 // Nobody else keeps the candidate off this channel. One whose term has ended doesn't count, even if
 // its lapse hasn't been saved.
 spec fn is_in_pool(
+  band: Band,
   assignments: Assignments,
+  neighbours: [Neighbour],
   candidate: Candidate,
   channel: Channel,
   now: Moment,
 ) -> Bool {
-  every id, other in assignments {
-    id == candidate.id or not as_of(other, now).blocks(channel, candidate.position)
-  }
+  spacing.fits_neighbours(band, neighbours, channel, candidate.position)
+    and every id, other in assignments {
+      id == candidate.id or not as_of(other, now).blocks(channel, candidate.position)
+    }
 }
 
-spec fn has_room(band: Band, assignments: Assignments, candidate: Candidate, now: Moment) -> Bool {
-  any channel in 1..=band.channels { is_in_pool(assignments, candidate, channel, now) }
+spec fn has_room(
+  band: Band,
+  assignments: Assignments,
+  neighbours: [Neighbour],
+  candidate: Candidate,
+  now: Moment,
+) -> Bool {
+  any channel in 1..=band.channels {
+    is_in_pool(band, assignments, neighbours, candidate, channel, now)
+  }
 }
 
 // The two ways in which a band changes. They're apart from Docket.apply to keep its proof quick.
@@ -337,6 +382,7 @@ fn Docket.withdraw(edit self, id: Int) {
 fn Docket.assign(
   edit self,
   band: Band,
+  neighbours: [Neighbour],
   candidate: Candidate,
   channel: Int?,
   state: State,
@@ -346,7 +392,7 @@ fn Docket.assign(
     fail error.conflict("That application has already been approved.", code: "already_decided")
   }
 
-  pair = choose_pair(band, @assignments, candidate, channel)
+  pair = choose_pair(band, @assignments, neighbours, candidate, channel)
   @assignments[candidate.id] = Assignment {
     callsign: candidate.callsign,
     position: candidate.position,
@@ -356,29 +402,36 @@ fn Docket.assign(
   }
 }
 
-fn Docket.reject(edit self, band: Band, candidate: Candidate) {
+fn Docket.reject(edit self, band: Band, neighbours: [Neighbour], candidate: Candidate) {
   if @assignments.has(candidate.id) {
     fail error.conflict("That application has been given a pair.", code: "already_decided")
   }
 
-  if spacing.suggest(band, @assignments, candidate) is some(pair) {
+  if spacing.suggest(band, @assignments, neighbours, candidate) is some(pair) {
     fail error.conflict("Channel {pair.channel} fits, so that can't be rejected.", code: "fits")
   }
 
-  blockers = spacing.blockers(@assignments, candidate, 1, band.channels)
+  blockers = spacing.blockers(band, @assignments, neighbours, candidate, 1, band.channels)
   @ruling = Ruling { ..@ruling, outcome: :rejected, blockers: json.AsText(Blockers(blockers)) }
 }
 
-fn choose_pair(band: Band, assignments: Assignments, candidate: Candidate, wanted: Int?) -> Pair {
+fn choose_pair(
+  band: Band,
+  assignments: Assignments,
+  neighbours: [Neighbour],
+  candidate: Candidate,
+  wanted: Int?,
+) -> Pair {
   channel = wanted else {
-    return spacing.suggest(band, assignments, candidate)
-      else fail Blocked { blockers: spacing.blockers(assignments, candidate, 1, band.channels) }
+    return spacing.suggest(band, assignments, neighbours, candidate) else fail Blocked {
+      blockers: spacing.blockers(band, assignments, neighbours, candidate, 1, band.channels),
+    }
   }
 
   pair = error.check_field("channel", band.pair(channel), "isn't in that band")
-  if not spacing.fits(assignments, candidate.id, pair.channel, candidate.position) {
-    fail Blocked { blockers: spacing.blockers(assignments, candidate, pair.channel, pair.channel) }
+  spacing.free_pair(band, assignments, neighbours, candidate, channel) else fail Blocked {
+    blockers: spacing.blockers(
+      band, assignments, neighbours, candidate, pair.channel, pair.channel,
+    ),
   }
-
-  pair
 }

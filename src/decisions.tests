@@ -6,7 +6,7 @@ const start = Moment.from_ms(1_800_000_000_000)
 fn Docket.act(edit self, id: Int, km: Int, action: Action, days: Int = 0) {
   position = Position { x_cm: km * 100_000, y_cm: 0, z_cm: 0 }
   candidate = Candidate { id, callsign: "K{id}X", position, preferred_channel: none }
-  @apply(:m10, candidate, action, "pat", start + 24h * days)
+  @apply(:m10, [], candidate, action, "pat", start + 24h * days)
 }
 
 fn Docket.holding(self, id: Int) -> (Int, State)? {
@@ -33,7 +33,7 @@ test "when no channel fits, every repeater in the way is listed" {
   docket.act(2, 0, :approve(none))
   docket.act(3, 500, :approve(none))
   expect docket.act(4, 10, :propose(none)) fails Blocked { blockers }
-    and blockers.map(blocker => blocker.id) == [1, 2]
+    and blockers.map(blocker => blocker.id) == [some(1), some(2)]
 }
 
 test "a channel has to be in the band" {
@@ -73,7 +73,7 @@ test "a lapsed pair isn't a reason to reject, and a pending one is however old i
 
   docket.act(4, 0, :propose(3), days: 365)
   docket.act(3, 0, :reject, days: 1_000_000)
-  expect docket.ruling.named().map(blocker => blocker.id) == [1, 4]
+  expect docket.ruling.named().map(blocker => blocker.id) == [some(1), some(4)]
 }
 
 test "a renewal never shortens a term, even if the clock has been set back" {

@@ -13,7 +13,7 @@ import sql { Row }
 pub type Latitude = F64 where -90.0 <= it <= 90.0
 pub type Longitude = F64 where -180.0 <= it <= 180.0
 
-const cm_per_km = 100_000
+pub const cm_per_km = 100_000
 const equator_radius_cm = 637_813_700.0
 const eccentricity_squared = 0.006_694_379_990_14
 

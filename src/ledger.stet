@@ -7,7 +7,8 @@ import server/row
 import ./access { CurrentAssignment }
 import ./band_plan { Band }
 import ./decisions { Action, Blocked, Docket }
-import ./spacing { Assignment, Assignments, Candidate }
+import ./geography { Position }
+import ./spacing { Assignment, Assignments, Candidate, Neighbour }
 
 // The caller has to have checked that this user may take this action. `by` is their name.
 pub fn record(edit tx: Tx, band: Band, candidate: Candidate, action: Action, by: Str) {
@@ -19,6 +20,15 @@ pub fn record(edit tx: Tx, band: Band, candidate: Candidate, action: Action, by:
   claim if fails Blocked { .. } { action is :propose(_) | :approve(_) }
 
   now = database_time(edit tx)
+
+  // A load doesn't take the band's lock, but it reads the assignments and this reads the tables. So
+  // if they overlap, Postgres has one of them run again. A renewal or a withdrawal needs no table.
+  neighbours = if action is :renew | :withdraw {
+    List<Neighbour>()
+  } else {
+    neighbours_near(edit tx, band, candidate.position)
+  }
+
   _ = db_group.update_several(
     edit tx,
     Docket {},
@@ -86,10 +96,13 @@ pub fn record(edit tx: Tx, band: Band, candidate: Candidate, action: Action, by:
       }
 
       // Docket.apply's claims are about the decision that was asked for.
-      claim if succeeds { Docket.apply(_, band, candidate, action, by, now) returned _ }
+      claim if succeeds {
+        Docket.apply(_, band, neighbours, candidate, action, by, now) returned _
+      }
+
       claim Docket.apply.calls.size <= 1
 
-      docket.apply(band, candidate, action, by, now)
+      docket.apply(band, neighbours, candidate, action, by, now)
     },
   )
 }
@@ -104,4 +117,19 @@ pub fn look(edit tx: Tx, band: Band) -> Assignments {
     "select * from {access.assignments()} where band = {band} order by id"
   )
   Map.of(rows, row => (row.id, row.assignment))
+}
+
+// By club, and then in each table's order. This leaves out only those that are too far from the
+// band or from the site to block anything.
+pub fn neighbours_near(edit tx: Tx, band: Band, site: Position) -> List<Neighbour> {
+  (lowest, highest) = spacing.outputs_near(band)
+  reach_cm = spacing.co_channel_km * geography.cm_per_km
+  tx.all<Neighbour>("""
+    select * from {access.all_neighbours()}
+    where output_khz between {lowest} and {highest}
+      and abs(x_cm - {site.x_cm}) <= {reach_cm}
+      and abs(y_cm - {site.y_cm}) <= {reach_cm}
+      and abs(z_cm - {site.z_cm}) <= {reach_cm}
+    order by club, place
+    """)
 }

@@ -6,11 +6,10 @@ import sql { Row }
 import server/row_ids
 import ./applications { Callsign }
 import ./geography { Latitude, Longitude, Position }
+import ./spacing { OutputKhz }
 
 pub const max_bytes = 5_000_000
 const max_rows = 20_000
-
-pub type OutputKhz = Int where it >= 28_000
 
 pub data Repeater is Row { callsign: Text, position: Position, output_khz: OutputKhz }
 

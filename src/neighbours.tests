@@ -1,6 +1,9 @@
-import server/scenarios { anonymous, day, move_clock }
+import json
+import server/scenarios { anonymous, day, kill, move_clock, start }
 import server/test_db
-import ./scenes { applicant, application_body, coordinator, upload, table_of, with_server }
+import ./scenes {
+  act, applicant, application_body, coordinator, submit, table_of, upload, with_server,
+}
 
 with scenarios
 
@@ -68,7 +71,8 @@ test "a bad table, or a caller who isn't a coordinator, changes nothing" {
   with_server(() => {
     pat = coordinator()
     expect upload(pat, "north", north).status() == 200
-    before = (pat.get("/neighbours").body, saved_callsigns())
+    survey = "/applications/{submit(applicant("ann"))}/channels"
+    before = (pat.get("/neighbours").body, saved_callsigns(), pat.get(survey).body)
     for (sheet, row, field) in [
       (north.replace("41.3", "91"), 3, "latitude"),
       (north.replace("146610", "146.94"), 2, "output_khz"),
@@ -88,7 +92,11 @@ test "a bad table, or a caller who isn't a coordinator, changes nothing" {
       expect client.delete("/neighbours/north").status() == status
     }
 
-    expect (pat.get("/neighbours").body, saved_callsigns()) == before
+    expect (pat.get("/neighbours").body, saved_callsigns(), pat.get(survey).body) == before
+
+    // A table with only its header isn't a bad one.
+    expect upload(pat, "north", table_of([])).int_at("repeaters") == 0
+    expect pat.get(survey).int_at("free.size") == 25
   })
 }
 
@@ -106,5 +114,150 @@ test "only a table may be larger than the usual limit" {
     padding = "\n".repeat(65_536)
     expect upload(coordinator(), "north", north + padding).int_at("repeaters") == 3
     expect applicant("ann").post("/applications", application_body() + padding).status() == 413
+  })
+}
+
+// ## Blocking
+
+// Each channel that the survey has as blocked, with its blockers' callsigns.
+fn blocked_for(id: Int) -> List<Text> {
+  survey = json.parse(coordinator().get("/applications/{id}/channels").body)
+  var lines = List<Text>()
+  for blocked in survey.at("blocked").items() {
+    var line = "{blocked.at("channel").int()}"
+    for blocker in blocked.at("blockers").items() { line += " {blocker.at("callsign").text()}" }
+    lines.push(line)
+  }
+
+  lines
+}
+
+test "a neighbour's repeater blocks as ours do, and is never published" {
+  with_server(() => {
+    pat = coordinator()
+    expect upload(pat, "north", north).status() == 200
+    id = submit(applicant("ann"), application_body(preferred_channel: 1))
+    expect blocked_for(id) == ["1 VE2AA", "2 VE2BB", "3 VE2BB", "4 VE2BB"]
+    survey = pat.get("/applications/{id}/channels")
+    expect survey.json_at("blocked.1.blockers.0.distance_km") == "33.3"
+    expect survey.int_at("suggested.channel") == 5
+
+    action = each("propose", "approve")
+    refused = act(pat, id, action, channel: 1)
+    expect refused.status() == 409 and refused.text_at("code") == "blocked"
+    expect refused.json_at("blockers")
+      == `[{"club":"north","callsign":"VE2AA","output_khz":146610,"distance_km":111.1}]`
+    expect act(pat, id, action).int_at("channel") == 5
+
+    expect act(pat, id, "approve").status() == if action == "propose" { 200 } else { 409 }
+    expect anonymous().get("/directory").int_at("items.size") == 1
+    expect pat.get("/assignments.csv").body.lines().size == 2
+  })
+}
+
+test "a neighbour that's off our band plan blocks by its output" {
+  with_server(() => {
+    id = submit(applicant("ann"))
+    for (latitude, blocked) in [
+      (41.1, "1 MID, 2 MID, 3 MID, 25 HIGH"),
+      (41.5, "1 MID, 2 MID"),
+      (42.1, ""),
+    ] {
+      sheet = table_of([
+        ("LOW", latitude, 146_580),
+        ("MID", latitude, 146_620),
+        ("HIGH", latitude, 146_985),
+      ])
+      expect upload(coordinator(), "north", sheet).int_at("repeaters") == 3
+      expect blocked_for(id).join(", ") == blocked
+    }
+
+    // These are as far outside the band as a blocker can be.
+    edges =
+      table_of([("LOW", 41.0, 146_581), ("HIGH", 41.0, 146_999), ("FAR", 41.0, Int.max_value())])
+    expect upload(coordinator(), "north", edges).status() == 200
+    expect blocked_for(id) == ["1 LOW", "25 HIGH"]
+  })
+}
+
+// From these sites, the way to the neighbour is along each of the three axes in turn.
+test "a neighbour blocks from just within the distance, in any direction" {
+  with_server(() => {
+    (longitude, within, beyond) = each(
+      ("90", "0,91.0779", "0,91.0781"),
+      ("0", "0,-1.0779", "0,-1.0781"),
+      ("0", "1.0852,0", "1.0854,0"),
+    )
+    id = submit(applicant("ann"), application_body(latitude: 0.0).replace("-72", longitude))
+    sheet = table_of([]) + "NEAR,{within},146610\nFAR,{beyond},146610"
+    expect upload(coordinator(), "north", sheet).status() == 200
+    expect blocked_for(id) == ["1 NEAR"]
+  })
+}
+
+test "a rejection keeps a neighbour as it was, and shows its applicant no distance" {
+  with_server(() => {
+    (bo, pat) = (applicant("bo"), coordinator())
+    holder = submit(applicant("ann"), application_body(band: "10m", callsign: "W1AA"))
+    expect act(pat, holder, "approve", channel: 1).status() == 200
+    id = submit(bo, application_body(latitude: 41.1, band: "10m"))
+    expect act(pat, id, "reject").text_at("code") == "fits"
+
+    expect upload(pat, "north", table_of([("VE2AA", 41.3, 29_660)])).status() == 200
+    ours = `{"id":1,"callsign":"W1AA","channel":1,"output_khz":29620}`
+    theirs = `{"club":"north","callsign":"VE2AA","output_khz":29660}`
+    with_distances =
+      "[{ours.replace(`}`, `,"distance_km":11.1}`)},{theirs.replace(`}`, `,"distance_km":22.2}`)}]"
+    expect act(pat, id, "reject").json_at("blockers") == with_distances
+    for is_removed in [false, true] {
+      if is_removed { expect pat.delete("/neighbours/north").status() == 204 }
+      expect pat.get("/applications/{id}").json_at("blockers") == with_distances
+      expect bo.get("/applications/{id}").json_at("blockers") == "[{ours},{theirs}]"
+      expect bo.get("/applications").json_at("items.0.blockers") == "[{ours},{theirs}]"
+    }
+
+    again = submit(bo, application_body(latitude: 41.1, band: "10m"))
+    expect pat.get("/applications/{again}/channels").int_at("suggested.channel") == 3
+  })
+}
+
+test "neighbours are listed by club and then in their table's order, and can be all that blocks" {
+  with_server(() => {
+    pat = coordinator()
+    sheet = table_of([("ZZZ", 41.2, 29_680), ("AAA", 41.0, 29_620), ("AAA", 41.0, 29_620)])
+    expect upload(pat, "ab", sheet).status() == 200
+    expect upload(pat, "a-c", table_of([("MMM", 41.3, 29_650)])).status() == 200
+    id = submit(applicant("ann"), application_body(band: "10m"))
+    reply = act(pat, id, each("propose", "approve", "reject"))
+    expect List.filled_by(
+      reply.int_at("blockers.size"),
+      i => reply.text_at("blockers.{i}.callsign"),
+    ) == ["MMM", "ZZZ", "AAA", "AAA"]
+  })
+}
+
+// This server plays the other club first, and then its own repeaters are withdrawn or lapse.
+test "another club's download loads unedited, and counts past its expiry and a restart" {
+  with_server(() => {
+    (ann, pat) = (applicant("ann"), coordinator())
+    expect act(pat, submit(ann, application_body(latitude: 50.0)), "approve").status() == 200
+    move_clock(day * 365)
+    back = applicant("ann")
+    active = submit(back, application_body(callsign: "-1-2", town: `St. John's, "East"`))
+    pending = submit(back, application_body(latitude: -0.000_000_1, callsign: "007"))
+    expect act(pat, active, "approve", channel: 7).status() == 200
+    expect act(pat, pending, "propose", channel: 9).status() == 200
+    download = pat.get("/assignments.csv").body
+    for id in [active, pending] { expect act(pat, id, "withdraw").status() == 200 }
+
+    expect upload(pat, "east", download).int_at("repeaters") == 2
+    (near_active, near_pending) = (submit(back), submit(back, application_body(latitude: 0.5)))
+    expect blocked_for(near_active) == ["6 -1-2", "7 -1-2", "8 -1-2"]
+    expect blocked_for(near_pending) == ["9 007"]
+
+    move_clock(day * 366)
+    kill()
+    start([])
+    expect act(pat, near_active, "approve", channel: 7).text_at("blockers.0.callsign") == "-1-2"
   })
 }

@@ -34,14 +34,16 @@ fn survey_channels(coordinator: Coordinator, edit tx: Tx, id: Int) -> Survey {
   application = applications.show(coordinator.user, edit tx, id)
   (band, candidate) = (application.band, application.candidate())
   assignments = ledger.look(edit tx, band)
+  neighbours = ledger.neighbours_near(edit tx, band, candidate.position)
   var survey = Survey {
-    suggested: spacing.suggest(band, assignments, candidate),
+    suggested: spacing.suggest(band, assignments, neighbours, candidate),
     free: [],
     blocked: [],
   }
 
   for pair in band.pairs() {
-    blockers = spacing.blockers(assignments, candidate, pair.channel, pair.channel)
+    blockers =
+      spacing.blockers(band, assignments, neighbours, candidate, pair.channel, pair.channel)
     if blockers.is_empty() {
       survey.free.push(pair)
     } else {

@@ -1,4 +1,5 @@
-// The spacing rules: which of a band's assignments keep a site off a channel.
+// The spacing rules: which of a band's assignments, and which of the neighbouring clubs' repeaters,
+// keep a site off a channel.
 
 import json { Json }
 import sql { Row }
@@ -64,31 +65,84 @@ pub fn is_coordinated(band: Band, assignments: Assignments) -> Bool {
   every id, _ in assignments { is_in_order(band, assignments, id) }
 }
 
+// Another club's repeater. Its band plan isn't ours, so it has an output and no channel.
+pub data Neighbour is Row { club: Text, callsign: Text, position: Position, output_khz: OutputKhz }
+
+pub type OutputKhz = Int where it >= 28_000
+
+pub fn Neighbour.blocks(self, band: Band, channel: Channel, position: Position) -> Bool {
+  claim result == (band.pair(channel) is some(pair) and not is_clear_of(self, band, pair, position))
+
+  pair = band.pair(channel) else return false
+  apart_khz = (@output_khz - pair.output_khz).abs()
+  if apart_khz >= 2 * band.step_khz { return false }
+  @position.is_within(if apart_khz < band.step_khz { co_channel_km } else { adjacent_km }, position)
+}
+
+// The harm that loading a table is meant to prevent, with none of the code above.
+pub spec fn is_clear_of(neighbour: Neighbour, band: Band, pair: Pair, site: Position) -> Bool {
+  steps_apart = (neighbour.output_khz - pair.output_khz).abs() / band.step_khz
+  (steps_apart != 0 or are_farther_than(120, neighbour.position, site))
+    and (steps_apart != 1 or are_farther_than(40, neighbour.position, site))
+}
+
+// The lowest and the highest output with which a neighbour can block any of the band's channels.
+pub fn outputs_near(band: Band) -> (Int, Int) {
+  last_output_khz = band.first_output_khz + (band.channels - 1) * band.step_khz
+  (band.first_output_khz - 2 * band.step_khz + 1, last_output_khz + 2 * band.step_khz - 1)
+}
+
+// This is why ledger.neighbours_near can leave the others out.
+pub proof fn a_blocker_is_near(neighbour: Neighbour, band: Band, channel: Channel, site: Position) {
+  require neighbour.blocks(band, channel, site)
+  claim outputs_near(band).0 <= neighbour.output_khz <= outputs_near(band).1
+  claim (neighbour.position.x_cm - site.x_cm).abs() <= co_channel_km * geography.cm_per_km
+  claim (neighbour.position.y_cm - site.y_cm).abs() <= co_channel_km * geography.cm_per_km
+  claim (neighbour.position.z_cm - site.z_cm).abs() <= co_channel_km * geography.cm_per_km
+}
+
+pub fn fits_neighbours(
+  band: Band,
+  neighbours: [Neighbour],
+  channel: Channel,
+  position: Position,
+) -> Bool {
+  neighbours.all(neighbour => not neighbour.blocks(band, channel, position))
+}
+
 // The pair that the service proposes. That's the one that the application already holds, or else
 // its preferred one, or else the lowest that fits. It's none only if no channel fits.
-pub fn suggest(band: Band, assignments: Assignments, candidate: Candidate) -> Pair? {
+pub fn suggest(
+  band: Band,
+  assignments: Assignments,
+  neighbours: [Neighbour],
+  candidate: Candidate,
+) -> Pair? {
   claim if result is some(pair) {
     band.pair(pair.channel) == pair
-      and fits(assignments, candidate.id, pair.channel, candidate.position)
+      and is_open(pair.channel, band, assignments, neighbours, candidate)
   }
 
   claim if result is none {
     every channel in 1..=band.channels {
-      not fits(assignments, candidate.id, channel, candidate.position)
+      not is_open(channel, band, assignments, neighbours, candidate)
     }
   }
 
   // It's the held channel if that fits, or else the preferred one, or else the lowest.
-  claim if result is some(pair) { is_first_choice(pair.channel, band, assignments, candidate) }
+  claim if result is some(pair) {
+    is_first_choice(pair.channel, band, assignments, neighbours, candidate)
+  }
 
   for wanted in [assignments.get(candidate.id)?.pair.channel, candidate.preferred_channel] {
-    if wanted is some(channel) and free_pair(band, assignments, candidate, channel) is some(pair) {
+    if wanted is some(channel)
+        and free_pair(band, assignments, neighbours, candidate, channel) is some(pair) {
       return pair
     }
   }
 
   for channel in 1..=band.channels {
-    if free_pair(band, assignments, candidate, channel) is some(pair) { return pair }
+    if free_pair(band, assignments, neighbours, candidate, channel) is some(pair) { return pair }
   }
 
   none
@@ -98,45 +152,90 @@ spec fn is_first_choice(
   chosen: Int,
   band: Band,
   assignments: Assignments,
+  neighbours: [Neighbour],
   candidate: Candidate,
 ) -> Bool {
   if assignments.get(candidate.id) is some(own)
-      and is_open(own.pair.channel, band, assignments, candidate) {
+      and is_open(own.pair.channel, band, assignments, neighbours, candidate) {
     chosen == own.pair.channel
   } else if candidate.preferred_channel is some(preferred)
-      and is_open(preferred, band, assignments, candidate) {
+      and is_open(preferred, band, assignments, neighbours, candidate) {
     chosen == preferred
   } else {
-    every lower in 1..chosen { not is_open(lower, band, assignments, candidate) }
+    every lower in 1..chosen { not is_open(lower, band, assignments, neighbours, candidate) }
   }
 }
 
-spec fn is_open(channel: Int, band: Band, assignments: Assignments, candidate: Candidate) -> Bool {
-  1 <= channel <= band.channels and fits(assignments, candidate.id, channel, candidate.position)
+pub spec fn is_open(
+  channel: Int,
+  band: Band,
+  assignments: Assignments,
+  neighbours: [Neighbour],
+  candidate: Candidate,
+) -> Bool {
+  1 <= channel <= band.channels
+    and fits(assignments, candidate.id, channel, candidate.position)
+    and fits_neighbours(band, neighbours, channel, candidate.position)
 }
 
-fn free_pair(band: Band, assignments: Assignments, candidate: Candidate, channel: Int) -> Pair? {
+pub fn free_pair(
+  band: Band,
+  assignments: Assignments,
+  neighbours: [Neighbour],
+  candidate: Candidate,
+  channel: Int,
+) -> Pair? {
   pair = try band.pair(channel)
-  if fits(assignments, candidate.id, pair.channel, candidate.position) { pair } else { none }
+  is_free = fits(assignments, candidate.id, pair.channel, candidate.position)
+    and fits_neighbours(band, neighbours, pair.channel, candidate.position)
+  if is_free { pair } else { none }
 }
 
 // A repeater that's in the way, as it was when it was checked. Rejections store these. The distance
 // is only for coordinators, so an applicant is sent an applications.ShownBlocker.
-pub data Blocker { id: Int, callsign: Text, channel: Int, output_khz: Int, distance_km: RoundedKm }
+pub data Blocker {
+  id: Int? = none,     // Ours has an id and a channel.
+  club: Text? = none,  // A neighbour's has this instead.
+  callsign: Text,
+  channel: Int? = none,
+  output_khz: Int,
+  distance_km: RoundedKm,
+}
+
 pub Blocker is Json { is_saved = true }
 
 // The repeaters that keep the candidate off any of the channels from `first` to `last`.
 pub fn blockers(
+  band: Band,
+  assignments: Assignments,
+  neighbours: [Neighbour],
+  candidate: Candidate,
+  first: Channel,
+  last: Channel,
+) -> List<Blocker> {
+  claim are_the_blockers(result, band, assignments, neighbours, candidate, first, last)
+
+  site = candidate.position
+  theirs = neighbours.filter(neighbour => neighbour.blocks_any(band, first, last, site))
+  our_blockers(assignments, candidate, first, last) + theirs.map(neighbour => Blocker {
+    club: neighbour.club,
+    callsign: neighbour.callsign,
+    output_khz: neighbour.output_khz,
+    distance_km: neighbour.position.km_to(site),
+  })
+}
+
+fn our_blockers(
   assignments: Assignments,
   candidate: Candidate,
   first: Channel,
   last: Channel,
 ) -> List<Blocker> {
-  claim are_the_blockers(result, assignments, candidate, first, last)
+  claim are_our_blockers(result, assignments, candidate, first, last)
 
   var found = List<Blocker>()
   for id, other in assignments {
-    invariant every blocker in found { not _rest.has(blocker.id) }
+    invariant every blocker in found { blocker.id is some(found_id) and not _rest.has(found_id) }
     invariant every i in 0..found.size {
       every j in 0..i { found[i].id != found[j].id }
     }
@@ -162,8 +261,28 @@ pub fn blockers(
   found
 }
 
-// Whether the list has each repeater that's in the way just once, and has no others.
+// Whether the list has each repeater that's in the way just once, and has no others. Ours come
+// first, and then the neighbours' in the order that they're given in.
 pub spec fn are_the_blockers(
+  listed: [Blocker],
+  band: Band,
+  assignments: Assignments,
+  neighbours: [Neighbour],
+  candidate: Candidate,
+  first: Channel,
+  last: Channel,
+) -> Bool {
+  theirs =
+    neighbours.filter(neighbour => neighbour.blocks_any(band, first, last, candidate.position))
+  ours = listed.size - theirs.size
+  ours >= 0
+    and are_our_blockers(listed[..ours], assignments, candidate, first, last)
+    and every i, neighbour in theirs {
+      describes_neighbour(listed[ours + i], neighbour, candidate.position)
+    }
+}
+
+spec fn are_our_blockers(
   listed: [Blocker],
   assignments: Assignments,
   candidate: Candidate,
@@ -171,8 +290,9 @@ pub spec fn are_the_blockers(
   last: Channel,
 ) -> Bool {
   (every blocker in listed {
-    blocker.id != candidate.id
-      and assignments.get(blocker.id) is some(other)
+    blocker.id is some(id)
+      and id != candidate.id
+      and assignments.get(id) is some(other)
       and other.blocks_any(first, last, candidate.position)
       and describes(blocker, other, candidate.position)
   })
@@ -189,10 +309,21 @@ pub spec fn are_the_blockers(
 // This is all that a blocker says of someone else's repeater. The pattern has every field, so
 // a new one won't compile until it's listed here.
 spec fn describes(blocker: Blocker, other: Assignment, site: Position) -> Bool {
-  Blocker { id: _, callsign, channel, output_khz, distance_km } = blocker
-  callsign == other.callsign
+  Blocker { id: _, club, callsign, channel, output_khz, distance_km } = blocker
+  club is none
+    and callsign == other.callsign
     and channel == other.pair.channel
     and output_khz == other.pair.output_khz
+    and geography.is_rounded_distance(distance_km, other.position, site)
+}
+
+spec fn describes_neighbour(blocker: Blocker, other: Neighbour, site: Position) -> Bool {
+  Blocker { id, club, callsign, channel, output_khz, distance_km } = blocker
+  id is none
+    and club == other.club
+    and callsign == other.callsign
+    and channel is none
+    and output_khz == other.output_khz
     and geography.is_rounded_distance(distance_km, other.position, site)
 }
 
@@ -201,6 +332,18 @@ pub fn Assignment.blocks_any(self, first: Channel, last: Channel, position: Posi
   claim result != every channel in first..=last { not @blocks(channel, position) }
 
   any channel in first..=last { @blocks(channel, position) }
+}
+
+pub fn Neighbour.blocks_any(
+  self,
+  band: Band,
+  first: Channel,
+  last: Channel,
+  position: Position,
+) -> Bool {
+  claim result != every channel in first..=last { not @blocks(band, channel, position) }
+
+  any channel in first..=last { @blocks(band, channel, position) }
 }
 
 // The rule in SPEC.md's own terms, with none of the code above.

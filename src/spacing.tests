@@ -24,7 +24,7 @@ fn candidate_at(km: Int, preferred_channel: Int? = none, id: Int = 99) -> Candid
 }
 
 fn suggested(assignments: [Assignment], candidate: Candidate) -> Int? {
-  suggest(:m10, band_of(assignments), candidate)?.channel
+  suggest(:m10, band_of(assignments), [], candidate)?.channel
 }
 
 test "a site has to be beyond each distance, and not just at it" {
@@ -48,11 +48,13 @@ test "the suggestion is the held channel, then the preferred, then the lowest th
 
 test "the blockers are the other repeaters that are in the way" {
   assignments = band_of([assigned(1, 0), assigned(3, 0), assigned(4, 100), assigned(2, 200)])
-  expect blockers(assignments, candidate_at(30), 1, 1)
+  expect blockers(:m10, assignments, [], candidate_at(30), 1, 1)
     == [Blocker { id: 1, callsign: "K1X", channel: 1, output_khz: 29_620, distance_km: 30.0 }]
-  expect blockers(assignments, candidate_at(30), 2, 2).map(blocker => blocker.id) == [1, 2]
-  expect blockers(assignments, candidate_at(30), 1, 4).map(blocker => blocker.id) == [1, 2, 3]
-  expect blockers(assignments, candidate_at(0, id: 1), 1, 1).is_empty()
+  expect blockers(:m10, assignments, [], candidate_at(30), 2, 2).map(blocker => blocker.id)
+    == [some(1), some(2)]
+  expect blockers(:m10, assignments, [], candidate_at(30), 1, 4).map(blocker => blocker.id)
+    == [some(1), some(2), some(3)]
+  expect blockers(:m10, assignments, [], candidate_at(0, id: 1), 1, 1).is_empty()
 }
 
 test "a band isn't coordinated if two are too close, or a pair isn't the plan's" {
@@ -61,4 +63,18 @@ test "a band isn't coordinated if two are too close, or a pair isn't the plan's"
   expect not is_coordinated(:m10, band_of([assigned(1, 0), assigned(1, 120, :pending)]))
   expect not is_coordinated(:m10, band_of([assigned(1, 0), assigned(2, 40)]))
   expect not is_coordinated(:m2, band_of([assigned(1, 0)]))
+}
+
+test "a neighbour is co-channel within one step of an output, and adjacent within two" {
+  (apart_khz, reach_cm) =
+    each((0, 12_000_000), (14, 12_000_000), (15, 4_000_000), (29, 4_000_000), (30, -1))
+  other = Neighbour {
+    club: "north",
+    callsign: "VE2AA",
+    position: at_cm(0),
+    output_khz: 146_670 + apart_khz * each(1, -1),
+  }
+
+  expect other.blocks(:m2, 5, at_cm(reach_cm)) == (reach_cm > 0)
+  expect not other.blocks(:m2, 5, at_cm(reach_cm + 1))
 }
