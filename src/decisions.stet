@@ -10,7 +10,8 @@ import ./spacing { Assignment, Assignments, Blocker, Candidate, Neighbour, State
 // How long an approval or a renewal lasts.
 const term = 24h * 365
 
-// Where an action names no channel, it's for the suggested one.
+// Where an action names no channel, it's for the suggested one. But such an approval of a pending
+// application is for the channel that it holds, even if that has since been blocked.
 pub type Action = propose(Int?) | approve(Int?) | reject | renew | withdraw
 
 // A proposal or an approval that can't fit.
@@ -123,6 +124,13 @@ pub fn Docket.apply(
     succeeds and @assignments.get(candidate.id)?.pair == before.pair
   }
 
+  // Even then, an approval that names no channel doesn't move them.
+  claim if succeeds
+      and action == :approve(none)
+      and (old @assignments).get(candidate.id) is some(before) {
+    @assignments.get(candidate.id)?.pair.channel == before.pair.channel
+  }
+
   // A proposal is only pending, and has no term. An approval is active, for 365 days.
   claim if succeeds and action is :propose(_) {
     @assignments.get(candidate.id) is some(own) and own.state == :pending and own.expires_at is none
@@ -149,7 +157,7 @@ pub fn Docket.apply(
 
   // A queued or pending application can have any channel that's in the pool, and is told that any
   // other is blocked.
-  claim if action is :propose(some(channel)) | :approve(some(channel))
+  claim if channel_asked_for(action, old @assignments, candidate.id) is some(channel)
       and is_undecided(old self, candidate.id)
       and 1 <= channel <= band.channels {
     if is_in_pool(band, old @assignments, neighbours, candidate, channel, now) {
@@ -160,7 +168,9 @@ pub fn Docket.apply(
   }
 
   // If the service is to choose, it finds a channel whenever there is one.
-  claim if action is :propose(none) | :approve(none) and is_undecided(old self, candidate.id) {
+  claim if action is :propose(_) | :approve(_)
+      and channel_asked_for(action, old @assignments, candidate.id) is none
+      and is_undecided(old self, candidate.id) {
     if has_room(band, old @assignments, neighbours, candidate, now) {
       succeeds
     } else {
@@ -168,10 +178,12 @@ pub fn Docket.apply(
     }
   }
 
-  // For a queued application, that's its preferred channel, or else the lowest.
+  // Unless it holds one that's still in the pool, that's its preferred channel, or else the lowest.
   claim if succeeds
       and action is :propose(none) | :approve(none)
-      and not (old @assignments).has(candidate.id)
+      and (if (old @assignments).get(candidate.id) is some(before) {
+        not is_in_pool(band, old @assignments, neighbours, candidate, before.pair.channel, now)
+      })
       and @assignments.get(candidate.id) is some(own) {
     if candidate.preferred_channel is some(preferred)
         and 1 <= preferred <= band.channels
@@ -230,7 +242,7 @@ pub fn Docket.apply(
   // A proposal that can't fit names a blocker, and lists those of the channel that it was for.
   claim if fails Blocked { blockers } {
     not blockers.is_empty()
-      and if action is :propose(some(channel)) | :approve(some(channel)) {
+      and if channel_asked_for(action, old @assignments, candidate.id) is some(channel) {
         1 <= channel <= band.channels
           and spacing.are_the_blockers(
             blockers, band, @assignments, neighbours, candidate, channel, channel,
@@ -281,7 +293,10 @@ pub fn Docket.apply(
 
   match action {
     :propose(channel) => @assign(band, neighbours, candidate, channel, :pending, none)
-    :approve(channel) => @assign(band, neighbours, candidate, channel, :active, now + term)
+    :approve(named) => {
+      channel = named else @assignments.get(candidate.id).map(own => Int(own.pair.channel))
+      @assign(band, neighbours, candidate, channel, :active, now + term)
+    }
     :reject => @reject(band, neighbours, candidate)
     :renew => @renew(candidate.id, now)
     :withdraw => @withdraw(candidate.id)
@@ -296,6 +311,15 @@ spec fn as_of(assignment: Assignment, now: Moment) -> Assignment {
     Assignment { ..assignment, state: :lapsed }
   } else {
     assignment
+  }
+}
+
+// It's none if the service is to choose, or if the action gives no pair.
+spec fn channel_asked_for(action: Action, assignments: Assignments, id: Int) -> Int? {
+  match action {
+    :propose(some(channel)) | :approve(some(channel)) => channel
+    :approve(none) => if assignments.get(id) is some(held) { held.pair.channel } else { none }
+    else => none
   }
 }
 

@@ -261,3 +261,60 @@ test "another club's download loads unedited, and counts past its expiry and a r
     expect act(pat, near_active, "approve", channel: 7).text_at("blockers.0.callsign") == "-1-2"
   })
 }
+
+// ## Conflicts
+
+test "an active assignment that a table blocks is kept, and a pending one has to be moved" {
+  with_server(() => {
+    (ann, pat) = (applicant("ann"), coordinator())
+    (active, pending) = (submit(ann), submit(ann))
+    expect act(pat, active, "approve", channel: 1).status() == 200
+    expect act(pat, pending, "propose", channel: 3).status() == 200
+    before = ann.get("/applications").body
+
+    sheet = table_of([("VE2AA", 42.0, 146_610), ("VE2BB", 42.0, 146_640)])
+    expect upload(pat, "north", sheet).status() == 200
+    expect ann.get("/applications").body == before
+    expect blocked_for(active).has("1 VE2AA") and blocked_for(pending).has("3 VE2BB")
+    expect act(ann, active, "renew").int_at("channel") == 1
+
+    for (action, channel) in [("approve", none), ("approve", some(3)), ("propose", some(3))] {
+      refused = act(pat, pending, action, channel)
+      expect refused.status() == 409 and refused.text_at("code") == "blocked"
+      expect refused.int_at("blockers.size") == 1
+      expect refused.text_at("blockers.0.callsign") == "VE2BB"
+    }
+
+    held = ann.get("/applications/{pending}")
+    expect held.text_at("status") == "pending" and held.int_at("channel") == 3
+    expect blocked_for(submit(ann)).has("4 W1AW")
+    expect act(pat, pending, "propose").int_at("channel") == 4
+  })
+}
+
+test "a blocked proposal moves to its preferred channel or a named one, and stays if none fits" {
+  with_server(() => {
+    (ann, pat) = (applicant("ann"), coordinator())
+    id = submit(ann, application_body(band: "10m", preferred_channel: 4))
+    expect act(pat, id, "propose", channel: 1).status() == 200
+    before = ann.get("/applications/{id}").body
+
+    everywhere = table_of([("VE2AA", 42.0, 29_630), ("VE2BB", 42.0, 29_670)])
+    expect upload(pat, "north", everywhere).status() == 200
+    refused = act(pat, id, "propose")
+    expect refused.text_at("code") == "blocked" and refused.int_at("blockers.size") == 2
+    expect act(pat, id, "reject").text_at("code") == "already_decided"
+    expect ann.get("/applications/{id}").body == before
+
+    expect upload(pat, "north", table_of([("VE2AA", 42.0, 29_620)])).status() == 200
+    match each("preferred", "named", "withdrawn", "cleared") {
+      "preferred" => expect act(pat, id, "propose").int_at("channel") == 4
+      "named" => expect act(pat, id, "approve", channel: 3).int_at("channel") == 3
+      "withdrawn" => expect act(pat, id, "withdraw").text_at("status") == "withdrawn"
+      else => {
+        expect pat.delete("/neighbours/north").status() == 204
+        expect act(pat, id, "approve").int_at("channel") == 1
+      }
+    }
+  })
+}
