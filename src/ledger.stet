@@ -111,7 +111,7 @@ pub fn record(edit tx: Tx, band: Band, candidate: Candidate, action: Action, by:
 // lapsed, whatever each server's own clock says.
 fn database_time(edit tx: Tx) -> Moment { row.required(tx.one<Moment>("select now()")) }
 
-// The band as a decision would find it now. This takes no lock, so it's only for advice.
+// The band as a decision would find it now. This takes no lock, so it's not for deciding.
 pub fn look(edit tx: Tx, band: Band) -> Assignments {
   rows = tx.all<CurrentAssignment>(
     "select * from {access.assignments()} where band = {band} order by id"

@@ -10,7 +10,10 @@ import server/row_ids { Id }
 import server/verbs { Verbs }
 import ./access { Clubs }
 import ./applications { Paging }
+import ./band_plan { Band }
+import ./ledger
 import ./neighbour_csv { BadRow, Repeater }
+import ./spacing { Assignments, Neighbour }
 
 pub fn add_routes(edit router: http.Router<Text>) {
   router.with(
@@ -27,7 +30,28 @@ fn is_club_name(text: Str) -> Bool {
 
 type ClubName = Text where is_club_name(it)
 
-data Entry is Json, Row { club: Id<Clubs>, repeaters: Int, loaded_by: Text, loaded_at: Moment }
+data Club is Row { club: Id<Clubs>, repeaters: Int, loaded_by: Text, loaded_at: Moment }
+
+data Entry is Json {
+  club: Id<Clubs>,
+  repeaters: Int,
+  loaded_by: Text,
+  loaded_at: Moment,
+  conflicts: List<Int>,
+}
+
+type Bands = List<(Band, Assignments)>
+
+fn look_at_bands(edit tx: Tx) -> Bands { Band.all.map(band => (band, ledger.look(edit tx, band))) }
+
+// Conflicts aren't saved, since they change with our own decisions and lapses.
+fn entry_for(coordinator: Staff<Text>, edit tx: Tx, loaded: Club, bands: Bands) -> Entry {
+  Club { club, repeaters, loaded_by, loaded_at } = loaded
+  theirs =
+    tx.all<Neighbour>("select * from {access.clubs_repeaters(coordinator)} where club = {club}")
+  conflicts = bands.flat_map(((band, ours)) => spacing.conflicts(band, ours, theirs).keys())
+  Entry { club, repeaters, loaded_by, loaded_at, conflicts: conflicts.sorted() }
+}
 
 // `place` keeps the table's order.
 data SavedRepeater is Row { club: Text, place: Int, repeater: Repeater }
@@ -40,7 +64,7 @@ fn load(coordinator: Staff<Text>, edit tx: Tx, club: Str, body: http.Body) -> Lo
   )
   repeaters = neighbour_csv.read(body.bytes) catch BadRow(bad) { return :refused(bad) }
 
-  entry = row.required(tx.execute_one<Entry>("""
+  loaded = row.required(tx.execute_one<Club>("""
     insert into {access.clubs(coordinator)} (club, repeaters, loaded_by, loaded_at)
     values ({club}, {repeaters.size}, {access.name_of(coordinator)}, now())
     on conflict (club) do update
@@ -57,7 +81,9 @@ fn load(coordinator: Staff<Text>, edit tx: Tx, club: Str, body: http.Body) -> Lo
     repeater: repeaters[place],
   }))
 
-  :loaded(entry)
+  // Reading the assignments in this transaction is what keeps a racing decision from being missed.
+  bands = look_at_bands(edit tx)
+  :loaded(entry_for(coordinator, edit tx, loaded, bands))
 }
 
 type Loading = loaded(Entry) | refused(BadRow)
@@ -73,7 +99,12 @@ Loading is http.Reply {
 }
 
 fn list(coordinator: Staff<Text>, edit tx: Tx, paging: Paging) -> Page<Entry> {
-  tx.page<Entry>(access.clubs(coordinator), "club", paging.page())
+  page = tx.page<Club>(access.clubs(coordinator), "club", paging.page())
+  bands = look_at_bands(edit tx)
+  Page {
+    items: page.items.map(club => entry_for(coordinator, edit tx, club, bands)),
+    next: page.next,
+  }
 }
 
 // Its repeaters are deleted with it.

@@ -26,6 +26,7 @@ test "a table is loaded, replaced whole and removed, and another club's is left 
     first = upload(pat, "north", north)
     expect first.status() == 200 and first.text_at("club") == "north"
     expect first.int_at("repeaters") == 3 and first.text_at("loaded_by") == "pat"
+    expect first.json_at("conflicts") == "[]"
     expect first.text_at("loaded_at").starts_with("2027-03-01T09:")
     expect pat.get("/neighbours").json_at("items.0") == first.body
 
@@ -273,7 +274,7 @@ test "an active assignment that a table blocks is kept, and a pending one has to
     before = ann.get("/applications").body
 
     sheet = table_of([("VE2AA", 42.0, 146_610), ("VE2BB", 42.0, 146_640)])
-    expect upload(pat, "north", sheet).status() == 200
+    expect upload(pat, "north", sheet).json_at("conflicts") == "[1,2]"
     expect ann.get("/applications").body == before
     expect blocked_for(active).has("1 VE2AA") and blocked_for(pending).has("3 VE2BB")
     expect act(ann, active, "renew").int_at("channel") == 1
@@ -289,6 +290,32 @@ test "an active assignment that a table blocks is kept, and a pending one has to
     expect held.text_at("status") == "pending" and held.int_at("channel") == 3
     expect blocked_for(submit(ann)).has("4 W1AW")
     expect act(pat, pending, "propose").int_at("channel") == 4
+    expect pat.get("/neighbours").json_at("items.0.conflicts") == "[1]"
+
+    // Nothing has saved this lapse.
+    move_clock(day * 365)
+    expect pat.get("/neighbours").json_at("items.0.conflicts") == "[]"
+  })
+}
+
+test "each club has its own conflicts, once each and ascending across the bands" {
+  with_server(() => {
+    (ann, pat) = (applicant("ann"), coordinator())
+    for (band, channel) in [("70cm", 120), ("2m", 9), ("2m", 1), ("10m", 1), ("6m", 1)] {
+      expect act(pat, submit(ann, application_body(band: band)), "approve", channel).status() == 200
+    }
+
+    _ = submit(ann, application_body(preferred_channel: 9))
+    outputs = [29_640, 29_620, 146_610, 146_730, 445_024, 51_660]
+    wide = table_of(outputs[..].map(khz => ("VE2AA", 41.3, khz)))
+    expect upload(pat, "north", wide).json_at("conflicts") == "[1,2,3,4]"
+    far = table_of([("K2AA", 40.5, 146_625), ("K2BB", 40.5, 51_620)])
+    expect upload(pat, "south", far).json_at("conflicts") == "[5]"
+
+    expect act(ann, 2, "withdraw").status() == 200
+    listed = pat.get("/neighbours")
+    expect listed.json_at("items.0.conflicts") == "[1,3,4]"
+    expect listed.json_at("items.1.conflicts") == "[5]"
   })
 }
 

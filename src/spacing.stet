@@ -110,6 +110,30 @@ pub fn fits_neighbours(
   neighbours.all(neighbour => not neighbour.blocks(band, channel, position))
 }
 
+// The ids of the assignments that these neighbours block on the pairs that they hold.
+pub fn conflicts(band: Band, assignments: Assignments, neighbours: [Neighbour]) -> Set<Int> {
+  claim every id: Int {
+    result.has(id)
+      == (assignments.get(id) is some(own)
+        and own.state != :lapsed
+        and not fits_neighbours(band, neighbours, own.pair.channel, own.position))
+  }
+
+  // Going by channel saves comparing each assignment with a whole table.
+  var found = Set<Int>()
+  for channel in 1..=band.channels {
+    pair = band.pair(channel) else panic("it's in the band")
+    near =
+      neighbours.filter(other => (other.output_khz - pair.output_khz).abs() < 2 * band.step_khz)
+    for id, own in assignments {
+      if own.pair.channel != channel or not own.holds_pair() { continue }
+      if not fits_neighbours(band, near, channel, own.position) { found.add(id) }
+    }
+  }
+
+  found
+}
+
 // The pair that the service proposes. That's the one that the application already holds, or else
 // its preferred one, or else the lowest that fits. It's none only if no channel fits.
 pub fn suggest(
