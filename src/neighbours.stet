@@ -16,11 +16,15 @@ import ./neighbour_csv { BadRow, Repeater }
 import ./spacing { Assignments, Neighbour }
 
 pub fn add_routes(edit router: http.Router<Text>) {
-  router.with(
-    http.Options { max_body: neighbour_csv.max_bytes },
-    group => group.change("PUT /neighbours/:club", load),
-  )
-  router.query("GET /neighbours", list)
+  // Going through the largest tables can take more than a request's usual 250 ms.
+  router.with(http.Options { cpu: 10s }, slow => {
+    slow.query("GET /neighbours", list)
+    slow.with(
+      http.Options { max_body: neighbour_csv.max_bytes },
+      large => large.change("PUT /neighbours/:club", load),
+    )
+  })
+
   router.change("DELETE /neighbours/:club", remove)
 }
 

@@ -14,10 +14,14 @@ import ./spacing { Blocker }
 
 pub fn add_routes(edit router: http.Router<Text>) {
   router.read("GET /queue", applications.list_queue)
-  router.query("GET /applications/:id/channels", survey_channels)
-  router.change("POST /applications/:id/propose", propose)
-  router.change("POST /applications/:id/approve", approve)
-  router.change("POST /applications/:id/reject", reject)
+
+  // These may list every repeater of several neighbours' tables as a blocker.
+  router.with(http.Options { cpu: 10s }, slow => {
+    slow.query("GET /applications/:id/channels", survey_channels)
+    slow.change("POST /applications/:id/propose", propose)
+    slow.change("POST /applications/:id/approve", approve)
+    slow.change("POST /applications/:id/reject", reject)
+  })
 
   // A holder can renew any number of times, so storing each reply would let them fill the database.
   // A retry just renews again, and terms don't add up.

@@ -47,20 +47,37 @@ class Server:
             return log.read()
 
     def call(self, method, path, token=None, body=None):
-        """Returns the status, and the body as JSON or else as text."""
-        headers = {"content-type": "application/json"}
+        """Sends bytes as CSV, and anything else as JSON. Returns the status, and the body as JSON or
+        else as text."""
+        is_csv = isinstance(body, bytes)
+        headers = {"content-type": "text/csv" if is_csv else "application/json"}
         if token:
             headers["authorization"] = f"Bearer {token}"
         with contextlib.closing(http.client.HTTPConnection("127.0.0.1", self.port, 60)) as link:
-            link.request(method, path, None if body is None else json.dumps(body), headers)
+            link.request(method, path, body if is_csv or body is None else json.dumps(body), headers)
             reply = link.getresponse()
             text = reply.read().decode("utf-8-sig")
             is_json = "json" in reply.getheader("content-type", "")
             return reply.status, json.loads(text) if is_json else text
 
+    def status_for_size(self, method, path, token, size):
+        """Announces a body and doesn't send it, since the server may refuse it and hang up."""
+        headers = {"authorization": f"Bearer {token}", "content-length": str(size)}
+        with contextlib.closing(http.client.HTTPConnection("127.0.0.1", self.port, 60)) as link:
+            link.request(method, path, None, headers)
+            return link.getresponse().status
+
     def expect(self, status, *request):
         got, body = self.call(*request)
-        assert got == status, (request, got, body)
+        assert got == status, (request[:2], got, body)
+        return body
+
+    def timed(self, status, method, path, *rest, within=60):
+        began = time.monotonic()
+        body = self.expect(status, method, path, *rest)
+        seconds = time.monotonic() - began
+        print(f"{seconds:6.2f} s  {method} {path}")
+        assert seconds < within, (method, path, seconds)
         return body
 
     def confirm(self, email):

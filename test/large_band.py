@@ -1,6 +1,6 @@
 #!/usr/bin/env python3
 """Every route works on a band with far more assignments than a region has."""
-import os, subprocess, time
+import os, subprocess
 from concurrent.futures import ThreadPoolExecutor
 from harness import COORDINATORS, Server
 
@@ -40,12 +40,7 @@ def count_on_new_copy(number):
 
 
 with Server(0) as server:
-    def timed(status, method, path, *rest):
-        began = time.monotonic()
-        body = server.expect(status, method, path, *rest)
-        print(f"{time.monotonic() - began:6.2f} s  {method} {path}")
-        return body
-
+    timed = server.timed
     ann = server.confirm("ann@example.com")
     fill_band()
 
