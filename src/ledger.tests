@@ -3,7 +3,8 @@ import time
 import server/scenarios { Reply, day, move_clock, set_peer, wait }
 import server/test_db
 import ./scenes {
-  act, applicant, application_body, coordinator, signature, submit, with_clock_ahead, with_server,
+  act, applicant, application_body, coordinator, signature, submit, table_of, upload,
+  with_clock_ahead, with_server,
 }
 
 with scenarios
@@ -36,7 +37,7 @@ test "a term ends when its replies say, even on a server whose clock is wrong" {
 // by checking that each side won at some point, so it can't pass without having raced.
 
 // A decision makes fewer trips to the database than this.
-const most_trips = 10
+const most_trips = 11
 
 // When `interrupt` starts its second function, after it's called.
 fn time_for(trips: Int) -> Duration { 1s * trips + 500ms }
@@ -241,5 +242,64 @@ test "of two proposals at once, the one whose channel is kept is the last, and h
     }
 
     expect kept.size == 2
+  })
+}
+
+test "a pair that races a load is refused, or else is in the load's conflicts" {
+  set_time_limit(120s)
+  with_server(() => {
+    (ann, pat, sam) = (applicant("ann"), coordinator(), coordinator("sam"))
+    (action, is_load_slow) = (each("propose", "approve"), each(true, false))
+    var statuses = Set<Int>()
+
+    // A load reads every band, so it makes more trips.
+    for trips in 0..(if is_load_slow { 18 } else { most_trips }) {
+      id = submit(ann, round_body(trips))
+      sheet = table_of([("VE2AA", F64(trips * 5) + 0.1, 29_620)])
+      (load, decision) = if is_load_slow {
+        interrupt(trips, () => upload(sam, "north", sheet), () => act(pat, id, action, channel: 1))
+      } else {
+        (slow, fast) = interrupt(
+          trips,
+          () => act(pat, id, action, channel: 1),
+          () => upload(sam, "north", sheet),
+        )
+        (fast, slow)
+      }
+
+      statuses.add(decision.status())
+      if decision.status() == 200 {
+        expect load.json_at("conflicts") == "[{id}]"
+      } else {
+        expect decision.text_at("blockers.0.callsign") == "VE2AA" and status_of(id) == "queued"
+        expect load.json_at("conflicts") == "[]"
+      }
+    }
+
+    expect statuses.size == 2
+  })
+}
+
+test "a decision sees all of one table or of the next, wherever it overlaps their replacement" {
+  set_time_limit(120s)
+  with_server(() => {
+    (pat, sam) = (coordinator(), coordinator("sam"))
+    id = submit(applicant("ann"), application_body(band: "10m"))
+    [old_table, new_table] = ["OLD", "NEW"][..].map(callsign => table_of([
+      (callsign, 41.0, 29_630),
+      (callsign, 41.0, 29_670),
+    ])) else panic("two")
+
+    var seen = Set<Text>()
+    for trips in 0..18 {
+      expect upload(pat, "north", old_table).status() == 200
+      (load, refusal) =
+        interrupt(trips, () => upload(sam, "north", new_table), () => act(pat, id, "approve"))
+      expect load.status() == 200 and refusal.int_at("blockers.size") == 2
+      expect refusal.text_at("blockers.0.callsign") == refusal.text_at("blockers.1.callsign")
+      seen.add(refusal.text_at("blockers.0.callsign"))
+    }
+
+    expect seen.size == 2
   })
 }

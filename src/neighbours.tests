@@ -110,6 +110,22 @@ test "a load that's repeated under its key doesn't replace a later table" {
   })
 }
 
+test "a load that's cut off leaves the old table or the new one, and no mixture" {
+  set_time_limit(120s)
+  with_server(() => {
+    pat = coordinator()
+    expect upload(pat, "north", north).status() == 200
+    reply = simulate(() => upload(pat, "north", table_of([("VE2EE", 42.0, 146_610)])))
+    counts = test_db.rows("select repeaters from neighbour_club")
+    if reply.end is :status(200) or counts == [[some("1")]] {
+      expect counts == [[some("1")]] and saved_callsigns() == [some("VE2EE")]
+    } else {
+      expect counts == [[some("3")]]
+      expect saved_callsigns() == [some("VE2AA"), some("VE2BB"), some("VE2DD")]
+    }
+  })
+}
+
 test "only a table may be larger than the usual limit" {
   with_server(() => {
     padding = "\n".repeat(65_536)
