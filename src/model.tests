@@ -4,7 +4,9 @@ import csv
 import json
 import sim
 import server/scenarios { Reply, TestClient, anonymous, day, move_clock }
-import ./scenes { act, applicant, application_body, coordinator, submit, with_server }
+import ./scenes {
+  act, applicant, application_body, coordinator, submit, table_of, upload, with_server,
+}
 
 type Index = Int where 0 <= it <= 4
 type Channel = Int where 1 <= it <= 4  // They're all on 10 m.
@@ -16,8 +18,19 @@ type Step =
   | renew(Index)
   | withdraw(Index)
   | wait_200_days
+  | load(Club, Table)
+  | remove(Club)
 
-type Steps = List<Step> where it.size <= 16
+type Club = east | north
+
+// A neighbour's site is so many quarters of a degree from 41 north, and its output so many half
+// steps from channel 1's.
+type Quarters = Int where -2 <= it <= 8
+type HalfSteps = Int where -4 <= it <= 10
+type Table = List<(Quarters, HalfSteps)> where it.size <= 3
+type Tables = Map<Club, Table>
+
+type Steps = List<Step> where it.size <= 20
 
 data Repeater {
   latitude: F64,
@@ -36,6 +49,27 @@ fn some_coordinator() -> Person {
   Person { client: coordinator(name), name }
 }
 
+// The callsigns of this club's repeaters that block any of these channels.
+fn theirs_in_the_way(tables: Tables, club: Club, latitude: F64, channels: [Int]) -> List<Text> {
+  var callsigns = List<Text>()
+  for i, (quarters, half_steps) in tables.get(club) else return [] {
+    km = (41.0 + F64(quarters) / 4.0 - latitude).abs() * 111.0
+    apart = channels.map(channel => (half_steps - 2 * (channel - 1)).abs())
+    if apart.any(halves => halves < 2 and km <= 120.0 or halves < 4 and km <= 40.0) {
+      callsigns.push("{club.name.upper_ascii()}{i}")
+    }
+  }
+
+  callsigns
+}
+
+fn is_free(all: [Repeater], tables: Tables, at: Int, channel: Int) -> Bool {
+  in_the_way(all, at, channel).is_empty()
+    and Club.all.all(
+      club => theirs_in_the_way(tables, club, all[at].latitude, [channel]).is_empty()
+    )
+}
+
 fn in_the_way(all: [Repeater], at: Int, channel: Int) -> List<Int> {
   List.filled_by(all.size, i => i).filter(i => {
     km = (all[i].latitude - all[at].latitude).abs() * 111.0
@@ -46,42 +80,55 @@ fn in_the_way(all: [Repeater], at: Int, channel: Int) -> List<Int> {
   })
 }
 
-fn suggestion(all: [Repeater], at: Int) -> Int? {
+fn suggestion(all: [Repeater], tables: Tables, at: Int) -> Int? {
   in_order: List<Int> = [all[at].channel, all[at].preferred else 0, 1, 2, 3, 4]
-  in_order.first_where(channel => channel != 0 and in_the_way(all, at, channel).is_empty())
+  in_order.first_where(channel => channel != 0 and is_free(all, tables, at, channel))
 }
 
-fn expect_blockers(reply: Reply, all: [Repeater], at: Int, channels: [Int]) {
-  named = List.filled_by(reply.int_at("blockers.size"), i => reply.int_at("blockers.{i}.id") - 1)
+fn expect_blockers(reply: Reply, all: [Repeater], tables: Tables, at: Int, channels: [Int]) {
+  theirs = Club.all.flat_map(club => theirs_in_the_way(tables, club, all[at].latitude, channels))
+  ours = reply.int_at("blockers.size") - theirs.size
+  expect List.filled_by(theirs.size, i => reply.text_at("blockers.{ours + i}.callsign")) == theirs
+
+  named = List.filled_by(ours, i => reply.int_at("blockers.{i}.id") - 1)
   expect named.size == Set.of(named).size
   expect Set.of(named) == Set.of(channels.flat_map(channel => in_the_way(all, at, channel)))
 }
 
-fn assign(edit all: List<Repeater>, at: Int, action: Str, wanted: Int?, status: Str) {
+fn assign(
+  edit all: List<Repeater>,
+  tables: Tables,
+  at: Int,
+  action: Str,
+  named: Int?,
+  status: Str,
+) {
   by = some_coordinator()
-  reply = act(by.client, at + 1, action, wanted)
+  reply = act(by.client, at + 1, action, named)
+  is_confirming = action == "approve" and named is none and all[at].status == "pending"
+  wanted = if is_confirming { some(all[at].channel) } else { named }
   if all[at].status is not "queued" | "pending" {
     expect reply.text_at("code") == "already_decided"
-  } else if (wanted else suggestion(all, at)) is some(channel)
-      and in_the_way(all, at, channel).is_empty() {
+  } else if (wanted else suggestion(all, tables, at)) is some(channel)
+      and is_free(all, tables, at, channel) {
     expect reply.status() == 200
     all[at] = Repeater { ..all[at], status, channel, days_left: 365, decided_by: by.name }
   } else if wanted is some(channel) {
-    expect_blockers(reply, all, at, [channel])
+    expect_blockers(reply, all, tables, at, [channel])
   } else {
-    expect_blockers(reply, all, at, [1, 2, 3, 4])
+    expect_blockers(reply, all, tables, at, [1, 2, 3, 4])
   }
 }
 
-fn take_step(edit all: List<Repeater>, step: Step) {
+fn take_step(edit all: List<Repeater>, edit tables: Tables, step: Step) {
   match step {
-    :propose(at, wanted) => assign(edit all, at, "propose", wanted, "pending")
-    :approve(at, wanted) => assign(edit all, at, "approve", wanted, "active")
+    :propose(at, wanted) => assign(edit all, tables, at, "propose", wanted, "pending")
+    :approve(at, wanted) => assign(edit all, tables, at, "approve", wanted, "active")
     :reject(at) => {
       by = some_coordinator()
       reply = act(by.client, at + 1, "reject")
-      if all[at].status == "queued" and suggestion(all, at) is none {
-        expect_blockers(reply, all, at, [1, 2, 3, 4])
+      if all[at].status == "queued" and suggestion(all, tables, at) is none {
+        expect_blockers(reply, all, tables, at, [1, 2, 3, 4])
         all[at] = Repeater { ..all[at], status: "rejected", decided_by: by.name }
       } else {
         expect reply.status() == 409
@@ -100,6 +147,17 @@ fn take_step(edit all: List<Repeater>, step: Step) {
         all[at] = Repeater { ..all[at], status: "withdrawn", channel: 0, withdrawn_by: by.name }
       }
     }
+    :load(club, rows) => {
+      sheet = table_of(List.filled_by(rows.size, i => {
+        ("{club.name}{i}", 41.0 + F64(rows[i].0) / 4.0, 29_620 + 10 * rows[i].1)
+      }))
+
+      tables[club] = rows
+      expect upload(coordinator(), club.name, sheet).json_at("conflicts")
+        == json.encode(conflicts(all, tables, club))
+    }
+    :remove(club) => expect coordinator().delete("/neighbours/{club.name}").status()
+      == if tables.swap_remove(club) is none { 404 } else { 204 }
     :wait_200_days => {
       move_clock(day * 200)
       for edit repeater in all {
@@ -118,7 +176,21 @@ fn expected_lines(all: [Repeater], statuses: [Str]) -> List<Text> {
   })
 }
 
-fn expect_same(all: [Repeater]) {
+fn conflicts(all: [Repeater], tables: Tables, club: Club) -> List<Int> {
+  List.filled_by(all.size, i => i + 1).filter(id => {
+    own = all[id - 1]
+    own.status is "pending" | "active"
+      and not theirs_in_the_way(tables, club, own.latitude, [own.channel]).is_empty()
+  })
+}
+
+fn expect_same(all: [Repeater], tables: Tables) {
+  entries = coordinator().get("/neighbours")
+  expect entries.int_at("items.size") == tables.size
+  for i, club in Club.all.filter(club => tables.has(club)) {
+    expect entries.json_at("items.{i}.conflicts") == json.encode(conflicts(all, tables, club))
+  }
+
   listed = coordinator().get("/applications")
   for i, repeater in all {
     item = json.parse(listed.json_at("items.{i}"))
@@ -160,9 +232,10 @@ test "the server agrees with a plain list of repeaters" (steps: Steps) with scen
 
     // These leave the third no room, so that a short run can reach a rejection or a lapse.
     opening: List<Step> = [:approve(0, none), :wait_200_days, :propose(1, none)]
+    var tables = Tables()
     for step in opening + steps {
-      take_step(edit all, step)
-      expect_same(all)
+      take_step(edit all, edit tables, step)
+      expect_same(all, tables)
     }
   })
 }

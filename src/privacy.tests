@@ -5,7 +5,7 @@ import server/test_db
 import server/two_worlds
 import ./database
 import ./main as program
-import ./scenes { act, applicant, application_body, coordinator, submit }
+import ./scenes { act, applicant, application_body, coordinator, submit, table_of, upload }
 
 with scenarios
 
@@ -128,6 +128,25 @@ test "a rejection tells no more of where its blocker is than the directory does"
       outsiders: [bo, anonymous()],
       () => decided(ann, moved(on_10m(41.01, "K1BBB", unless_published), "-72.05", 5), action, 3),
       () => decided(cy, moved(on_10m(40.8, "K1BBB", "York"), "-71.7", 900), action, 3),
+    )
+
+    expect decided(bo, on_10m(41.0), "reject").int_at("blockers.size") == 2
+    worlds.also_get(searches)
+  })
+}
+
+// The blockers swap which is nearer, and the tables differ in their loader and their other rows.
+test "a rejection tells no more of a neighbour's repeater than its club, callsign and output" {
+  set_time_limit(5m)
+  two_worlds.run(with_server, worlds => {
+    bo = applicant("bo")
+    first = table_of([("VE2AA", 41.1, 29_630), ("VE2BB", 41.9, 29_670)])
+    second = table_of([("VE2CC", 50.0, 29_620), ("VE2AA", 40.2, 29_630), ("VE2BB", 41.0, 29_670)])
+    _ = worlds.secretly_either(
+      owner: coordinator(),
+      outsiders: [bo, anonymous()],
+      () => upload(coordinator(), "north", first),
+      () => upload(coordinator("sam"), "north", second),
     )
 
     expect decided(bo, on_10m(41.0), "reject").int_at("blockers.size") == 2
