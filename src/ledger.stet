@@ -19,6 +19,14 @@ pub fn record(edit tx: Tx, band: Band, candidate: Candidate, action: Action, by:
 
   claim if fails Blocked { .. } { action is :propose(_) | :approve(_) }
 
+  // A pair is given, or an application rejected, against the neighbours that were read for its
+  // site.
+  claim before Docket.apply(_, _, checked, _, _, _, _) {
+    action is :renew | :withdraw or any neighbours_near(_, read_band, site) returned near {
+      read_band == band and site == candidate.position and checked == near
+    }
+  }
+
   now = database_time(edit tx)
 
   // A load doesn't take the band's lock, but it reads the assignments and this reads the tables. So
@@ -57,6 +65,13 @@ pub fn record(edit tx: Tx, band: Band, candidate: Candidate, action: Action, by:
       // The whole band keeps the spacing rules and the band plan.
       claim if succeeds and spacing.is_coordinated(band, old docket.assignments) {
         spacing.is_coordinated(band, docket.assignments)
+      }
+
+      // Whoever is given a pair is clear of the neighbours.
+      claim if succeeds and action is :propose(_) | :approve(_) {
+        docket.assignments.get(candidate.id) is some(own) and every neighbour in neighbours {
+          spacing.is_clear_of(neighbour, band, own.pair, own.position)
+        }
       }
 
       // Nobody else loses their pair before their term ends.

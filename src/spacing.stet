@@ -113,25 +113,52 @@ pub fn fits_neighbours(
 // The ids of the assignments that these neighbours block on the pairs that they hold.
 pub fn conflicts(band: Band, assignments: Assignments, neighbours: [Neighbour]) -> Set<Int> {
   claim every id: Int {
-    result.has(id)
-      == (assignments.get(id) is some(own)
-        and own.state != :lapsed
-        and not fits_neighbours(band, neighbours, own.pair.channel, own.position))
+    result.has(id) == (assignments.get(id) is some(own) and is_in_conflict(own, band, neighbours))
   }
 
   // Going by channel saves comparing each assignment with a whole table.
   var found = Set<Int>()
-  for channel in 1..=band.channels {
-    pair = band.pair(channel) else panic("it's in the band")
-    near =
-      neighbours.filter(other => (other.output_khz - pair.output_khz).abs() < 2 * band.step_khz)
-    for id, own in assignments {
-      if own.pair.channel != channel or not own.holds_pair() { continue }
-      if not fits_neighbours(band, near, channel, own.position) { found.add(id) }
+  for channel in 1..band.channels + 1 {
+    invariant every id: Int {
+      found.has(id)
+        == (assignments.get(id) is some(own)
+          and own.pair.channel < channel
+          and is_in_conflict(own, band, neighbours))
     }
+
+    found.add_all(conflicts_on(channel, band, assignments, neighbours))
   }
 
   found
+}
+
+fn conflicts_on(
+  channel: Channel,
+  band: Band,
+  assignments: Assignments,
+  neighbours: [Neighbour],
+) -> Set<Int> {
+  claim every id: Int {
+    result.has(id)
+      == (assignments.get(id) is some(own)
+        and own.pair.channel == channel
+        and is_in_conflict(own, band, neighbours))
+  }
+
+  pair = band.pair(channel) else return Set()
+  near = neighbours.filter(other => (other.output_khz - pair.output_khz).abs() < 2 * band.step_khz)
+  var found = Set<Int>()
+  for id, own in assignments {
+    if own.pair.channel != channel or not own.holds_pair() { continue }
+    if not fits_neighbours(band, near, channel, own.position) { found.add(id) }
+  }
+
+  found
+}
+
+spec fn is_in_conflict(own: Assignment, band: Band, neighbours: [Neighbour]) -> Bool {
+  own.state != :lapsed
+    and any neighbour in neighbours { neighbour.blocks(band, own.pair.channel, own.position) }
 }
 
 // The pair that the service proposes. That's the one that the application already holds, or else
