@@ -140,7 +140,11 @@ test "a rejection tells no more of a neighbour's repeater than its club, callsig
   set_time_limit(5m)
   two_worlds.run(with_server, worlds => {
     bo = applicant("bo")
+
+    // These give the outsider's other routes something to work on.
     _ = decided(bo, on_10m(60.0), "approve", 1)
+    _ = decided(bo, on_10m(70.0), "propose", 1)
+
     first = table_of([("VE2AA", 41.1, 29_630), ("VE2BB", 41.9, 29_670)])
     second = table_of([("VE2CC", 50.0, 29_620), ("VE2AA", 40.2, 29_630), ("VE2BB", 41.0, 29_670)])
     _ = worlds.secretly_either(

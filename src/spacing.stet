@@ -291,6 +291,7 @@ fn our_blockers(
       every j in 0..i { found[i].id != found[j].id }
     }
 
+    // None that's in the way has been passed over.
     invariant every done_id, done in assignments {
       if not _rest.has(done_id)
           and done_id != candidate.id
