@@ -1,15 +1,16 @@
 # Repeater frequency coordination
 
 An HTTP service on Postgres, with which a radio club assigns repeater frequency pairs. Repeaters on
-one channel are kept more than 120 km apart, and those on adjacent channels more than 40 km.
-NOTES.md has the rules that must always hold, and the smaller ones.
+one channel are kept more than 120 km apart, and those on adjacent channels more than 40 km. New pairs
+also keep clear of the neighbouring clubs' repeaters that coordinators have loaded. NOTES.md has the
+rules that must always hold, and the smaller ones.
 
 ## Running it
 
 Build it with `stet build`. It needs a database on Postgres 14 or later, and makes its own tables.
 Any number of copies can share one. When you upgrade, stop the old copies first, since one that's
-still serving goes on by its own rules. A build that shows applicants their blockers' distances, or
-doesn't record who decided, can't start again once this one has run.
+still serving goes on by its own rules. A build from before neighbours' tables can't start again
+once this one has run.
 
     export DATABASE_URL=postgres://club@localhost/repeaters
     export PAT=$(openssl rand -hex 16)
@@ -58,6 +59,9 @@ A coordinator decides, and the repeater is then in the directory:
 | | `POST /applications/:id/approve` | Makes a queued or pending one `active` |
 | | `POST /applications/:id/reject` | Rejects one that no channel fits, and records its blockers |
 | | `GET /assignments.csv` | The full table, with sites and pending assignments |
+| | `PUT /neighbours/:club` | Replaces a neighbouring club's whole table, from CSV |
+| | `GET /neighbours` | Each club's `club`, `repeaters`, `loaded_by`, `loaded_at` and `conflicts` |
+| | `DELETE /neighbours/:club` | Removes its table |
 
 `propose` and `approve` take `{"channel": 23}`, or `{}` to let the service choose. If that can't
 fit, they answer 409 with the code `blocked` and a list of `blockers`. Only coordinators see a
@@ -78,8 +82,26 @@ in any script, ignoring case and accents, so a search that has none narrows noth
   doesn't find Москва.
 
 A list has up to `limit` (100) `items`. If it has a `next`, pass that as `after` for the next page.
-An application or a decision can be retried safely under an `Idempotency-Key` header. A renewal
-needs none, and ignores one: a retry just renews again, and terms don't add up.
+An application, a decision, a load or a removal can be retried safely under an `Idempotency-Key`
+header. A renewal needs none, and ignores one: a retry just renews again, and terms don't add up.
+
+## Neighbouring clubs
+
+    curl -X PUT 127.0.0.1:8080/neighbours/north -H "Authorization: Bearer $PAT" \
+      -H 'Content-Type: text/csv' --data-binary @assignments.csv
+
+Another club's download from this service loads as it is. Any other table needs the columns
+`callsign`, `latitude`, `longitude` and `output_khz`, in any order. A row whose `status` is `lapsed`
+is skipped, and other columns are ignored. A bad table changes nothing, and gets 400 with its first
+bad `row`, and the column as `field` if there is one. More than 20,000 rows or 5 MB gets 413.
+
+A neighbour's repeater blocks by its output, and is listed with a `club` in place of an `id` and a
+`channel`. **Inputs aren't compared,** so nothing notices a neighbour that transmits on one of our
+inputs, or listens on one of our outputs.
+
+`conflicts` has the ids of our pending and active assignments that the club's repeaters now block,
+and each one's channel survey says who does. An active one keeps its pair. A pending one can't be
+approved on it, even with `{}`. Propose it again with `{}` to move it, name a channel, or withdraw it.
 
 ## What's proved
 
@@ -94,16 +116,24 @@ The claims about a decision cover the calls that finish, so they don't rule out 
   its output plus the band's offset, no two pending or active assignments on a channel are within
   120 km, and no two on adjacent channels are within 40 km. That's the straight line between the
   sites' stored positions.
-- A queued or pending application can be given any channel that nobody else's assignment blocks. One
-  whose term has ended blocks nothing.
-- The suggested channel is the one that's held, or else the preferred one, or else the lowest that
-  fits. Unless a coordinator names another, an application keeps the pair that it was proposed.
+- A queued or pending application can be given any channel that no neighbour and nobody else's
+  assignment blocks. An assignment whose term has ended blocks nothing.
+- The suggested channel is the first that fits of the held one, the preferred one, and the rest from
+  the lowest. Unless a coordinator names another, an application keeps the pair that it was proposed.
+  The exception is that a new proposal moves it if a neighbour blocks that pair.
+
+**Neighbours**
+- No proposal or approval gives a pair whose output is less than a step from a neighbour's within
+  120 km, or less than two steps within 40 km. That's of the neighbours that were read for its band
+  and site. Reading them is only tested.
+- The conflicts that are worked out for a band and a table are exactly the pending and active
+  assignments that it blocks. Gathering and sorting those for a reply is only tested.
 
 **Blockers**
 - A proposal or an approval that can't fit, and a rejection, name at least one repeater. They list
   each that's in the way just once, and no others.
-- A blocker has that repeater's id, callsign, channel and output, its distance to the nearest 100 m,
-  and nothing else.
+- A blocker has that repeater's callsign and output, its distance to the nearest 100 m, either its id
+  and channel or its club, and nothing else. Neighbours follow ours, in the order they were read in.
 - An application that's looked up or listed for an applicant has none of its blockers' distances.
   Taking those out drops no blocker, and changes nothing else about one. Only a coordinator is
   answered `blocked`.
@@ -130,10 +160,10 @@ The claims about a decision cover the calls that finish, so they don't rule out 
 
 The proofs stop at the database, since they can't see what a statement does. So they take on trust
 that a band is loaded and saved whole under its lock, that a lookup finds only what its caller may
-see, and that applying, confirming and correcting the towns' search keys write no assignment or
-outcome. They also stop short of sign-in, of which address a token is saved for, of which action and
-time each route passes to a decision, and of the JSON and CSV that are sent. All of those are only
-tested.
+see, and that applying, confirming, correcting the towns' search keys, and loading or removing a
+neighbour's table write no assignment or outcome. They also stop short of sign-in, of which address a
+token is saved for, of which action and time each route passes to a decision, and of the JSON and CSV
+that are read and sent. All of those are only tested.
 
 ## What's checked at run time
 
@@ -141,6 +171,7 @@ Postgres refuses a commit that leaves two assignments too close, a pair off its 
 offset, or a rejection with no blockers, whichever program makes it. The migration that adds the
 spacing rules checks the saved assignments too, and the server won't start until they keep them.
 Before each save, the server also checks the assignment that's being decided against the rest.
+Neither check covers neighbours' repeaters, since a table may block an assignment that stays.
 
 ## What's only tested
 
@@ -149,12 +180,16 @@ Before each save, the server also checks the assignment that's being decided aga
   withdrawal are each tried with one stopped at every point in its transaction. So are two people
   who take the same action on one application, to see whose name is saved. Two real servers are
   raced too.
+- **Loading a table.** A load and a proposal or an approval are each stopped at every point while the
+  other runs, and a load is raced against an approval on two real servers. Loads are also cut off by
+  simulated faults. Reading CSV is tested by examples, and blocking and conflicts against a plain list.
 - **Expiry in replies.** They agree with decisions on when a term ends, even if a server's clock is
   wrong.
 - **Privacy.** No reply to the public or to another applicant depends on a site, an antenna, an
   address or an unpublished application, apart from what NOTES.md says of blockers and of ids. Which
   repeaters block an application, and the channels that coordinators assign, do depend on nearby
-  sites. How long a reply takes isn't tested.
+  sites. Nor does a reply depend on a neighbour's site, apart from whom it blocks. How long a reply
+  takes isn't tested.
 - **The replies, the directory and the download,** by examples and against a plain list of repeaters.
 - **Town searches,** on drawn towns and spellings, and on towns that an earlier release saved. Each
   start checks the saved search keys. With 100,000 to correct, that took 6 s once, and then 0.4 s.
@@ -163,4 +198,12 @@ Before each save, the server also checks the assignment that's being decided aga
 - Working out a position from its latitude and longitude, mailed codes, tokens, and who may read
   what.
 
-A decision reads its whole band, and took about 0.1 s on one of 10,800 assignments.
+A decision reads its whole band, and took about 0.1 s on one of 10,800 assignments. Beside 2,000
+assignments, a table of 20,000 repeaters loaded in 0.3 s, and a decision then took under 0.1 s. With
+100 such tables, a decision took 0.4 s and listing them 3 s.
+
+- A load starts again if a decision overlaps it, and may then hold other writes up while it runs.
+  Under constant decisions it took up to 3 s. On a database so slow that one try takes over 2 s,
+  constant decisions can make it fail with 503, which changes nothing.
+- A reply lists every blocker. A rejection with 200,000 worked, and one with 400,000 ran out of
+  memory. A page of many very large rejections may need a smaller `limit`.
