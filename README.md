@@ -203,7 +203,8 @@ assignments, a table of 20,000 repeaters loaded in 0.3 s, and a decision then to
 100 such tables, a decision took 0.4 s and listing them 3 s.
 
 - A load starts again if a decision overlaps it, and may then hold other writes up while it runs.
-  Under constant decisions it took up to 3 s. On a database so slow that one try takes over 2 s,
-  constant decisions can make it fail with 503, which changes nothing.
+  Beside hundreds of decisions a second, one of the largest tables took up to 1.4 s. With two such
+  loads at once, one took 13 s, and 2 of 8,638 decisions got 503. If a single try takes over 2 s,
+  constant decisions can make the load get 503. Nothing is saved by either, so send it again.
 - A reply lists every blocker. A rejection with 200,000 worked, and one with 400,000 ran out of
   memory. A page of many very large rejections may need a smaller `limit`.

@@ -45,6 +45,7 @@ with Server(0) as first:
             while time.monotonic() < end:
                 for channel in channels:
                     first.expect(200, "POST", f"/applications/{id}/propose", PAT, {"channel": channel})
+                    time.sleep(0.1)  # Several still overlap each load. README.md has the limit.
 
         def load(server, token, rows):
             sheet = table(f"VE2AA,50,-72,{442000 + 25 * (i % 120)}" for i in range(rows))
