@@ -1,13 +1,17 @@
 # Notes
 
 ## Open questions
-None.
+- What should happen when a pending or active repeater is really at a site that's too close to
+  another of ours? The ticket on corrections says that it can be corrected and that nobody's pair or
+  status changes, but saving that would break rule 3. So the correction gets 409 `blocked`, with the
+  blockers, and the wrong site stays on record. A pending one can first be proposed a channel that
+  fits both sites. An active one still has to be withdrawn, and apply again.
 
 ## Rules that must always hold
 1. A channel number and its frequency in kilohertz convert exactly, both ways.
 2. My repeater's input is its output plus the band's offset.
 3. Nobody that this club coordinates holds my channel within the co-channel distance, or the channel
-   next to mine within the adjacent distance, even when two coordinators approve at once.
+   next to mine within the adjacent distance, even when two coordinators approve or correct at once.
 4. If my application is rejected, I'm told at least one repeater that blocks it.
 5. I keep my pair until I give it up or fail to renew it, or a coordinator withdraws it. Then it
    goes back into the pool.
@@ -24,6 +28,8 @@ None.
     changes any of our applications.
 12. Only coordinators learn more of a neighbour's repeater than its club, callsign and output, and
     that it blocks them.
+13. A correction is saved whole or not at all, and never changes anyone's status, pair or term.
+14. Only a coordinator can correct an application, and their name is saved with the correction.
 
 ## Other rules
 - The address that an applicant confirms is an email address. No postal address is asked for.
@@ -36,10 +42,16 @@ None.
 - Applications are numbered in order, so the gaps between ids count the unpublished ones.
 - A callsign has 3 to 16 letters, digits, slashes or hyphens, and is kept in capitals. It isn't
   checked against a licence, and needn't be unique.
-- A town is one line of up to 100 characters, and is shown as it was written. A new application's
-  needs a visible letter or digit. One that was saved without any can still be read and decided.
+- A town is one line of up to 100 characters, and is shown as it was written. A new or corrected
+  one needs a visible letter or digit. An application that was saved without any can still be read
+  and decided, and have its other details corrected.
 - An antenna's height is in whole metres above the ground, up to 1,000.
-- An application can't be edited. To move a repeater, withdraw it and apply again.
+- A coordinator can correct the town, site and antenna height of a queued, pending or active
+  application. To change its callsign or band, withdraw it and apply again.
+- A correction that gives the values already saved still counts, and is signed. Its body is checked
+  before its application is, so a bad one gets 400 and not 404 or 409.
+- A neighbour's repeater never stops a correction, and isn't among a refused one's blockers. An
+  assignment that's moved into its range is in that club's `conflicts`, as if a load had blocked it.
 - The band plan follows common North American practice, cut down to one run of channels and one
   offset for each band.
 - The co-channel distance is 120 km and the adjacent distance 40 km, on every band and whatever an
@@ -52,16 +64,17 @@ None.
   preferred one, and the rest from the lowest. It lists the channels that suit a site even if its
   application has ended.
 - A bogus application is withdrawn by a coordinator, since a rejection has to name a blocker.
-- An application shows who last proposed, approved or rejected it, who withdrew it, and when. A
-  renewal, a lapse or a withdrawal leaves its last decision as it was. A refused request, or a repeat
-  that's answered under its `Idempotency-Key`, changes neither.
+- An application shows who last proposed, approved or rejected it, who last corrected it, who
+  withdrew it, and when. A renewal, a correction, a lapse or a withdrawal leaves its last decision as
+  it was. A refused request, or a repeat that's answered under its `Idempotency-Key`, changes none of
+  these.
 - A blocker of ours is shown with its id, callsign, channel and output frequency, even if it's only
   pending. Neighbours' follow, by club and then in their table's order, each with its club, callsign
   and output. Only coordinators see a blocker's distance too, even if it's the applicant's own. A
   rejection keeps its blockers as they were then.
 - A term is 365 days from an approval or the last renewal, and ends by the database's clock. A
-  renewal that's begun in time may be saved just after that, unless another decision on its band is
-  saved first. Until it's saved, the assignment is shown as lapsed.
+  renewal that's begun in time may be saved just after that, unless a decision or a correction on
+  its band is saved first. Until it's saved, the assignment is shown as lapsed.
 - A renewal ignores `Idempotency-Key`.
 - There's no grace period, so the holder of a lapsed assignment has to apply again. A lapsed one
   stays in the directory, and a withdrawn one leaves it.
