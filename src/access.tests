@@ -1,7 +1,7 @@
 import server/access_test { Customer }
 import server/scenarios
 import ./scenes {
-  act, applicant, application_body, coordinator, upload, submit, table_of, with_server,
+  act, applicant, application_body, coordinator, correct, upload, submit, table_of, with_server,
 }
 
 fn set_up_applicant(name: Str) -> Customer {
@@ -13,6 +13,7 @@ fn set_up_applicant(name: Str) -> Customer {
   expect act(coordinator(), approved, "approve").status() == 200
   expect act(person, approved, "renew").status() == 200
   expect act(coordinator(), queued, "propose").status() == 200
+  expect correct(coordinator(), queued, `{"antenna_height_m":45}`).status() == 200
   _ = person.get("/applications?after={person.get("/applications?limit=1").text_at("next")}")
   for club in ["north", "south"] {
     expect upload(coordinator(), club, table_of([("VE2AA", 50.0, 146_610)])).status() == 200
@@ -28,6 +29,7 @@ fn set_up_applicant(name: Str) -> Customer {
       "/applications/:id/propose",
       "/applications/:id/approve",
       "/applications/:id/reject",
+      "/applications/:id/correct",
       "/neighbours/*",
     ],
   }

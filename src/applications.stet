@@ -59,6 +59,8 @@ pub data Application is Json, Row {
   blockers: json.AsText<ShownBlockers>,  // empty unless it was rejected
   decided_by: Text?,
   decided_at: Moment?,
+  corrected_by: Text?,
+  corrected_at: Moment?,
   withdrawn_by: Text?,
   withdrawn_at: Moment?,
 }
@@ -153,10 +155,10 @@ fn is_town(text: Str) -> Bool {
 pub type Callsign = Text
   where is_callsign(it), "must be 3 to 16 letters, digits, slashes or hyphens"
 
-type Town = Text
+pub type Town = Text
   where is_town(it), "must be one line of up to 100 characters, with a letter or a digit"
 
-type AntennaHeight = Int where 0 <= it <= 1_000  // above the ground
+pub type AntennaHeight = Int where 0 <= it <= 1_000  // above the ground
 
 data NewApplication is Json {
   callsign: Callsign,

@@ -148,5 +148,13 @@ pub Migrations is db.Schema {
         create index neighbour_by_output on neighbour (output_khz)
         """,
     ).block_rollback(),
+    db.step(
+      "add_correction_signature",
+      """
+        alter table application
+          add column corrected_by text,
+          add column corrected_at timestamptz
+        """,
+    ),
   ]
 }

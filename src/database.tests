@@ -5,7 +5,7 @@ import server/test_db
 import ./band_plan { Band, Pair }
 import ./spacing { State }
 import ./main
-import ./scenes { act, applicant, coordinator, submit, with_server }
+import ./scenes { act, applicant, coordinator, correct, submit, with_server }
 
 with scenarios
 
@@ -172,6 +172,9 @@ test "what an earlier release saved can be searched, read and decided" {
     withdrawn = act(ann, 1, "withdraw")
     expect withdrawn.text_at("withdrawn_by") == "ann@example.com"
     expect not withdrawn.contains("decided_")
+
+    expect not pat.get("/applications").contains("corrected_")
+    expect correct(pat, 3, `{"latitude":45}`).text_at("town") == "\u{200b}"
 
     action = each("propose", "approve", "withdraw")
     expect act(pat, 3, action).status() == 200

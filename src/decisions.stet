@@ -5,6 +5,7 @@ import error
 import json { Json }
 import sql { Row }
 import ./band_plan { Band, Channel, Pair }
+import ./corrections { Correction, Details }
 import ./spacing { Assignment, Assignments, Blocker, Candidate, Neighbour, State }
 
 // How long an approval or a renewal lasts.
@@ -12,7 +13,7 @@ const term = 24h * 365
 
 // Where an action names no channel, it's for the suggested one. But such an approval of a pending
 // application is for the channel that it holds, even if that has since been blocked.
-pub type Action = propose(Int?) | approve(Int?) | reject | renew | withdraw
+pub type Action = propose(Int?) | approve(Int?) | reject | renew | withdraw | correct(Correction)
 
 // A proposal or an approval that can't fit.
 pub data Blocked { blockers: List<Blocker> }
@@ -24,11 +25,13 @@ pub Outcome is Row
 pub type Blockers = distinct List<Blocker>
 pub Blockers is Json { is_saved = true }
 
-// Who last proposed, approved or rejected an application, who withdrew it, and when. Each is none
-// until that happens, and for what happened before these were kept.
+// Who last proposed, approved or rejected an application, who last corrected it, who withdrew it,
+// and when. Each is none until that happens, and for what happened before these were kept.
 pub data Signatures is Row {
   decided_by: Text? = none,
   decided_at: Moment? = none,
+  corrected_by: Text? = none,
+  corrected_at: Moment? = none,
   withdrawn_by: Text? = none,
   withdrawn_at: Moment? = none,
 }
@@ -40,15 +43,18 @@ fn Signatures.sign(edit self, action: Action, by: Str, now: Moment) {
       decided_by: by,
       decided_at: now,
     }
+    :correct(_) => self = Signatures { ..self, corrected_by: by, corrected_at: now }
     :withdraw => self = Signatures { ..self, withdrawn_by: by, withdrawn_at: now }
     :renew => {}
   }
 }
 
-// The outcome is none for an application that's queued, or has an assignment.
+// What an action may change of the application's own row. The outcome is none for one that's
+// queued, or has an assignment.
 pub data Ruling is Row {
   outcome: Outcome? = none,
   blockers: json.AsText<Blockers> = json.AsText(Blockers([])),
+  details: Details = Details {},
   signatures: Signatures = Signatures {},
 }
 
@@ -300,6 +306,7 @@ pub fn Docket.apply(
     :reject => @reject(band, neighbours, candidate)
     :renew => @renew(candidate.id, now)
     :withdraw => @withdraw(candidate.id)
+    :correct(correction) => @correct(candidate, correction)
   }
 
   @ruling.signatures.sign(action, by, now)
@@ -394,13 +401,23 @@ fn Docket.renew(edit self, id: Int, now: Moment) {
   }
 }
 
-fn Docket.withdraw(edit self, id: Int) {
+fn Docket.refuse_if_lapsed(self, id: Int) {
   if @assignments.get(id) is some(own) and own.state == :lapsed {
     fail error.conflict("That assignment has already lapsed.", code: "already_decided")
   }
+}
 
+fn Docket.withdraw(edit self, id: Int) {
+  @refuse_if_lapsed(id)
   _ = @assignments.swap_remove(id)
-  @ruling = Ruling { outcome: :withdrawn, signatures: @ruling.signatures }
+  @ruling = Ruling { outcome: :withdrawn, details: @ruling.details, signatures: @ruling.signatures }
+}
+
+// An assignment has its own copy of the site, which is the one that the spacing rules go by.
+fn Docket.correct(edit self, candidate: Candidate, correction: Correction) {
+  @refuse_if_lapsed(candidate.id)
+  @ruling.details.correct(correction)
+  if edit @assignments.get(candidate.id) is some(own) { own.position = @ruling.details.position() }
 }
 
 fn Docket.assign(

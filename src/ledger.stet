@@ -1,5 +1,5 @@
-// The one way to change an assignment or an outcome. It locks the band, so decisions on one band
-// take turns, and each is checked against all that came before it.
+// The one way to change an assignment, an outcome or a repeater's details. It locks the band, so
+// decisions on one band take turns, and each is checked against all that came before it.
 
 import server/db { Db, Tx }
 import server/db_group
@@ -22,16 +22,18 @@ pub fn record(edit tx: Tx, band: Band, candidate: Candidate, action: Action, by:
   // A pair is given, or an application rejected, against the neighbours that were read for its
   // site.
   claim before Docket.apply(_, _, checked, _, _, _, _) {
-    action is :renew | :withdraw or any neighbours_near(_, read_band, site) returned near {
-      read_band == band and site == candidate.position and checked == near
-    }
+    action is :renew | :withdraw | :correct(_)
+      or any neighbours_near(_, read_band, site) returned near {
+        read_band == band and site == candidate.position and checked == near
+      }
   }
 
   now = database_time(edit tx)
 
   // A load doesn't take the band's lock, but it reads the assignments and this reads the tables. So
-  // if they overlap, Postgres has one of them run again. A renewal or a withdrawal needs no table.
-  neighbours = if action is :renew | :withdraw {
+  // if they overlap, Postgres has one of them run again. A renewal, a withdrawal or a
+  // correction needs no table.
+  neighbours = if action is :renew | :withdraw | :correct(_) {
     List<Neighbour>()
   } else {
     neighbours_near(edit tx, band, candidate.position)

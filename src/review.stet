@@ -1,5 +1,6 @@
-// The routes with which coordinators review the queue and decide each application, and with which
-// its applicant renews or withdraws it.
+// The routes with which coordinators review the queue and decide or correct each application, and
+// with which its applicant renews or withdraws it.
+import error
 import json { Json }
 import server/db { Tx }
 import server/http { MaybeStaff }
@@ -8,6 +9,7 @@ import server/verbs { Verbs }
 import ./access { Coordinator }
 import ./applications { Application }
 import ./band_plan { Pair }
+import ./corrections { Correction }
 import ./decisions { Action, Blocked }
 import ./ledger
 import ./spacing { Blocker }
@@ -27,6 +29,7 @@ pub fn add_routes(edit router: http.Router<Text>) {
   // A retry just renews again, and terms don't add up.
   router.change("POST /applications/:id/renew", renew, key: :ignored)
   router.change("POST /applications/:id/withdraw", withdraw)
+  router.change("POST /applications/:id/correct", correct)
 }
 
 data Survey { suggested: Pair?, free: List<Pair>, blocked: List<BlockedChannel> }
@@ -71,6 +74,14 @@ fn approve(coordinator: Coordinator, edit tx: Tx, id: Int, choice: Choice) -> De
 
 fn reject(coordinator: Coordinator, edit tx: Tx, id: Int) -> Decision {
   decide(coordinator.user, edit tx, id, :reject)
+}
+
+fn correct(coordinator: Coordinator, edit tx: Tx, id: Int, correction: Correction) -> Decision {
+  if correction == Correction {} {
+    fail error.bad_request("Give a town, latitude, longitude or antenna_height_m to correct.")
+  }
+
+  decide(coordinator.user, edit tx, id, :correct(correction))
 }
 
 fn renew(user: MaybeStaff<Text>, edit tx: Tx, id: Int) -> Decision {

@@ -96,7 +96,12 @@ pub fn act(client: TestClient, id: Int, action: Str, channel: Int? = none) -> Re
   client.post("/applications/{id}/{action}", json.object().put("channel", channel).finish())
 }
 
-// Who did it and when, if the reply's application says. `deed` is "decided" or "withdrawn".
+pub fn correct(client: TestClient, id: Int, body: Str) -> Reply {
+  client.post("/applications/{id}/correct", body)
+}
+
+// Who did it and when, if the reply's application says. `deed` is "decided", "corrected" or
+// "withdrawn".
 pub fn signature(reply: Reply, deed: Str) -> (Text, Moment)? {
   expect reply.contains("{deed}_by") == reply.contains("{deed}_at")
   if not reply.contains("{deed}_by") { return none }

@@ -1,0 +1,37 @@
+// What a coordinator can correct of an application. decisions.stet says when.
+import json { Json }
+import sql { Row }
+import unicode
+import ./applications { AntennaHeight, Town }
+import ./geography { Latitude, Longitude, Position }
+import ./towns
+
+// A field that's none stays as it was.
+pub data Correction is Json {
+  town: Town? = none,
+  latitude: Latitude? = none,
+  longitude: Longitude? = none,
+  antenna_height_m: AntennaHeight? = none,
+}
+
+// The town is any text, since an earlier release may have saved one that's no longer allowed.
+pub data Details is Row {
+  town: Text = "",
+  town_key: Text = "",
+  latitude: Latitude = 0.0,
+  longitude: Longitude = 0.0,
+  antenna_height_m: Int = 0,
+}
+
+pub fn Details.position(self) -> Position { geography.position_of(@latitude, @longitude) }
+
+pub fn Details.correct(edit self, correction: Correction) {
+  if correction.town is some(town) {
+    @town = unicode.trim(town)
+    @town_key = towns.search_key(@town)
+  }
+
+  @latitude = correction.latitude else @latitude
+  @longitude = correction.longitude else @longitude
+  @antenna_height_m = correction.antenna_height_m else @antenna_height_m
+}
