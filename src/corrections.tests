@@ -202,3 +202,45 @@ test "a correction that's repeated under its key doesn't undo a later one" {
     expect coordinator().get("/applications/{id}").body == later.body
   })
 }
+
+// ## Spacing
+
+test "a correction that would put two of our repeaters too close is refused, and changes nothing" {
+  with_server(() => {
+    (ann, pat) = (applicant("ann"), coordinator())
+    other = submit(applicant("bo"), application_body(callsign: "W1BB"))
+    expect act(pat, other, each("propose", "approve"), channel: 5).status() == 200
+    id = submit(ann, application_body(latitude: 45.0))
+    (channel, within, km, beyond) = each((5, 42.08, "119.9", 42.09), (6, 41.36, "40.0", 41.37))
+    expect act(pat, id, each("propose", "approve"), channel).status() == 200
+
+    // This one is in range too, but isn't why it's refused.
+    expect upload(pat, "north", table_of([("VE2AA", 41.5, 146_677)])).status() == 200
+    before = (pat.get("/applications").body, pat.get("/assignments.csv").body)
+    refused = correct(pat, id, `{"town":"York","latitude":` + "{within}}")
+    expect refused.status() == 409 and refused.text_at("code") == "blocked"
+    expect refused.json_at("blockers")
+      == `[{"id":1,"callsign":"W1BB","channel":5,"output_khz":146670,"distance_km":` + "{km}}]"
+    expect (pat.get("/applications").body, pat.get("/assignments.csv").body) == before
+
+    expect correct(pat, id, `{"latitude":` + "{beyond}}").int_at("channel") == channel
+  })
+}
+
+test "an assignment can be moved to where one has lapsed, which stays lapsed" {
+  with_server(() => {
+    (ann, pat) = (applicant("ann"), coordinator())
+    (lapsing, id) = (submit(ann), submit(ann, application_body(latitude: 45.0)))
+    expect act(pat, lapsing, "approve", channel: 1).status() == 200
+    expect act(pat, id, "propose", channel: 1).status() == 200
+    move_clock(day * 365 - 1m)
+    expect correct(pat, id, `{"latitude":41}`).text_at("code") == "blocked"
+
+    // Nothing has saved this lapse.
+    move_clock(1m)
+    before = pat.get("/applications/{lapsing}")
+    expect before.text_at("status") == "lapsed"
+    expect correct(pat, id, `{"latitude":41}`).text_at("status") == "pending"
+    expect pat.get("/applications/{lapsing}").body == before.body
+  })
+}

@@ -15,7 +15,7 @@ const term = 24h * 365
 // application is for the channel that it holds, even if that has since been blocked.
 pub type Action = propose(Int?) | approve(Int?) | reject | renew | withdraw | correct(Correction)
 
-// A proposal or an approval that can't fit.
+// A proposal, an approval or a correction that can't fit.
 pub data Blocked { blockers: List<Blocker> }
 
 // How an application ended without an assignment.
@@ -413,11 +413,24 @@ fn Docket.withdraw(edit self, id: Int) {
   @ruling = Ruling { outcome: :withdrawn, details: @ruling.details, signatures: @ruling.signatures }
 }
 
-// An assignment has its own copy of the site, which is the one that the spacing rules go by.
+// A neighbour's repeater doesn't stop this. As after a load, it's listed as a conflict.
 fn Docket.correct(edit self, candidate: Candidate, correction: Correction) {
   @refuse_if_lapsed(candidate.id)
-  @ruling.details.correct(correction)
-  if edit @assignments.get(candidate.id) is some(own) { own.position = @ruling.details.position() }
+  var details = @ruling.details
+  details.correct(correction)
+  @move_assignment(Candidate { ..candidate, position: details.position() })
+  @ruling.details = details
+}
+
+// An assignment has its own copy of the site, which is the one that the spacing rules go by. It
+// keeps its pair, so it can only go where that fits.
+fn Docket.move_assignment(edit self, moved: Candidate) {
+  channel = @assignments.get(moved.id)?.pair.channel else return
+  if not spacing.fits(@assignments, moved.id, channel, moved.position) {
+    fail Blocked { blockers: spacing.our_blockers(@assignments, moved, channel, channel) }
+  }
+
+  @assignments[moved.id].position = moved.position
 }
 
 fn Docket.assign(

@@ -276,7 +276,7 @@ pub fn blockers(
   })
 }
 
-fn our_blockers(
+pub fn our_blockers(
   assignments: Assignments,
   candidate: Candidate,
   first: Channel,
