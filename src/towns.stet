@@ -37,26 +37,33 @@ data SavedTown is Row { id: Int, town: Text, town_key: Text }
 
 // Corrects the keys that were saved under another rule, or another version of Unicode. SQL can't
 // work one out, so this is run at each start and isn't a migration.
-pub fn refresh_keys() {
-  applications = access.publishable_applications()
-  var corrections = List<(Int, Text)>()
+pub fn refresh_keys() { save_keys(find_stale_keys()) }
+
+// Each is returned with the key that it should have.
+fn find_stale_keys() -> List<SavedTown> {
+  var rekeyed = List<SavedTown>()
   db.each_batch(
-    "select id, town, town_key from {applications} order by id",
+    "select id, town, town_key from {access.publishable_applications()} order by id",
     (batch: List<SavedTown>) => {
       for saved in batch {
-        key = search_key(saved.town)
-        if key != saved.town_key { corrections.push((saved.id, key)) }
+        town_key = search_key(saved.town)
+        if town_key != saved.town_key { rekeyed.push(SavedTown { ..saved, town_key }) }
       }
     },
   )
 
-  // Another copy may be starting too, and may already have made some of these.
-  for chunk in corrections.chunks(500) {
+  rekeyed
+}
+
+// Since these were read, another copy may have saved some of them, or corrected a town.
+fn save_keys(rekeyed: [SavedTown]) {
+  for chunk in rekeyed.chunks(500) {
     db.transaction(tx => {
-      for (id, key) in chunk {
-        tx.execute(
-          "update {applications} set town_key = {key} where id = {id} and town_key <> {key}"
-        )
+      for saved in chunk {
+        tx.execute("""
+          update {access.publishable_applications()} set town_key = {saved.town_key}
+          where id = {saved.id} and town = {saved.town} and town_key <> {saved.town_key}
+          """)
       }
     })
   }
