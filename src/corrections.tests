@@ -1,5 +1,6 @@
 import csv
 import server/scenarios { Reply, anonymous, day, kill, move_clock, start }
+import server/test_db
 import ./scenes {
   act, applicant, application_body, coordinator, correct, signature, submit, table_of, upload,
   with_server,
@@ -200,6 +201,23 @@ test "a correction that's repeated under its key doesn't undo a later one" {
     expect later.text_at("corrected_by") == "sam"
     expect correct(retrying, id, `{"town":"York"}`).body == first.body
     expect coordinator().get("/applications/{id}").body == later.body
+  })
+}
+
+test "a correction that's cut off is saved whole or not at all" {
+  set_time_limit(120s)
+  with_server(() => {
+    pat = coordinator()
+    id = submit(applicant("ann"))
+    expect act(pat, id, "approve").status() == 200
+    reply = simulate(() => correct(pat, id, `{"town":"York","latitude":0}`))
+    saved = test_db.rows("""
+      select concat_ws(' ', town, town_key, latitude, z_cm = 0, corrected_by, state)
+      from application join assignment using (id)
+      """)
+    if saved != [[some("York york 0 t pat active")]] {
+      expect reply.end is not :status(200) and saved == [[some("Newington newington 41 f active")]]
+    }
   })
 }
 

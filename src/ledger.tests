@@ -1,9 +1,10 @@
+import json
 import tasks
 import time
 import server/scenarios { Reply, day, move_clock, set_peer, wait }
 import server/test_db
 import ./scenes {
-  act, applicant, application_body, coordinator, signature, submit, table_of, upload,
+  act, applicant, application_body, coordinator, correct, signature, submit, table_of, upload,
   with_clock_ahead, with_server,
 }
 
@@ -301,5 +302,153 @@ test "a decision sees all of one table or of the next, wherever it overlaps thei
     }
 
     expect seen.size == 2
+  })
+}
+
+// ## Races with a correction
+
+// Like `interrupt`, with either one as the slow one.
+fn overlap(
+  trips: Int,
+  is_first_slow: Bool,
+  first: concurrent fn() -> Reply,
+  second: concurrent fn() -> Reply,
+) -> (Reply, Reply) {
+  if is_first_slow { return interrupt(trips, first, second) }
+  (slow, fast) = interrupt(trips, second, first)
+  (fast, slow)
+}
+
+// Each round has a latitude of its own, which round_body gives.
+fn move_to(latitude: Int) -> Text { json.object().put("latitude", latitude).finish() }
+
+fn beside_round_body(trips: Int) -> Text {
+  application_body(latitude: F64(trips * 5 + 2), band: "10m")
+}
+
+test "of two corrections at once, both are kept, and the last one's name" {
+  with_server(() => {
+    ann = applicant("ann")
+    var names = Set<Text>()
+    for trips in 0..most_trips {
+      id = submit(ann, round_body(trips))
+      expect act(coordinator(), id, "approve").status() == 200
+      (by_pat, by_sam) = interrupt(
+        trips,
+        () => correct(coordinator(), id, `{"town":"York"}`),
+        () => correct(coordinator("sam"), id, move_to(trips * 5 + 2)),
+      )
+
+      expect by_pat.text_at("corrected_by") == "pat" and by_sam.text_at("corrected_by") == "sam"
+      saved = ann.get("/applications/{id}")
+      expect saved.text_at("town") == "York" and saved.int_at("latitude") == trips * 5 + 2
+      expect saved.body == if by_sam.text_at("town") == "York" { by_sam.body } else { by_pat.body }
+      names.add(saved.text_at("corrected_by"))
+
+      // Its assignment has moved too.
+      survey = coordinator().get("/applications/{submit(ann, beside_round_body(trips))}/channels")
+      expect survey.text_at("blocked.0.blockers.0.distance_km") == "0.0"
+    }
+
+    expect names.size == 2
+  })
+}
+
+test "of a correction and an approval or another correction, exactly one gets the spot" {
+  set_time_limit(120s)
+  with_server(() => {
+    (ann, pat, sam) = (applicant("ann"), coordinator(), coordinator("sam"))
+    (is_rival_moving, is_slow) = each((true, true), (false, true), (false, false))
+    var statuses = Set<Int>()
+    for trips in 0..most_trips {
+      id = submit(ann, beside_round_body(trips))
+      expect act(pat, id, "approve", channel: 1).status() == 200
+      rival_at = trips * 5 - if is_rival_moving { 1 } else { 0 }
+      rival = submit(ann, application_body(latitude: F64(rival_at), band: "10m"))
+      if is_rival_moving {
+        expect act(sam, rival, "approve", channel: 2).status() == 200
+      }
+
+      (correction, rivals) = overlap(
+        trips,
+        is_slow,
+        () => correct(pat, id, move_to(trips * 5)),
+        () => if is_rival_moving {
+          correct(sam, rival, move_to(trips * 5))
+        } else {
+          act(sam, rival, "approve", channel: 1)
+        },
+      )
+
+      statuses.add(correction.status())
+      saved = ann.get("/applications/{id}")
+      if correction.status() == 200 {
+        expect rivals.int_at("blockers.0.id") == id and saved.body == correction.body
+      } else {
+        expect rivals.status() == 200 and correction.int_at("blockers.0.id") == rival
+        expect saved.int_at("latitude") == trips * 5 + 2 and not saved.contains("corrected")
+      }
+    }
+
+    expect statuses.size == 2
+  })
+}
+
+test "an approval that races its own application's correction never goes by a site that it has left" {
+  set_time_limit(120s)
+  with_server(() => {
+    (ann, pat, sam) = (applicant("ann"), coordinator(), coordinator("sam"))
+    is_slow = each(true, false)
+    var statuses = Set<Int>()
+    for trips in 0..most_trips {
+      (holder, id) = (submit(ann, round_body(trips)), submit(ann, beside_round_body(trips)))
+      expect act(pat, holder, "approve", channel: 1).status() == 200
+      (correction, approval) = overlap(
+        trips,
+        is_slow,
+        () => correct(pat, id, move_to(trips * 5)),
+        () => act(sam, id, "approve", channel: 1),
+      )
+
+      statuses.add(correction.status())
+      (made, refused) = if correction.status() == 200 {
+        (correction, approval)
+      } else {
+        (approval, correction)
+      }
+
+      expect refused.int_at("blockers.0.id") == holder
+      expect ann.get("/applications/{id}").body == made.body
+    }
+
+    expect statuses.size == 2
+  })
+}
+
+test "a correction that races a withdrawal is saved before it or not at all" {
+  set_time_limit(120s)
+  with_server(() => {
+    (ann, pat, is_slow) = (applicant("ann"), coordinator(), each(true, false))
+    var statuses = Set<Int>()
+    for trips in 0..most_trips {
+      id = submit(ann, round_body(trips))
+      expect act(pat, id, "approve").status() == 200
+      (correction, withdrawal) = overlap(
+        trips,
+        is_slow,
+        () => correct(pat, id, move_to(trips * 5 + 2)),
+        () => act(ann, id, "withdraw"),
+      )
+
+      statuses.add(correction.status())
+      expect correction.status() == 200 or correction.text_at("code") == "already_decided"
+      expect ann.get("/applications/{id}").body == withdrawal.body
+      expect withdrawal.contains("corrected_by") == (correction.status() == 200)
+      expect withdrawal.int_at("latitude")
+        == trips * 5 + if correction.status() == 200 { 2 } else { 0 }
+      expect test_db.rows("select id from assignment").is_empty()
+    }
+
+    expect statuses.size == 2
   })
 }
