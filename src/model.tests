@@ -5,7 +5,7 @@ import json
 import sim
 import server/scenarios { Reply, TestClient, anonymous, day, move_clock }
 import ./scenes {
-  act, applicant, application_body, coordinator, submit, table_of, upload, with_server,
+  act, applicant, application_body, coordinator, correct, submit, table_of, upload, with_server,
 }
 
 type Index = Int where 0 <= it <= 4
@@ -17,9 +17,14 @@ type Step =
   | reject(Index)
   | renew(Index)
   | withdraw(Index)
+  | correct(Index, Site)
   | wait_200_days
   | load(Club, Table)
   | remove(Club)
+
+// A correction moves a repeater to where one of them began, or out of everyone's range.
+const latitudes = [41.0, 41.1, 41.3, 41.9, 42.3, 45.0]
+type Site = Int where 0 <= it <= 5
 
 type Club = east | north
 
@@ -39,6 +44,7 @@ data Repeater {
   channel: Int = 0,
   days_left: Int = 0,
   decided_by: Text? = none,
+  corrected_by: Text? = none,
   withdrawn_by: Text? = none,
 }
 
@@ -120,6 +126,22 @@ fn assign(
   }
 }
 
+fn move_repeater(edit all: List<Repeater>, at: Int, latitude: F64) {
+  by = some_coordinator()
+  reply = correct(by.client, at + 1, json.object().put("latitude", latitude).finish())
+  var moved = all
+  moved[at] = Repeater { ..all[at], latitude, corrected_by: by.name }
+  if all[at].status is not "queued" | "pending" | "active" {
+    expect reply.text_at("code") == "already_decided"
+  } else if all[at].status == "queued" or in_the_way(moved, at, all[at].channel).is_empty() {
+    expect reply.status() == 200
+    all = moved
+  } else {
+    // Neighbours have no say in it.
+    expect_blockers(reply, moved, Tables(), at, [all[at].channel])
+  }
+}
+
 fn take_step(edit all: List<Repeater>, edit tables: Tables, step: Step) {
   match step {
     :propose(at, wanted) => assign(edit all, tables, at, "propose", wanted, "pending")
@@ -147,6 +169,7 @@ fn take_step(edit all: List<Repeater>, edit tables: Tables, step: Step) {
         all[at] = Repeater { ..all[at], status: "withdrawn", channel: 0, withdrawn_by: by.name }
       }
     }
+    :correct(at, site) => move_repeater(edit all, at, latitudes[site])
     :load(club, rows) => {
       sheet = table_of(List.filled_by(rows.size, i => {
         ("{club.name}{i}", 41.0 + F64(rows[i].0) / 4.0, 29_620 + 10 * rows[i].1)
@@ -195,7 +218,9 @@ fn expect_same(all: [Repeater], tables: Tables) {
   for i, repeater in all {
     item = json.parse(listed.json_at("items.{i}"))
     expect item.at("status").text() == repeater.status
+    expect item.at("latitude").float() == repeater.latitude
     expect item.at("decided_by").opt_text() == repeater.decided_by
+    expect item.at("corrected_by").opt_text() == repeater.corrected_by
     expect item.at("withdrawn_by").opt_text() == repeater.withdrawn_by
   }
 

@@ -5,7 +5,7 @@ import server/test_db
 import server/two_worlds
 import ./database
 import ./main as program
-import ./scenes { act, applicant, application_body, coordinator, submit, table_of, upload }
+import ./scenes { act, applicant, application_body, coordinator, correct, submit, table_of, upload }
 
 with scenarios
 
@@ -109,6 +109,24 @@ test "a listing gives away neither its site, its antenna nor its holder's addres
     )
 
     expect anonymous().get("/directory").int_at("items.size") == 2
+    worlds.also_get(searches)
+  })
+}
+
+test "a listing gives away neither its corrected site and antenna, nor who corrected them" {
+  set_time_limit(5m)
+  two_worlds.run(with_server, worlds => {
+    (ann, bo) = (applicant("ann"), applicant("bo"))
+    _ = decided(bo, on_10m(45.0), "approve", 1)
+    id = decided(ann, on_10m(41.0), "approve", 1).int_at("id")
+    _ = worlds.secretly_either(
+      owner: ann,
+      outsiders: [bo, anonymous()],
+      () => correct(coordinator(), id, `{"longitude":-73,"antenna_height_m":5}`),
+      () => correct(coordinator("sam"), id, `{"latitude":49,"antenna_height_m":900}`),
+    )
+
+    expect ann.get("/applications/{id}").contains("corrected_by")
     worlds.also_get(searches)
   })
 }

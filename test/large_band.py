@@ -58,6 +58,9 @@ with Server(0) as server:
     assert len(timed(200, "POST", f"/applications/{crowded}/reject", PAT)["blockers"]) == 120
     timed(200, "POST", f"/applications/{clear}/propose", PAT, {})
     timed(200, "POST", f"/applications/{clear}/approve", PAT, {})
+    assert len(timed(409, "POST", f"/applications/{clear}/correct", PAT, {"latitude": 0})["blockers"]) == 1
+    largest = {"town": "\U00020000" * 100, "latitude": 90, "longitude": 180, "antenna_height_m": 1000}
+    assert largest.items() <= timed(200, "POST", f"/applications/{clear}/correct", PAT, largest).items()
     timed(200, "POST", f"/applications/{clear}/renew", ann)
     timed(200, "POST", f"/applications/{clear}/withdraw", ann)
     assert len(timed(200, "GET", "/applications", ann)["items"]) == 100
