@@ -26,6 +26,8 @@ pub data Details is Row {
 pub fn Details.position(self) -> Position { geography.position_of(@latitude, @longitude) }
 
 pub fn Details.correct(edit self, correction: Correction) {
+  claim is_corrected(self, old self, correction)
+
   if correction.town is some(town) {
     @town = unicode.trim(town)
     @town_key = towns.search_key(@town)
@@ -34,4 +36,17 @@ pub fn Details.correct(edit self, correction: Correction) {
   @latitude = correction.latitude else @latitude
   @longitude = correction.longitude else @longitude
   @antenna_height_m = correction.antenna_height_m else @antenna_height_m
+}
+
+// The pattern has every field, so a new one won't compile until it's been considered here.
+pub spec fn is_corrected(details: Details, was: Details, correction: Correction) -> Bool {
+  Correction { town, latitude, longitude, antenna_height_m } = correction
+  details.latitude == (latitude else was.latitude)
+    and details.longitude == (longitude else was.longitude)
+    and details.antenna_height_m == (antenna_height_m else was.antenna_height_m)
+    and if town is some(given) {
+      details.town == unicode.trim(given) and details.town_key == towns.search_key(details.town)
+    } else {
+      details.town == was.town and details.town_key == was.town_key
+    }
 }

@@ -6,6 +6,7 @@ import json { Json }
 import sql { Row }
 import ./band_plan { Band, Channel, Pair }
 import ./corrections { Correction, Details }
+import ./geography
 import ./spacing { Assignment, Assignments, Blocker, Candidate, Neighbour, State }
 
 // How long an approval or a renewal lasts.
@@ -92,13 +93,15 @@ pub fn Docket.apply(
     }
   }
 
-  // Unless it's withdrawn, an approved assignment never moves or loses time that it was given.
+  // Unless it's withdrawn, an approved assignment never changes its pair or loses time that it was
+  // given. Only a correction moves its site.
   claim if succeeds
       and action != :withdraw
       and (old @assignments).get(candidate.id) is some(before)
       and before.state == :active {
     @assignments.get(candidate.id) is some(after)
-      and after == Assignment { ..before, expires_at: after.expires_at }
+      and after == Assignment { ..before, position: after.position, expires_at: after.expires_at }
+      and (after.position == before.position or action is :correct(_))
       and if before.expires_at is some(was) { after.expires_at is some(end) and end >= was }
   }
 
@@ -217,22 +220,64 @@ pub fn Docket.apply(
     succeeds
   }
 
+  // A correction changes nothing of its own assignment but the site, which is then the one that its
+  // application gives. It gives a queued application no assignment.
+  claim if succeeds and action is :correct(_) {
+    site = geography.position_of(@ruling.details.latitude, @ruling.details.longitude)
+    @assignments.get(candidate.id)
+      == (old @assignments).get(candidate.id).map(own => Assignment { ..own, position: site })
+  }
+
+  // It saves each detail that it gives. Nothing else changes one, not even a refused correction.
+  claim if succeeds and action is :correct(correction) {
+    corrections.is_corrected(@ruling.details, (old @ruling).details, correction)
+  } else {
+    @ruling.details == (old @ruling).details
+  }
+
+  // Anything that hasn't ended can be corrected, unless another of ours blocks its pair at the new
+  // site. Then it's told which. Neighbours don't count.
+  claim if action is :correct(correction) and (old @ruling).outcome is none {
+    moved = at_corrected_site(candidate, (old @ruling).details, correction)
+    if (old @assignments).get(candidate.id) is some(own) {
+      if as_of(own, now).state == :lapsed {
+        fails error.Error { .. }
+      } else if is_in_pool(band, old @assignments, [], moved, own.pair.channel, now) {
+        succeeds
+      } else {
+        fails Blocked { blockers }
+          and spacing.are_our_blockers(
+            blockers, @assignments, moved, own.pair.channel, own.pair.channel,
+          )
+      }
+    } else {
+      succeeds
+    }
+  }
+
   // Only a rejection or a withdrawal closes an application.
   claim if succeeds {
     match action {
       :reject => @ruling.outcome == :rejected
       :withdraw => @ruling.outcome == :withdrawn and @ruling.named().is_empty()
-      else => @ruling == Ruling { ..old @ruling, signatures: @ruling.signatures }
+      else => @ruling.outcome is none and @ruling.blockers == (old @ruling).blockers
     }
   }
 
   // A proposal, an approval or a rejection has its maker's name and its time. Nothing else changes
-  // those, and the same goes for a withdrawal's.
+  // those, and the same goes for a correction's and a withdrawal's.
   claim if succeeds and action is :propose(_) | :approve(_) | :reject {
     @ruling.signatures.decided_by == by and @ruling.signatures.decided_at == now
   } else {
     @ruling.signatures.decided_by == (old @ruling).signatures.decided_by
       and @ruling.signatures.decided_at == (old @ruling).signatures.decided_at
+  }
+
+  claim if succeeds and action is :correct(_) {
+    @ruling.signatures.corrected_by == by and @ruling.signatures.corrected_at == now
+  } else {
+    @ruling.signatures.corrected_by == (old @ruling).signatures.corrected_by
+      and @ruling.signatures.corrected_at == (old @ruling).signatures.corrected_at
   }
 
   claim if succeeds and action == :withdraw {
@@ -242,28 +287,29 @@ pub fn Docket.apply(
       and @ruling.signatures.withdrawn_at == (old @ruling).signatures.withdrawn_at
   }
 
-  // Only a proposal or an approval can be blocked.
-  claim if fails Blocked { .. } { action is :propose(_) | :approve(_) }
-
-  // A proposal that can't fit names a blocker, and lists those of the channel that it was for.
+  // Only a proposal, an approval or a correction can be blocked, and it names a blocker.
   claim if fails Blocked { blockers } {
-    not blockers.is_empty()
-      and if channel_asked_for(action, old @assignments, candidate.id) is some(channel) {
-        1 <= channel <= band.channels
-          and spacing.are_the_blockers(
-            blockers, band, @assignments, neighbours, candidate, channel, channel,
-          )
-      } else {
-        spacing.are_the_blockers(
-          blockers,
-          band,
-          @assignments,
-          neighbours,
-          candidate,
-          1,
-          band.channels,
+    action is :propose(_) | :approve(_) | :correct(_) and not blockers.is_empty()
+  }
+
+  // A proposal that can't fit lists the blockers of the channel that it was for.
+  claim if fails Blocked { blockers } and action is :propose(_) | :approve(_) {
+    if channel_asked_for(action, old @assignments, candidate.id) is some(channel) {
+      1 <= channel <= band.channels
+        and spacing.are_the_blockers(
+          blockers, band, @assignments, neighbours, candidate, channel, channel,
         )
-      }
+    } else {
+      spacing.are_the_blockers(
+        blockers,
+        band,
+        @assignments,
+        neighbours,
+        candidate,
+        1,
+        band.channels,
+      )
+    }
   }
 
   // An application is rejected only if no channel fits, and it's told who is in the way.
@@ -328,6 +374,12 @@ spec fn channel_asked_for(action: Action, assignments: Assignments, id: Int) -> 
     :approve(none) => if assignments.get(id) is some(held) { held.pair.channel } else { none }
     else => none
   }
+}
+
+spec fn at_corrected_site(candidate: Candidate, was: Details, correction: Correction) -> Candidate {
+  latitude = correction.latitude else was.latitude
+  longitude = correction.longitude else was.longitude
+  Candidate { ..candidate, position: geography.position_of(latitude, longitude) }
 }
 
 // It's queued or pending.

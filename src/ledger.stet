@@ -17,7 +17,7 @@ pub fn record(edit tx: Tx, band: Band, candidate: Candidate, action: Action, by:
   claim db_group.update_several.calls.size <= 1
   claim if succeeds { db_group.update_several returned _ }
 
-  claim if fails Blocked { .. } { action is :propose(_) | :approve(_) }
+  claim if fails Blocked { .. } { action is :propose(_) | :approve(_) | :correct(_) }
 
   // A pair is given, or an application rejected, against the neighbours that were read for its
   // site.
@@ -110,6 +110,27 @@ pub fn record(edit tx: Tx, band: Band, candidate: Candidate, action: Action, by:
             or docket.assignments.get(candidate.id)?.state
               != (old docket.assignments).get(candidate.id)?.state) {
         docket.ruling.signatures.decided_by == by
+      }
+
+      // A correction changes nobody's pair or term, and nobody's status, except to save a lapse
+      // that replies already show.
+      claim every id: Int {
+        if succeeds and action is :correct(_) {
+          if (old docket.assignments).get(id) is some(before) {
+            docket.assignments.get(id) is some(after)
+              and after.pair == before.pair
+              and after.expires_at == before.expires_at
+              and (after.state == before.state
+                or after.state == :lapsed and before.expires_at is some(end) and end <= now)
+          } else {
+            not docket.assignments.has(id)
+          }
+        }
+      }
+
+      // Its details never change but by a correction, or under someone else's name.
+      claim if succeeds and docket.ruling.details != (old docket.ruling).details {
+        action is :correct(_) and docket.ruling.signatures.corrected_by == by
       }
 
       // Docket.apply's claims are about the decision that was asked for.

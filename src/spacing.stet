@@ -334,7 +334,7 @@ pub spec fn are_the_blockers(
     }
 }
 
-spec fn are_our_blockers(
+pub spec fn are_our_blockers(
   listed: [Blocker],
   assignments: Assignments,
   candidate: Candidate,
