@@ -58,6 +58,7 @@ A coordinator decides, and the repeater is then in the directory:
 | | `POST /applications/:id/propose` | Holds a pair, which makes it `pending` |
 | | `POST /applications/:id/approve` | Makes a queued or pending one `active` |
 | | `POST /applications/:id/reject` | Rejects one that no channel fits, and records its blockers |
+| | `POST /applications/:id/correct` | Corrects a queued, pending or active one's town, site or antenna height |
 | | `GET /assignments.csv` | The full table, with sites and pending assignments |
 | | `PUT /neighbours/:club` | Replaces a neighbouring club's whole table, from CSV |
 | | `GET /neighbours` | Each club's `club`, `repeaters`, `loaded_by`, `loaded_at` and `conflicts` |
@@ -68,9 +69,15 @@ fit, they answer 409 with the code `blocked` and a list of `blockers`. Only coor
 blocker's `distance_km`.
 
 An application's `decided_by` and `decided_at` say which coordinator last proposed, approved or
-rejected it, and when. `withdrawn_by` is a coordinator's name or the applicant's address, and comes
-with `withdrawn_at`. Each is absent until that has happened, and for what happened before they were
-kept.
+rejected it, and when. `corrected_by` and `corrected_at` say which last corrected it. `withdrawn_by`
+is a coordinator's name or the applicant's address, and comes with `withdrawn_at`. Each is absent
+until that has happened, and for what happened before they were kept.
+
+`correct` takes one or more of `town`, `latitude`, `longitude` and `antenna_height_m`, with a new
+application's rules, and leaves any that's missing or null as it was. The application keeps its place
+in the queue, its status, its pair and its term. One that has ended gets 409 `already_decided`.
+**A pending or active one can't be moved too close to another of ours,** and gets 409 `blocked` with
+the `blockers`. It can be moved into a neighbour's range, and is then in that club's `conflicts`.
 
 A search by `town` finds any part of a town. It compares only the letters and digits of both texts,
 in any script, ignoring case and accents, so a search that has none narrows nothing.
@@ -82,8 +89,9 @@ in any script, ignoring case and accents, so a search that has none narrows noth
   doesn't find Москва.
 
 A list has up to `limit` (100) `items`. If it has a `next`, pass that as `after` for the next page.
-An application, a decision, a load or a removal can be retried safely under an `Idempotency-Key`
-header. A renewal needs none, and ignores one: a retry just renews again, and terms don't add up.
+An application, a decision, a correction, a load or a removal can be retried safely under an
+`Idempotency-Key` header. A renewal needs none, and ignores one: a retry just renews again, and terms
+don't add up.
 
 ## Neighbouring clubs
 
@@ -105,7 +113,7 @@ approved on it, even with `{}`. Propose it again with `{}` to move it, name a ch
 
 ## What's proved
 
-The claims about a decision cover the calls that finish, so they don't rule out a 500.
+The claims about a decision or a correction cover the calls that finish, so they don't rule out a 500.
 
 **Frequencies**
 - Every channel in the band plan converts to a whole number of kilohertz and back, and no other
@@ -145,13 +153,25 @@ The claims about a decision cover the calls that finish, so they don't rule out 
 - An active assignment can be renewed until its term ends, and not after. It then lasts 365 days
   from the renewal.
 - A decision changes nobody else's assignment, except to lapse one that has expired. Unless it's
-  withdrawn, an approved assignment never moves or has its term cut.
+  withdrawn, an approved assignment never changes its pair or has its term cut. Only a correction
+  moves its site.
 - Anything that's queued, pending or active can be withdrawn, which frees its pair. No decision
   that begins after a lapse, a rejection or a withdrawal can undo it.
 
+**Corrections**
+- A queued application can always be corrected. A pending or active one can exactly when none of our
+  other assignments blocks its pair at the new site, and is otherwise told just those that do. One
+  that has ended can't be.
+- A correction saves each detail that it gives, keeps the rest, and puts its assignment at the saved
+  coordinates. No other action changes a detail. Trimming the town and working out its search key
+  are only tested.
+- It changes nobody's status, pair or term, except to save the lapse of a term that has already ended.
+- It's saved with its time and the signed-in coordinator's name, which no other action changes. It
+  leaves the last decision's name and time alone.
+
 **Who decides**
-- Only a caller who is signed in as a coordinator can propose, approve or reject. Every decision is
-  on an application that was looked up for its caller, at that application's band and site.
+- Only a caller who is signed in as a coordinator can propose, approve, reject or correct. Every
+  decision is on an application that was looked up for its caller, at that application's band and site.
 - A renewal or a withdrawal gives nobody a pair, and makes nothing active that wasn't.
 - A proposal, an approval or a rejection is saved with its time and the name of the coordinator who
   is signed in. A withdrawal is too, or with the application's address if the caller is an applicant.
@@ -180,6 +200,9 @@ Neither check covers neighbours' repeaters, since a table may block an assignmen
   withdrawal are each tried with one stopped at every point in its transaction. So are two people
   who take the same action on one application, to see whose name is saved. Two real servers are
   raced too.
+- **Corrections at once.** A correction is stopped at every point against another, an approval and a
+  withdrawal, and two are raced on two real servers. One is also cut off by simulated faults, to see
+  that it's saved whole or not at all.
 - **Loading a table.** A load and a proposal or an approval are each stopped at every point while the
   other runs, and a load is raced against an approval on two real servers. Loads are also cut off by
   simulated faults. Reading CSV is tested by examples, and blocking and conflicts against a plain list.
@@ -198,9 +221,9 @@ Neither check covers neighbours' repeaters, since a table may block an assignmen
 - Working out a position from its latitude and longitude, mailed codes, tokens, and who may read
   what.
 
-A decision reads its whole band, and took about 0.1 s on one of 10,800 assignments. Beside 2,000
-assignments, a table of 20,000 repeaters loaded in 0.3 s, and a decision then took under 0.1 s. With
-100 such tables, a decision took 0.4 s and listing them 3 s.
+A decision or a correction reads its whole band, and took about 0.1 s on one of 10,800 assignments.
+Beside 2,000 assignments, a table of 20,000 repeaters loaded in 0.3 s, and a decision then took under
+0.1 s. With 100 such tables, a decision took 0.4 s and listing them 3 s.
 
 - A load starts again if a decision overlaps it, and may then hold other writes up while it runs.
   Beside hundreds of decisions a second, one of the largest tables took up to 1.4 s. With two such
