@@ -113,38 +113,38 @@ approved on it, even with `{}`. Propose it again with `{}` to move it, name a ch
 
 ## What's proved
 
-The claims about a decision or a correction cover the calls that finish, so they don't rule out a 500.
+Here a decision is a proposal, an approval, a rejection, a renewal or a withdrawal. The proofs are of
+the rules that work out each decision and correction. The last list below says where they stop.
 
 **Frequencies**
 - Every channel in the band plan converts to a whole number of kilohertz and back, and no other
   frequency converts to a channel. No channel's output is on or next to any input.
 
 **Spacing**
-- If a band keeps these rules when it's loaded, it keeps them when any route saves it: each input is
-  its output plus the band's offset, no two pending or active assignments on a channel are within
-  120 km, and no two on adjacent channels are within 40 km. That's the straight line between the
-  sites' stored positions.
-- A queued or pending application can be given any channel that no neighbour and nobody else's
-  assignment blocks. An assignment whose term has ended blocks nothing.
-- The suggested channel is the first that fits of the held one, the preferred one, and the rest from
-  the lowest. Unless a coordinator names another, an application keeps the pair that it was proposed.
-  The exception is that a new proposal moves it if a neighbour blocks that pair.
+- No decision or correction breaks these rules on a band that keeps them: each input is its output
+  plus the band's offset, no two pending or active assignments on a channel are within 120 km, and no
+  two on adjacent channels are within 40 km. That's in a straight line between the sites on record.
+- A queued or pending application can be given any channel that no other repeater blocks, ours or a
+  neighbour's. An assignment whose term has ended blocks nothing.
+- The service chooses the channel that an application holds if that fits, or else its preferred one,
+  or else the lowest that fits.
+- A pending application is moved to another pair only if a coordinator names one, or proposes again
+  when a neighbour blocks the one that it holds.
 
 **Neighbours**
-- No proposal or approval gives a pair whose output is less than a step from a neighbour's within
-  120 km, or less than two steps within 40 km. That's of the neighbours that were read for its band
-  and site. Reading them is only tested.
-- The conflicts that are worked out for a band and a table are exactly the pending and active
-  assignments that it blocks. Gathering and sorting those for a reply is only tested.
+- No proposal or approval gives an output less than one channel's step from a neighbour's within
+  120 km, or less than two steps from one within 40 km. Finding the nearby neighbours is only tested.
+  A later load or correction can still put an assignment that close.
+- A club's conflicts on a band are exactly the pending and active assignments that its table blocks.
+  Putting the bands together for a reply is only tested.
 
 **Blockers**
 - A proposal or an approval that can't fit, and a rejection, name at least one repeater. They list
   each that's in the way just once, and no others.
 - A blocker has that repeater's callsign and output, its distance to the nearest 100 m, either its id
   and channel or its club, and nothing else. Neighbours follow ours, in the order they were read in.
-- An application that's looked up or listed for an applicant has none of its blockers' distances.
-  Taking those out drops no blocker, and changes nothing else about one. Only a coordinator is
-  answered `blocked`.
+- An applicant is shown no blocker's distance. Hiding it drops no blocker, and changes nothing else
+  about one. Only a coordinator is answered `blocked`.
 - A queued application can be rejected exactly when no channel fits.
 
 **Terms**
@@ -152,38 +152,42 @@ The claims about a decision or a correction cover the calls that finish, so they
   pending application can be proposed or approved.
 - An active assignment can be renewed until its term ends, and not after. It then lasts 365 days
   from the renewal.
-- A decision changes nobody else's assignment, except to lapse one that has expired. Unless it's
-  withdrawn, an approved assignment never changes its pair or has its term cut. Only a correction
-  moves its site.
+- A decision changes no other assignment, except to lapse one that has expired.
+- Unless it's withdrawn, an approved assignment never changes its pair or has its term cut. Only a
+  correction moves its site.
 - Anything that's queued, pending or active can be withdrawn, which frees its pair. No decision
   that begins after a lapse, a rejection or a withdrawal can undo it.
 
 **Corrections**
-- A queued application can always be corrected. A pending or active one can exactly when none of our
-  other assignments blocks its pair at the new site, and is otherwise told just those that do. One
-  that has ended can't be.
-- A correction saves each detail that it gives, keeps the rest, and puts its assignment at the saved
-  coordinates. No other action changes a detail. Trimming the town and working out its search key
-  are only tested.
+- A queued application can always be corrected, and one that has ended never can. A pending or active
+  one is refused exactly when others of ours block its pair at the new site, and the refusal lists
+  just those.
+- A correction saves each detail that it gives, keeps the rest, and moves its assignment to the new
+  site. No decision changes a detail. That a search then finds the new town is only tested.
 - It changes nobody's status, pair or term, except to save the lapse of a term that has already ended.
-- It's saved with its time and the signed-in coordinator's name, which no other action changes. It
-  leaves the last decision's name and time alone.
+- It's saved with its time and the signed-in coordinator's name, which no decision changes. It leaves
+  `decided_by` and `decided_at` alone.
 
 **Who decides**
-- Only a caller who is signed in as a coordinator can propose, approve, reject or correct. Every
-  decision is on an application that was looked up for its caller, at that application's band and site.
+- Only a caller who is signed in as a coordinator can propose, approve, reject or correct.
+- Every decision goes by its application's own band and site.
 - A renewal or a withdrawal gives nobody a pair, and makes nothing active that wasn't.
 - A proposal, an approval or a rejection is saved with its time and the name of the coordinator who
   is signed in. A withdrawal is too, or with the application's address if the caller is an applicant.
   Neither changes the other's name or time, and a renewal or a refusal changes none of them.
 - Confirming an address succeeds only if the check of its code has passed.
 
-The proofs stop at the database, since they can't see what a statement does. So they take on trust
-that a band is loaded and saved whole under its lock, that a lookup finds only what its caller may
-see, and that applying, confirming, correcting the towns' search keys, and loading or removing a
-neighbour's table write no assignment or outcome. They also stop short of sign-in, of which address a
-token is saved for, of which action and time each route passes to a decision, and of the JSON and CSV
-that are read and sent. All of those are only tested.
+**Where the proofs stop.** The rules above rely on these, which are only tested:
+- **The database.** That a band is read and saved whole, and that two coordinators who act at once
+  take turns. That an applicant reaches only their own applications. That no other write, such as
+  applying or loading a table, changes an assignment, a status or a repeater's details.
+- **The routes.** That each passes its request to the rules, with the right action and time, and
+  reports their answer. So where a rule says that something can be done, it isn't proved that the
+  request succeeds, and any request might get a 500.
+- **Positions.** Distances are proved between points in space. Working out a site's point from its
+  latitude and longitude isn't.
+- **Signing in.** Who a token belongs to, and which address a new one is saved for.
+- **What's read and sent.** The JSON and CSV, and the channel survey's free and blocked lists.
 
 ## What's checked at run time
 
@@ -218,8 +222,7 @@ Neither check covers neighbours' repeaters, since a table may block an assignmen
   start checks the saved search keys. With 100,000 to correct, that took 6 s once, and then 0.4 s.
 - **Storage.** Repeating a write adds no rows to the database once its limit is reached, and a
   renewal adds none at all.
-- Working out a position from its latitude and longitude, mailed codes, tokens, and who may read
-  what.
+- Mailed codes, tokens, and who may read what.
 
 A decision or a correction reads its whole band, and took about 0.1 s on one of 10,800 assignments.
 Beside 2,000 assignments, a table of 20,000 repeaters loaded in 0.3 s, and a decision then took under
