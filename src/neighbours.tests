@@ -101,6 +101,42 @@ test "a bad table, or a caller who isn't a coordinator, changes nothing" {
   })
 }
 
+const one_repeater = "callsign,latitude,longitude,output_khz,status\nVE2AA,41.1,-72,146610,active\n"
+
+fn expect_blocked_by_one_repeater(id: Int) {
+  refused = act(coordinator(), id, "approve", channel: 1)
+  expect refused.status() == 409 and refused.text_at("code") == "blocked"
+  expect refused.json_at("blockers")
+    == `[{"club":"north","callsign":"VE2AA","output_khz":146610,"distance_km":11.1}]`
+}
+
+test "a table with no row below its header is refused, and the old one still blocks" {
+  with_server(() => {
+    (id, pat, sam) = (submit(applicant("ann")), coordinator(), coordinator("sam"))
+    loaded = upload(pat, "north", one_repeater)
+    header = one_repeater.lines()[0]
+    slips: List<(Text, Int, Text?)> = [
+      (one_repeater.replace("\n", ""), 2, none),
+      (copy header, 2, none),
+      ("{header}\n\n\n", 2, none),
+      (copy pat.get("/assignments.csv").body, 2, none),
+      (header.replace("longitude,", ""), 1, "longitude"),
+    ]
+
+    for (sheet, row, field) in slips {
+      refused = upload(sam, "north", sheet)
+      expect refused.status() == 400 and refused.int_at("row") == row
+      expect json.parse(refused.body).at("field").opt_text() == field
+      expect pat.get("/neighbours").json_at("items") == "[{loaded.body}]"
+      expect_blocked_by_one_repeater(id)
+    }
+
+    all_lapsed = upload(sam, "north", one_repeater.replace("active", "lapsed"))
+    expect all_lapsed.status() == 200 and all_lapsed.int_at("repeaters") == 0
+    expect act(pat, id, "approve", channel: 1).status() == 200
+  })
+}
+
 test "a load that's repeated under its key doesn't replace a later table" {
   with_server(() => {
     retrying = coordinator().with_header("idempotency-key", "k")
