@@ -1,3 +1,5 @@
+import sim
+
 const header = "callsign,latitude,longitude,output_khz"
 
 fn callsigns(text: Str) -> List<Text> { read(text).map(repeater => copy repeater.callsign) }
@@ -77,6 +79,31 @@ test "a table may have 20,000 rows, counting lapsed ones" {
   expect read(full + "\n").size == 20_000
   expect read(full + "AAA,41,-72,146610,lapsed") fails error.Error { status: 413, .. }
   expect read(full.replace("AAA", "?") + "?") fails error.Error { status: 413, .. }
+}
+
+// Whether each row after a table's first has lapsed.
+type Lapses = List<Bool> where it.size <= 3
+
+// Its first row is active, so a table that loads as empty has lost that.
+fn table_with(others: Lapses, line_break: Str) -> Text {
+  (last_name, last_cell) = sim.one_of([("", ""), (",town", ",York")])
+  rows = ([false] + others).map(is_lapsed => {
+    "VE2AA,41.1,-72,146610,{if is_lapsed { "lapsed" } else { "active" }}{last_cell}"
+  })
+
+  (["{header},status{last_name}"] + rows).join(line_break) + line_break
+}
+
+test "a table that's cut short or loses its line breaks never loads as empty" (others: Lapses) {
+  line_break = each("\n", "\r\n", "\n\n")
+  whole = table_with(others, line_break)
+  expect read(whole).size == 1 + others.count(is_lapsed => not is_lapsed)
+  for damaged in [copy whole, whole.replace(line_break, ""), whole.replace(line_break, " ")] {
+    for size in 0..=damaged.size {
+      sent = damaged[..size]
+      expect fault_in(sent) is not none or not read(sent).is_empty()
+    }
+  }
 }
 
 test "any bytes are read or refused" (bytes: List<u8>) {
