@@ -96,5 +96,7 @@
   may be repeated, or have text that isn't UTF-8.
 - A bad `row` is numbered as in a spreadsheet, so a blank line below the header counts, and a line
   break inside quotes doesn't. Blank lines are otherwise ignored.
+- Blank lines don't count as the row that a table needs below its header. A table with none gets
+  `row` 2 and no `field`, unless its header is bad too, which is reported first.
 - A ' that a download would put before a callsign or a coordinate, as in '-1-2, isn't part of it.
 - Each row of a table is a repeater, even if another row is the same.

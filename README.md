@@ -103,6 +103,10 @@ Another club's download from this service loads as it is. Any other table needs 
 is skipped, and other columns are ignored. A bad table changes nothing, and gets 400 with its first
 bad `row`, and the column as `field` if there is one. More than 20,000 rows or 5 MB gets 413.
 
+A table with no row below its header gets 400 with `row` 2, even if it's an empty club's download. To
+have no table, remove it. One whose rows have all lapsed still loads. **Nothing notices a table that's
+cut short after a whole row,** so check the reply's `repeaters`.
+
 A neighbour's repeater blocks by its output, and is listed with a `club` in place of an `id` and a
 `channel`. **Inputs aren't compared,** so nothing notices a neighbour that transmits on one of our
 inputs, or listens on one of our outputs.

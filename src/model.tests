@@ -175,9 +175,13 @@ fn take_step(edit all: List<Repeater>, edit tables: Tables, step: Step) {
         ("{club.name}{i}", 41.0 + F64(rows[i].0) / 4.0, 29_620 + 10 * rows[i].1)
       }))
 
-      tables[club] = rows
-      expect upload(coordinator(), club.name, sheet).json_at("conflicts")
-        == json.encode(conflicts(all, tables, club))
+      reply = upload(coordinator(), club.name, sheet)
+      if rows.is_empty() {
+        expect reply.status() == 400 and reply.int_at("row") == 2
+      } else {
+        tables[club] = rows
+        expect reply.json_at("conflicts") == json.encode(conflicts(all, tables, club))
+      }
     }
     :remove(club) => expect coordinator().delete("/neighbours/{club.name}").status()
       == if tables.swap_remove(club) is none { 404 } else { 204 }

@@ -26,7 +26,8 @@ pub BadRow is row_ids.Searchable {
 pub fn read(bytes: [u8]) -> List<Repeater> {
   // Another encoding does no harm in a column that's ignored, and any other column refuses it.
   text = bytes.utf8_lossy()
-  if count_rows(text) > 1 + max_rows {
+  rows_below_header = count_rows(text) - 1
+  if rows_below_header > max_rows {
     fail error.new(413, "A table may have 20,000 rows below its header.")
   }
 
@@ -40,11 +41,18 @@ pub fn read(bytes: [u8]) -> List<Repeater> {
       fail BadRow { error: "{e.kind.message()}", row: reader.row_number - above_header }
     }
 
-    if not has_row { return repeaters }
+    if not has_row { break }
     if columns.read(reader.row, reader.row_number - above_header) is some(repeater) {
       repeaters.push(repeater)
     }
   }
+
+  // A table that has lost its line breaks, or was cut short, may be all header.
+  if rows_below_header == 0 {
+    fail BadRow { error: "A table needs a row below its header. To have none, remove it.", row: 2 }
+  }
+
+  repeaters
 }
 
 // This stops at a row that isn't CSV, which `read` goes on to report.

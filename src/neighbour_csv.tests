@@ -21,7 +21,13 @@ test "columns are found in any order, and others are ignored even if they repeat
         output_khz: 28_000,
       },
     ]
-  expect read(header).is_empty()
+}
+
+test "a table needs a row below its header, though it may have lapsed" {
+  (above, below) = (each("", "\n\n"), each("", "\n", "\r\n\r\n\r\n"))
+  expect fault_in("{above}{header}{below}") == (2, none)
+  expect fault_in("{above}{header},latitude{below}") == (1, "latitude")
+  expect read("{above}{header},status\n,,,,lapsed{below}").is_empty()
 }
 
 test "only a lapsed row is skipped, whatever else it has" {
@@ -59,6 +65,7 @@ test "a row that isn't CSV, or doesn't fit the header, is refused with no column
   row = each("AAA,41,-72", "AAA,41,-72,146610,", `"AAA,41,-72,146610`, `A"AA,41,-72,146610`)
   expect fault_in("{header}\n{row}\nAAA,41,-72,146610") == (2, none)
   expect fault_in("{header}\nAAA,41,-72,146610\n\n{row}\n") == (4, none)
+  expect fault_in("{header}\n\n{row}") == (3, none)
   expect fault_in("{header}\nAAA,91,-72,146610\n{row}") == (2, "latitude")
   expect fault_in("\"{header}") == (1, none)
 }

@@ -15,6 +15,9 @@ const north = """
   VE2DD,41,-72,145230,active
   """
 
+const one_repeater = "callsign,latitude,longitude,output_khz,status\nVE2AA,41.1,-72,146610,active\n"
+const all_lapsed = one_repeater.replace("active", "lapsed")
+
 fn saved_callsigns() -> List<Text?> {
   test_db.rows("select callsign from neighbour order by club, place").map(cells => copy cells[0])
 }
@@ -48,7 +51,7 @@ test "clubs are listed by name, a page at a time" {
     pat = coordinator()
     expect pat.get("/neighbours").int_at("items.size") == 0
     for club in ["ab", "a-c", "z".repeat(32), "42"] {
-      expect upload(pat, club, table_of([])).int_at("repeaters") == 0
+      expect upload(pat, club, all_lapsed).int_at("repeaters") == 0
     }
 
     first = pat.get("/neighbours?limit=3")
@@ -88,20 +91,18 @@ test "a bad table, or a caller who isn't a coordinator, changes nothing" {
     expect short.status() == 400 and short.int_at("row") == 6 and not short.contains("field")
 
     for (client, status) in [(applicant("ann"), 403), (anonymous(), 401)] {
-      expect upload(client, "north", table_of([])).status() == status
+      expect upload(client, "north", all_lapsed).status() == status
       expect client.get("/neighbours").status() == status
       expect client.delete("/neighbours/north").status() == status
     }
 
     expect (pat.get("/neighbours").body, saved_callsigns(), pat.get(survey).body) == before
 
-    // A table with only its header isn't a bad one.
-    expect upload(pat, "north", table_of([])).int_at("repeaters") == 0
+    // A table whose rows have all lapsed isn't a bad one.
+    expect upload(pat, "north", all_lapsed).int_at("repeaters") == 0
     expect pat.get(survey).int_at("free.size") == 25
   })
 }
-
-const one_repeater = "callsign,latitude,longitude,output_khz,status\nVE2AA,41.1,-72,146610,active\n"
 
 fn expect_blocked_by_one_repeater(id: Int) {
   refused = act(coordinator(), id, "approve", channel: 1)
@@ -131,8 +132,8 @@ test "a table with no row below its header is refused, and the old one still blo
       expect_blocked_by_one_repeater(id)
     }
 
-    all_lapsed = upload(sam, "north", one_repeater.replace("active", "lapsed"))
-    expect all_lapsed.status() == 200 and all_lapsed.int_at("repeaters") == 0
+    emptied = upload(sam, "north", all_lapsed)
+    expect emptied.status() == 200 and emptied.int_at("repeaters") == 0
     expect act(pat, id, "approve", channel: 1).status() == 200
   })
 }
@@ -141,7 +142,7 @@ test "a load that's repeated under its key doesn't replace a later table" {
   with_server(() => {
     retrying = coordinator().with_header("idempotency-key", "k")
     first = upload(retrying, "north", north)
-    expect upload(coordinator("sam"), "north", table_of([])).status() == 200
+    expect upload(coordinator("sam"), "north", all_lapsed).status() == 200
     expect upload(retrying, "north", north).body == first.body and saved_callsigns().is_empty()
   })
 }
