@@ -5,7 +5,7 @@ import server/test_db
 import ./band_plan { Band, Pair }
 import ./spacing { State }
 import ./main
-import ./scenes { act, applicant, coordinator, correct, submit, with_server }
+import ./scenes { act, applicant, application_body, coordinator, correct, submit, with_server }
 
 with scenarios
 
@@ -178,5 +178,41 @@ test "what an earlier release saved can be searched, read and decided" {
 
     action = each("propose", "approve", "withdraw")
     expect act(pat, 3, action).status() == 200
+  })
+}
+
+// An earlier release took a table with no rows, and any output from 28000 up. These repeaters are
+// on the equator at longitude 0.
+const tables_saved_earlier: Sql = """
+  insert into neighbour_club values
+    ('empty', 0, 'pat', '2027-01-01Z'), ('hertz', 1, 'sam', '2027-01-02Z'),
+    ('mixed', 2, 'pat', '2027-01-03Z');
+  insert into neighbour values
+    ('hertz', 0, 'VE2AA', 637813700, 0, 0, 146610000),
+    ('mixed', 0, 'VE2BB', 637813700, 0, 0, 9223372036854775807),
+    ('mixed', 1, 'VE2CC', 637813700, 0, 0, 146610)
+  """
+
+test "a saved table that couldn't be loaded today is still listed, and still blocks" {
+  (steps, settings) = (Migrations.steps, scenes.settings())
+  test_db.run(main.main, steps, settings: settings, inserts: [tables_saved_earlier], () => {
+    pat = coordinator()
+    id = submit(applicant("ann"), application_body(latitude: 0.0).replace("-72", "0"))
+    expect act(pat, id, "approve", channel: 1).json_at("blockers")
+      == `[{"club":"mixed","callsign":"VE2CC","output_khz":146610,"distance_km":0.0}]`
+    expect act(pat, id, "approve").int_at("channel") == 3
+
+    listed = pat.get("/neighbours")
+    entries = List.filled_by(listed.int_at("items.size"), i => {
+      ["club", "repeaters", "loaded_by", "loaded_at", "conflicts.size"]
+        .map(field => listed.text_at("items.{i}.{field}"))
+        .join(" ")
+    })
+
+    expect entries == [
+      "empty 0 pat 2027-01-01T00:00:00.000Z 0",
+      "hertz 1 sam 2027-01-02T00:00:00.000Z 0",
+      "mixed 2 pat 2027-01-03T00:00:00.000Z 0",
+    ]
   })
 }

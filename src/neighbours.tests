@@ -138,6 +138,26 @@ test "a table with no row below its header is refused, and the old one still blo
   })
 }
 
+test "a table in hertz is refused, and the old one still blocks" {
+  with_server(() => {
+    (id, pat) = (submit(applicant("ann")), coordinator())
+    loaded = upload(pat, "north", one_repeater)
+    for output in ["146610000", "25000001"] {
+      refused = upload(pat, "north", one_repeater.replace("146610", output))
+      expect refused.status() == 400
+      expect refused.int_at("row") == 2 and refused.text_at("field") == "output_khz"
+      expect pat.get("/neighbours").json_at("items") == "[{loaded.body}]"
+      expect_blocked_by_one_repeater(id)
+    }
+
+    for output in ["10368000", "25000000"] {
+      expect upload(pat, "north", one_repeater.replace("146610", output)).int_at("repeaters") == 1
+    }
+
+    expect upload(pat, "north", all_lapsed.replace("146610", "146610000")).int_at("repeaters") == 0
+  })
+}
+
 test "a load that's repeated under its key doesn't replace a later table" {
   with_server(() => {
     retrying = coordinator().with_header("idempotency-key", "k")
