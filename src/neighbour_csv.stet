@@ -24,6 +24,11 @@ pub BadRow is row_ids.Searchable {
 
 // Returns the repeaters that haven't lapsed, in the table's order.
 pub fn read(bytes: [u8]) -> List<Repeater> {
+  // Every output is from 28 MHz to 25 GHz, and none of those is in range in another unit.
+  claim if succeeds {
+    every repeater in result { 28_000 <= repeater.output_khz <= 25_000_000 }
+  }
+
   // Another encoding does no harm in a column that's ignored, and any other column refuses it.
   text = bytes.utf8_lossy()
   rows_below_header = count_rows(text) - 1

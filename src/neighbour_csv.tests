@@ -53,6 +53,16 @@ test "a bad cell is refused with its row and column" {
   }
 }
 
+type Kilohertz = Int where 28_000 <= it <= 25_000_000
+
+test "any repeater's output is read in kilohertz, and refused in another unit" (khz: Kilohertz) {
+  start = "{header}\nVE2AA,41,-72,"
+  expect read("{start}{khz}")[0].output_khz == khz
+  for output in ["{khz * 1_000}", "{khz / 1_000}", "{F64(khz) / 1_000.0}"] {
+    expect fault_in("{start}{output}") == (2, "output_khz")
+  }
+}
+
 test "a header needs each required column just once" {
   column = each("callsign", "latitude", "longitude", "output_khz")
   expect fault_in(header.replace(column, "other")) == (1, column)
