@@ -98,5 +98,7 @@
   break inside quotes doesn't. Blank lines are otherwise ignored.
 - Blank lines don't count as the row that a table needs below its header. A table with none gets
   `row` 2 and no `field`, unless its header is bad too, which is reported first.
+- A saved table stays as it is until it's replaced or removed, even if it has no rows or an output
+  that would now be refused.
 - A ' that a download would put before a callsign or a coordinate, as in '-1-2, isn't part of it.
 - Each row of a table is a repeater, even if another row is the same.

@@ -104,8 +104,9 @@ is skipped, and other columns are ignored. A bad table changes nothing, and gets
 bad `row`, and the column as `field` if there is one. More than 20,000 rows or 5 MB gets 413.
 
 A table with no row below its header gets 400 with `row` 2, even if it's an empty club's download. To
-have no table, remove it. One whose rows have all lapsed still loads. **Nothing notices a table that's
-cut short after a whole row,** so check the reply's `repeaters`.
+have no table, remove it. One whose rows have all lapsed still loads. An `output_khz` has to be from
+28000 to 25000000, so a table in hertz or megahertz is refused. **Nothing notices a table that's cut
+short after a whole row, or a wrong output that's in range,** so check the reply's `repeaters`.
 
 A neighbour's repeater blocks by its output, and is listed with a `club` in place of an `id` and a
 `channel`. **Inputs aren't compared,** so nothing notices a neighbour that transmits on one of our

@@ -11,6 +11,9 @@ import ./spacing { OutputKhz }
 pub const max_bytes = 5_000_000
 const max_rows = 20_000
 
+// This is narrower than OutputKhz, which has to fit what earlier releases saved.
+type NewOutputKhz = Int where 28_000 <= it <= 25_000_000
+
 pub data Repeater is Row { callsign: Text, position: Position, output_khz: OutputKhz }
 
 // This is the usual form of an error, with the row added. The header is row 1.
@@ -113,7 +116,7 @@ fn Columns.read(self, cells: [Text], row: Int) -> Repeater? {
   longitude = longitude_in(csv.unescape_formula(cells[@longitude]))
     else fail bad_cell(row, "longitude", "must be a number from -180 to 180")
   output_khz = output_in(cells[@output_khz])
-    else fail bad_cell(row, "output_khz", "must be a whole number of at least 28000")
+    else fail bad_cell(row, "output_khz", "must be a whole number from 28000 to 25000000")
 
   Repeater {
     callsign: callsign.upper_ascii(),
@@ -124,7 +127,7 @@ fn Columns.read(self, cells: [Text], row: Int) -> Repeater? {
 
 fn latitude_in(cell: Str) -> Latitude? { Latitude.of(try cell.to_float()) }
 fn longitude_in(cell: Str) -> Longitude? { Longitude.of(try cell.to_float()) }
-fn output_in(cell: Str) -> OutputKhz? { OutputKhz.of(try cell.to_int()) }
+fn output_in(cell: Str) -> NewOutputKhz? { NewOutputKhz.of(try cell.to_int()) }
 
 fn bad_cell(row: Int, column: Str, problem: Str) -> BadRow {
   BadRow { error: "{column} {problem}", row, field: column }

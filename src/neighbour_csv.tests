@@ -44,7 +44,7 @@ test "a bad cell is refused with its row and column" {
     (0, "callsign", ["", "AB", "A".repeat(17), "VE2 AA", " VE2AA", "VÉ2AA", "'ABC", "VE2\u{0}"]),
     (1, "latitude", ["", "90.01", "-91", "NaN", "inf", "41N", "1e999"]),
     (2, "longitude", ["", "180.01", "-181", "NaN", "-inf", `"-72,5"`]),
-    (3, "output_khz", ["", "27999", "-146610", "146.94", "146610.5", "9".repeat(19)]),
+    (3, "output_khz", ["", "27999", "25000001", "-146610", "146.94", "146610.5", "9".repeat(19)]),
   )
   for cell in cells {
     var row: List<Text> = ["VE2BB", "41", "-72", "146610"]

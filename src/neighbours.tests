@@ -247,8 +247,7 @@ test "a neighbour that's off our band plan blocks by its output" {
     }
 
     // These are as far outside the band as a blocker can be.
-    edges =
-      table_of([("LOW", 41.0, 146_581), ("HIGH", 41.0, 146_999), ("FAR", 41.0, Int.max_value())])
+    edges = table_of([("LOW", 41.0, 146_581), ("HIGH", 41.0, 146_999), ("FAR", 41.0, 25_000_000)])
     expect upload(coordinator(), "north", edges).status() == 200
     expect blocked_for(id) == ["1 LOW", "25 HIGH"]
   })
