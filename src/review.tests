@@ -1,3 +1,4 @@
+import csv
 import tasks
 import server/scenarios { anonymous, day, move_clock }
 import server/test_db
@@ -225,6 +226,66 @@ test "a withdrawal frees the pair, and is final" {
 
     expect act(coordinator(), third, "withdraw").text_at("status") == "withdrawn"
     expect coordinator().get("/queue").int_at("items.size") == 0
+  })
+}
+
+test "a lapsed assignment can be withdrawn, and whoever has its pair by then keeps it" {
+  with_server(() => {
+    (pat, home) = (coordinator(), "12 Elm Street, Newington")
+    lapsed = submit(applicant("ann"), application_body(callsign: "W1AA", town: home))
+    expect act(pat, lapsed, "approve", channel: 1).status() == 200
+    move_clock(day * 365)
+    (ann, bo) = (applicant("ann"), applicant("bo"))
+    holder = submit(bo, application_body(callsign: "W1BB"))
+    approved = act(pat, holder, "approve", channel: 1)
+    expect anonymous().get("/directory?town=elm").text_at("items.0.status") == "lapsed"
+
+    expect act(bo, lapsed, "withdraw").status() == 404
+    withdrawn = act(ann, lapsed, "withdraw")
+    expect withdrawn.status() == 200 and withdrawn.text_at("status") == "withdrawn"
+    expect not withdrawn.contains("channel") and not withdrawn.contains("expires_at")
+    expect signature(withdrawn, "withdrawn")?.0 == "ann@example.com"
+    expect withdrawn.text_at("decided_by") == "pat"
+    again = act(ann, lapsed, "withdraw")
+    expect again.status() == 409 and again.text_at("code") == "already_decided"
+
+    expect anonymous().get("/directory?town=elm").int_at("items.size") == 0
+    directory = anonymous().get("/directory")
+    expect directory.int_at("items.size") == 1 and directory.text_at("items.0.callsign") == "W1BB"
+    rows = csv.rows(pat.get("/assignments.csv").body, ',')
+    expect rows.size == 2 and rows[1][1] == "W1BB"
+
+    expect approved.text_at("status") == "active"
+    expect bo.get("/applications/{holder}").body == approved.body
+    expect act(pat, submit(ann), "approve", channel: 1).int_at("blockers.0.id") == holder
+  })
+}
+
+test "an assignment can be withdrawn as soon as it has lapsed, and nothing else can be done to it" {
+  with_server(() => {
+    (ann, pat) = (applicant("ann"), coordinator())
+    [first, second, rejected] =
+      List.filled_by(3, _ => submit(ann, application_body(band: "10m"))) else panic("three")
+    for id in [first, second] { expect act(pat, id, "approve").status() == 200 }
+    expect act(pat, rejected, "reject").status() == 200
+
+    // Nothing has saved these lapses.
+    move_clock(day * 365)
+    withdrawn = act(coordinator("sam"), first, "withdraw")
+    expect withdrawn.status() == 200 and withdrawn.text_at("withdrawn_by") == "sam"
+
+    for (refused, code) in [
+      (act(pat, second, "renew"), "not_active"),
+      (scenes.correct(pat, second, `{"town":"York"}`), "already_decided"),
+      (act(pat, second, "propose"), "already_decided"),
+      (act(pat, second, "approve"), "already_decided"),
+      (act(pat, second, "reject"), "already_decided"),
+      (act(pat, rejected, "withdraw"), "already_decided"),
+    ] {
+      expect refused.status() == 409 and refused.text_at("code") == code
+    }
+
+    expect pat.get("/applications/{second}").text_at("status") == "lapsed"
   })
 }
 
