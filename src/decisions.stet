@@ -213,11 +213,10 @@ pub fn Docket.apply(
         and not has_room(band, old @assignments, neighbours, candidate, now))
   }
 
-  // Anything that hasn't ended can be withdrawn.
-  claim if action == :withdraw
-      and (old @ruling).outcome is none
-      and (old @assignments).get(candidate.id).map(own => as_of(own, now).state) != :lapsed {
-    succeeds
+  // Nobody has to stay in the directory or the download, which list only assignments. Anything that
+  // isn't closed can be withdrawn, and then has none.
+  claim if action == :withdraw and (old @ruling).outcome is none {
+    succeeds and not @assignments.has(candidate.id)
   }
 
   // A correction changes nothing of its own assignment but the site, which is then the one that its
