@@ -30,6 +30,8 @@
     that it blocks them.
 13. A correction is saved whole or not at all, and never changes anyone's status, pair or term.
 14. Only a coordinator can correct an application, and their name is saved with the correction.
+15. Withdrawing or rejecting an application never takes a pair from anyone else, even when two people
+    act at once.
 
 ## Other rules
 - The address that an applicant confirms is an email address. No postal address is asked for.
@@ -77,7 +79,7 @@
   its band is saved first. Until it's saved, the assignment is shown as lapsed.
 - A renewal ignores `Idempotency-Key`.
 - There's no grace period, so the holder of a lapsed assignment has to apply again. A lapsed one
-  stays in the directory, and a withdrawn one leaves it.
+  stays in the directory and the download until it's withdrawn, which is all that can be done to it.
 - Only coordinators may download the full table, since it has sites and pending assignments.
 - Only codes are mailed. An applicant looks up a decision or an expiry for themselves.
 - A neighbour's repeater is co-channel if its output is less than one of our band's steps from a

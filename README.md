@@ -52,7 +52,7 @@ A coordinator decides, and the repeater is then in the directory:
 | | `POST /applications` | Applies. `preferred_channel` is optional |
 | Its applicant, or a coordinator | `GET /applications`, `GET /applications/:id` | Applications, each with its status, and its pair or its blockers |
 | | `POST /applications/:id/renew` | Makes an active assignment last 365 days from now |
-| | `POST /applications/:id/withdraw` | Ends a queued, pending or active one, and frees its pair |
+| | `POST /applications/:id/withdraw` | Ends a queued, pending, active or lapsed one. It frees any pair that it holds, and leaves the directory and the download |
 | A coordinator | `GET /queue` | Queued and pending applications, oldest first |
 | | `GET /applications/:id/channels` | The suggested pair, the free ones, and who blocks each of the rest |
 | | `POST /applications/:id/propose` | Holds a pair, which makes it `pending` |

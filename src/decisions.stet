@@ -105,9 +105,9 @@ pub fn Docket.apply(
       and if before.expires_at is some(was) { after.expires_at is some(end) and end >= was }
   }
 
-  // One that has lapsed can't be brought back, since its pair may have gone to someone else.
+  // One that has lapsed can only be withdrawn, since its pair may have gone to someone else.
   claim if (old @assignments).get(candidate.id) is some(own) and as_of(own, now).state == :lapsed {
-    fails
+    fails or action == :withdraw
   }
 
   // A pair is held at the applicant's own site, and is the one that the coordinator named.
@@ -452,21 +452,17 @@ fn Docket.renew(edit self, id: Int, now: Moment) {
   }
 }
 
-fn Docket.refuse_if_lapsed(self, id: Int) {
-  if @assignments.get(id) is some(own) and own.state == :lapsed {
-    fail error.conflict("That assignment has already lapsed.", code: "already_decided")
-  }
-}
-
 fn Docket.withdraw(edit self, id: Int) {
-  @refuse_if_lapsed(id)
   _ = @assignments.swap_remove(id)
   @ruling = Ruling { outcome: :withdrawn, details: @ruling.details, signatures: @ruling.signatures }
 }
 
 // A neighbour's repeater doesn't stop this. As after a load, it's listed as a conflict.
 fn Docket.correct(edit self, candidate: Candidate, correction: Correction) {
-  @refuse_if_lapsed(candidate.id)
+  if @assignments.get(candidate.id) is some(own) and own.state == :lapsed {
+    fail error.conflict("That assignment has already lapsed.", code: "already_decided")
+  }
+
   var details = @ruling.details
   details.correct(correction)
   @move_assignment(Candidate { ..candidate, position: details.position() })

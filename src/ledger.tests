@@ -54,6 +54,18 @@ fn interrupt<T>(trips: Int, first: fn() -> Reply, second: concurrent fn() -> T) 
   })
 }
 
+// Like `interrupt`, with either one as the slow one.
+fn overlap(
+  trips: Int,
+  is_first_slow: Bool,
+  first: concurrent fn() -> Reply,
+  second: concurrent fn() -> Reply,
+) -> (Reply, Reply) {
+  if is_first_slow { return interrupt(trips, first, second) }
+  (slow, fast) = interrupt(trips, second, first)
+  (fast, slow)
+}
+
 fn status_of(id: Int) -> Text { coordinator().get("/applications/{id}").text_at("status") }
 
 // An application that's out of range of those of the other rounds.
@@ -187,6 +199,34 @@ test "a withdrawal leaves no pair held, wherever it overlaps a decision on the s
   })
 }
 
+test "withdrawing a lapsed assignment leaves its pair to whoever is being given it" {
+  set_time_limit(120s)
+  with_server(() => {
+    (pat, sam, is_slow) = (coordinator(), coordinator("sam"), each(true, false))
+    var withdrawals_first = Set<Bool>()
+    for trips in 0..most_trips {
+      ann = applicant("ann{trips}")
+      (lapsed, next) = (submit(ann, round_body(trips)), submit(ann, round_body(trips)))
+
+      // Each of the two tries to save this lapse.
+      move_clock_to(expiry_in(act(pat, lapsed, "approve", channel: 1)))
+      (withdrawal, approval) = overlap(
+        trips,
+        is_slow,
+        () => act(sam, lapsed, "withdraw"),
+        () => act(pat, next, "approve", channel: 1),
+      )
+
+      withdrawals_first.add(withdrawal.text_at("withdrawn_at") < approval.text_at("decided_at"))
+      expect approval.text_at("status") == "active" and status_of(lapsed) == "withdrawn"
+      expect pat.get("/applications/{next}").body == approval.body
+      expect not test_db.rows("select id from assignment").has([some("{lapsed}")])
+    }
+
+    expect withdrawals_first.size == 2
+  })
+}
+
 test "of two people who act on one application at once, it's signed by the one whose act stands" {
   set_time_limit(120s)
   with_server(() => {
@@ -306,18 +346,6 @@ test "a decision sees all of one table or of the next, wherever it overlaps thei
 }
 
 // ## Races with a correction
-
-// Like `interrupt`, with either one as the slow one.
-fn overlap(
-  trips: Int,
-  is_first_slow: Bool,
-  first: concurrent fn() -> Reply,
-  second: concurrent fn() -> Reply,
-) -> (Reply, Reply) {
-  if is_first_slow { return interrupt(trips, first, second) }
-  (slow, fast) = interrupt(trips, second, first)
-  (fast, slow)
-}
 
 // Each round has a latitude of its own, which round_body gives.
 fn move_to(latitude: Int) -> Text { json.object().put("latitude", latitude).finish() }

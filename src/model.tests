@@ -162,7 +162,7 @@ fn take_step(edit all: List<Repeater>, edit tables: Tables, step: Step) {
       if is_active { all[at].days_left = 365 }
     }
     :withdraw(at) => {
-      is_open = all[at].status is "queued" | "pending" | "active"
+      is_open = all[at].status is "queued" | "pending" | "active" | "lapsed"
       by = some_coordinator()
       expect act(by.client, at + 1, "withdraw").status() == if is_open { 200 } else { 409 }
       if is_open {
