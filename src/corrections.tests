@@ -123,6 +123,37 @@ test "a correction into a neighbour's range is saved, and is then a conflict" {
   })
 }
 
+test "a correction answers with the neighbours that block its pair, and no other reply does" {
+  with_server(() => {
+    (ann, pat) = (applicant("ann"), coordinator())
+    (id, queued) = (submit(ann, application_body(latitude: 40.0, callsign: "W1AA")), submit(ann))
+    approved = act(pat, id, "approve", channel: 1)
+    sheet = table_of([("VE2AA", 42.0, 146_610), ("VE2BB", 41.6, 146_625), ("VE2CC", 42.0, 146_625)])
+    expect upload(pat, "north", sheet).json_at("conflicts") == "[]"
+
+    first = `{"club":"north","callsign":"VE2AA","output_khz":146610,"distance_km":55.5}`
+    second = `{"club":"north","callsign":"VE2BB","output_khz":146625,"distance_km":11.1}`
+    for body in [`{"latitude":41.5}`, `{"town":"York"}`] {
+      corrected = correct(pat, id, body)
+      expect corrected.status() == 200 and corrected.json_at("clashes") == "[{first},{second}]"
+      expect corrected.json_at("blockers") == "[]"
+    }
+
+    for reply in [
+      approved,
+      ann.get("/applications/{id}"),
+      pat.get("/applications/{id}"),
+      pat.get("/applications"),
+      act(pat, id, "renew"),
+    ] {
+      expect reply.status() == 200 and not reply.contains("clashes")
+    }
+
+    expect correct(pat, id, `{"latitude":40}`).json_at("clashes") == "[]"
+    expect correct(pat, queued, `{"latitude":41.5}`).json_at("clashes") == "[]"
+  })
+}
+
 test "a rejection keeps its blockers as they were, and what has ended can't be corrected" {
   with_server(() => {
     (ann, pat) = (applicant("ann"), coordinator())
