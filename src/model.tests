@@ -126,7 +126,16 @@ fn assign(
   }
 }
 
-fn move_repeater(edit all: List<Repeater>, at: Int, latitude: F64) {
+fn expect_clashes(reply: Reply, all: [Repeater], tables: Tables, at: Int) {
+  held: List<Int> = if all[at].status == "queued" { [] } else { [all[at].channel] }
+  named = List.filled_by(reply.int_at("clashes.size"), i => reply.text_at("clashes.{i}.callsign"))
+  expect named == Club.all.flat_map(club => theirs_in_the_way(tables, club, all[at].latitude, held))
+
+  // No correction leaves a conflict without saying so.
+  expect named.is_empty() == Club.all.all(club => not conflicts(all, tables, club).has(at + 1))
+}
+
+fn move_repeater(edit all: List<Repeater>, tables: Tables, at: Int, latitude: F64) {
   by = some_coordinator()
   reply = correct(by.client, at + 1, json.object().put("latitude", latitude).finish())
   var moved = all
@@ -136,6 +145,7 @@ fn move_repeater(edit all: List<Repeater>, at: Int, latitude: F64) {
   } else if all[at].status == "queued" or in_the_way(moved, at, all[at].channel).is_empty() {
     expect reply.status() == 200
     all = moved
+    expect_clashes(reply, all, tables, at)
   } else {
     // Neighbours have no say in it.
     expect_blockers(reply, moved, Tables(), at, [all[at].channel])
@@ -169,7 +179,7 @@ fn take_step(edit all: List<Repeater>, edit tables: Tables, step: Step) {
         all[at] = Repeater { ..all[at], status: "withdrawn", channel: 0, withdrawn_by: by.name }
       }
     }
-    :correct(at, site) => move_repeater(edit all, at, latitudes[site])
+    :correct(at, site) => move_repeater(edit all, tables, at, latitudes[site])
     :load(club, rows) => {
       sheet = table_of(List.filled_by(rows.size, i => {
         ("{club.name}{i}", 41.0 + F64(rows[i].0) / 4.0, 29_620 + 10 * rows[i].1)
