@@ -32,6 +32,8 @@
 14. Only a coordinator can correct an application, and their name is saved with the correction.
 15. Withdrawing or rejecting an application never takes a pair from anyone else, even when two people
     act at once.
+16. A correction's `clashes` is empty exactly when that correction leaves the application in no club's
+    `conflicts`.
 
 ## Other rules
 - The address that an applicant confirms is an email address. No postal address is asked for.
@@ -54,6 +56,7 @@
   before its application is, so a bad one gets 400 and not 404 or 409.
 - A neighbour's repeater never stops a correction, and isn't among a refused one's blockers. An
   assignment that's moved into its range is in that club's `conflicts`, as if a load had blocked it.
+- A correction that's repeated under its `Idempotency-Key` gets the `clashes` that it first had.
 - The band plan follows common North American practice, cut down to one run of channels and one
   offset for each band.
 - The co-channel distance is 120 km and the adjacent distance 40 km, on every band and whatever an

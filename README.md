@@ -77,7 +77,12 @@ until that has happened, and for what happened before they were kept.
 application's rules, and leaves any that's missing or null as it was. The application keeps its place
 in the queue, its status, its pair and its term. One that has ended gets 409 `already_decided`.
 **A pending or active one can't be moved too close to another of ours,** and gets 409 `blocked` with
-the `blockers`. It can be moved into a neighbour's range, and is then in that club's `conflicts`.
+the `blockers`.
+
+It can be moved into a neighbour's range, and is then in that club's `conflicts`. So every correction
+that succeeds also answers with `clashes`: the neighbours' repeaters that block the pair it holds at
+its corrected site, in the form and order of blockers. That's `[]` if there are none, or if it's
+queued. No other reply has `clashes`.
 
 A search by `town` finds any part of a town. It compares only the letters and digits of both texts,
 in any script, ignoring case and accents, so a search that has none narrows nothing.

@@ -2,8 +2,8 @@ import csv
 import server/scenarios { Reply, anonymous, day, kill, move_clock, start }
 import server/test_db
 import ./scenes {
-  act, applicant, application_body, coordinator, correct, signature, submit, table_of, upload,
-  with_server,
+  act, applicant, application_body, application_in, coordinator, correct, signature, submit,
+  table_of, upload, with_server,
 }
 
 with scenarios
@@ -34,7 +34,8 @@ test "a queued application keeps its place, and is surveyed at its corrected sit
     expect fields_of(corrected, kept) == fields_of(before, kept)
 
     queue = pat.get("/queue")
-    expect queue.json_at("items.0") == corrected.body and queue.int_at("items.1.id") == later
+    expect queue.json_at("items.0") == application_in(corrected)
+    expect queue.int_at("items.1.id") == later
     survey = pat.get("/applications/{id}/channels")
     expect survey.int_at("blocked.size") == 2 and survey.int_at("suggested.channel") == 3
     for i in 0..2 {
@@ -231,7 +232,19 @@ test "a correction that's repeated under its key doesn't undo a later one" {
     later = correct(coordinator("sam"), id, `{"town":"Leeds"}`)
     expect later.text_at("corrected_by") == "sam"
     expect correct(retrying, id, `{"town":"York"}`).body == first.body
-    expect coordinator().get("/applications/{id}").body == later.body
+    expect coordinator().get("/applications/{id}").body == application_in(later)
+  })
+}
+
+test "a correction that's repeated under its key has its first clashes" {
+  with_server(() => {
+    (id, pat) = (submit(applicant("ann")), coordinator())
+    expect act(pat, id, "approve", channel: 1).status() == 200
+    expect upload(pat, "north", table_of([("VE2AA", 43.0, 146_610)])).status() == 200
+    retrying = pat.with_header("idempotency-key", "k")
+    first = correct(retrying, id, `{"latitude":42}`)
+    expect first.int_at("clashes.size") == 1 and pat.delete("/neighbours/north").status() == 204
+    expect correct(retrying, id, `{"latitude":42}`).body == first.body
   })
 }
 

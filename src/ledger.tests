@@ -4,8 +4,8 @@ import time
 import server/scenarios { Reply, day, move_clock, set_peer, wait }
 import server/test_db
 import ./scenes {
-  act, applicant, application_body, coordinator, correct, signature, submit, table_of, upload,
-  with_clock_ahead, with_server,
+  act, applicant, application_body, application_in, coordinator, correct, signature, submit,
+  table_of, upload, with_clock_ahead, with_server,
 }
 
 with scenarios
@@ -370,7 +370,8 @@ test "of two corrections at once, both are kept, and the last one's name" {
       expect by_pat.text_at("corrected_by") == "pat" and by_sam.text_at("corrected_by") == "sam"
       saved = ann.get("/applications/{id}")
       expect saved.text_at("town") == "York" and saved.int_at("latitude") == trips * 5 + 2
-      expect saved.body == if by_sam.text_at("town") == "York" { by_sam.body } else { by_pat.body }
+      last = if by_sam.text_at("town") == "York" { by_sam } else { by_pat }
+      expect saved.body == application_in(last)
       names.add(saved.text_at("corrected_by"))
 
       // Its assignment has moved too.
@@ -411,7 +412,7 @@ test "of a correction and an approval or another correction, exactly one gets th
       statuses.add(correction.status())
       saved = ann.get("/applications/{id}")
       if correction.status() == 200 {
-        expect rivals.int_at("blockers.0.id") == id and saved.body == correction.body
+        expect rivals.int_at("blockers.0.id") == id and saved.body == application_in(correction)
       } else {
         expect rivals.status() == 200 and correction.int_at("blockers.0.id") == rival
         expect saved.int_at("latitude") == trips * 5 + 2 and not saved.contains("corrected")
@@ -446,10 +447,37 @@ test "an approval that races its own application's correction never goes by a si
       }
 
       expect refused.int_at("blockers.0.id") == holder
-      expect ann.get("/applications/{id}").body == made.body
+      expect ann.get("/applications/{id}").body == application_in(made)
     }
 
     expect statuses.size == 2
+  })
+}
+
+test "a correction that races a load has the clash, or else is in the load's conflicts" {
+  set_time_limit(120s)
+  with_server(() => {
+    (ann, pat, sam) = (applicant("ann"), coordinator(), coordinator("sam"))
+    is_load_slow = each(true, false)
+    var counts = Set<Int>()
+    for trips in 0..(if is_load_slow { 18 } else { most_trips }) {
+      id = submit(ann, beside_round_body(trips))
+      expect act(pat, id, "approve", channel: 1).status() == 200
+      sheet = table_of([("VE2AA", F64(trips * 5), 29_620)])
+      (load, correction) = overlap(
+        trips,
+        is_load_slow,
+        () => upload(sam, "north", sheet),
+        () => correct(pat, id, move_to(trips * 5)),
+      )
+
+      clashes = correction.int_at("clashes.size")
+      counts.add(clashes)
+      expect load.json_at("conflicts") == if clashes == 0 { "[{id}]" } else { "[]" }
+      expect pat.get("/neighbours").json_at("items.0.conflicts") == "[{id}]"
+    }
+
+    expect counts == Set.of([0, 1])
   })
 }
 

@@ -1,6 +1,7 @@
 // The routes with which coordinators review the queue and decide or correct each application, and
 // with which its applicant renews or withdraws it.
 import error
+import format { Flat }
 import json { Json }
 import server/db { Tx }
 import server/http { MaybeStaff }
@@ -23,13 +24,13 @@ pub fn add_routes(edit router: http.Router<Text>) {
     slow.change("POST /applications/:id/propose", propose)
     slow.change("POST /applications/:id/approve", approve)
     slow.change("POST /applications/:id/reject", reject)
+    slow.change("POST /applications/:id/correct", correct)
   })
 
   // A holder can renew any number of times, so storing each reply would let them fill the database.
   // A retry just renews again, and terms don't add up.
   router.change("POST /applications/:id/renew", renew, key: :ignored)
   router.change("POST /applications/:id/withdraw", withdraw)
-  router.change("POST /applications/:id/correct", correct)
 }
 
 data Survey { suggested: Pair?, free: List<Pair>, blocked: List<BlockedChannel> }
@@ -81,7 +82,18 @@ fn correct(coordinator: Coordinator, edit tx: Tx, id: Int, correction: Correctio
     fail error.bad_request("Give a town, latitude, longitude or antenna_height_m to correct.")
   }
 
-  decide(coordinator.user, edit tx, id, :correct(correction))
+  decision = decide(coordinator.user, edit tx, id, :correct(correction))
+  :made(application) = decision else return decision
+  :corrected(Corrected { application: Flat(application), clashes: clashes(edit tx, application) })
+}
+
+// Reading the tables in the correction's transaction is what keeps a racing load from being missed.
+fn clashes(edit tx: Tx, application: Application) -> List<Blocker> {
+  channel = application.channel else return []
+  (band, candidate) = (application.band, application.candidate())
+  held = band.pair(channel) else panic("an assignment's pair is in the band plan")
+  neighbours = ledger.neighbours_near(edit tx, band, candidate.position)
+  spacing.clashes(band, neighbours, candidate, held.channel)
 }
 
 fn renew(user: MaybeStaff<Text>, edit tx: Tx, id: Int) -> Decision {
@@ -121,8 +133,13 @@ fn decide(user: MaybeStaff<Text>, edit tx: Tx, id: Int, action: Action) -> Decis
   :made(applications.show(user, edit tx, id))
 }
 
-type Decision = made(Application) | blocked(Refusal)
+type Decision = made(Application) | corrected(Corrected) | blocked(Refusal)
 Decision is row_ids.Searchable
+
+data Corrected is Json { application: Flat<Application>, clashes: List<Blocker> }
+
+// A repeat gets the clashes as they were, as it does a rejection's blockers.
+Corrected is row_ids.Searchable { skip clashes }
 
 // This is the usual form of an error, with the blockers added.
 data Refusal is Json {
@@ -138,6 +155,7 @@ Decision is http.Reply {
   fn respond(take self) -> http.Response {
     match self {
       :made(application) => http.json(200, json.encode(application))
+      :corrected(corrected) => http.json(200, json.encode(corrected))
       :blocked(refusal) => http.json(409, json.encode(refusal))
     }
   }

@@ -100,6 +100,9 @@ pub fn correct(client: TestClient, id: Int, body: Str) -> Reply {
   client.post("/applications/{id}/correct", body)
 }
 
+// The application in a reply, without the empty `clashes` that a correction adds to it.
+pub fn application_in(reply: Reply) -> Text { reply.body.replace(`,"clashes":[]`, "") }
+
 // Who did it and when, if the reply's application says. `deed` is "decided", "corrected" or
 // "withdrawn".
 pub fn signature(reply: Reply, deed: Str) -> (Text, Moment)? {

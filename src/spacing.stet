@@ -313,6 +313,32 @@ pub fn our_blockers(
   found
 }
 
+// The neighbours' repeaters that block the channel which the candidate holds.
+pub fn clashes(
+  band: Band,
+  neighbours: [Neighbour],
+  candidate: Candidate,
+  held: Channel,
+) -> List<Blocker> {
+  claim are_the_blockers(result, band, Assignments(), neighbours, candidate, held, held)
+
+  blockers(band, Assignments(), neighbours, candidate, held, held)
+}
+
+pub proof fn a_clash_is_a_conflict(
+  band: Band,
+  assignments: Assignments,
+  neighbours: [Neighbour],
+  candidate: Candidate,
+) {
+  claim if assignments.get(candidate.id) is some(own)
+      and own.state != :lapsed
+      and own.position == candidate.position {
+    clashes(band, neighbours, candidate, own.pair.channel).is_empty()
+      == not conflicts(band, assignments, neighbours).has(candidate.id)
+  }
+}
+
 // Whether the list has each repeater that's in the way just once, and has no others. Ours come
 // first, and then the neighbours' in the order that they're given in.
 pub spec fn are_the_blockers(

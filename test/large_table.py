@@ -23,9 +23,9 @@ def fill_band():
           from application""")
 
 
-def table(rows, size=0):
+def table(rows, size=0, channels=120):
     """Every repeater is 55 km from our first site. The last town pads the table to the size."""
-    lines = [f"VE2{i:013},0.5,0,{442000 + 25 * (i % 120)},{'x' * 200}" for i in range(rows)]
+    lines = [f"VE2{i:013},0.5,0,{442000 + 25 * (i % channels)},{'x' * 200}" for i in range(rows)]
     return (HEADER + "\n".join(lines)).ljust(size, "x").encode()
 
 
@@ -61,3 +61,9 @@ with Server(0) as server:
     assert len(rejected["blockers"]) == 50 + 20_000 * CLUBS
     assert len(timed(200, "GET", f"/applications/{crowded}", ann)["blockers"]) == 50 + 20_000 * CLUBS
     timed(204, "DELETE", "/neighbours/north", PAT)
+
+    # Every row of these tables clashes with one correction.
+    for club in range(CLUBS):
+        timed(200, "PUT", f"/neighbours/club-{club}", PAT, table(20_000, channels=1))
+    clashes = timed(200, "POST", "/applications/1/correct", PAT, {"latitude": 0.1})["clashes"]
+    assert len(clashes) == 20_000 * CLUBS

@@ -32,7 +32,7 @@ with Server(0) as first:
             assert [status for status, _ in replies] == [200, 200], replies
             saved = read(id)
             assert (saved["town"], saved["latitude"]) == ("York", 41.2), saved
-            assert saved in [body for _, body in replies], (saved, replies)
+            assert saved | {"clashes": []} in [body for _, body in replies], (saved, replies)
 
             # Of two on one channel that are moved to one site, only one gets there.
             ids = (id, approved(first, ann, latitude=45, longitude=longitude))
