@@ -417,3 +417,56 @@ test "a blocked proposal moves to its preferred channel or a named one, and stay
     }
   })
 }
+
+// ## Rejecting a pending application
+
+const whole_of_10m = table_of([("VE2AA", 41.1, 29_620), ("VE2BB", 41.1, 29_660)])
+
+test "a pending application that no channel fits can be rejected, which frees its pair" {
+  with_server(() => {
+    (ann, pat) = (applicant("ann"), coordinator())
+    id = submit(ann, application_body(band: "10m"))
+    expect act(pat, id, "propose", channel: 1).status() == 200
+    expect upload(pat, "north", whole_of_10m).json_at("conflicts") == "[{id}]"
+
+    rejected = act(coordinator("sam"), id, "reject")
+    expect rejected.status() == 200 and rejected.text_at("status") == "rejected"
+    expect rejected.text_at("decided_by") == "sam" and not rejected.contains("channel")
+    first = `{"club":"north","callsign":"VE2AA","output_khz":29620}`
+    second = `{"club":"north","callsign":"VE2BB","output_khz":29660}`
+    blockers = "[{first},{second}]"
+    expect rejected.json_at("blockers") == blockers.replace(`}`, `,"distance_km":11.1}`)
+    expect ann.get("/applications/{id}").json_at("blockers") == blockers
+
+    expect pat.get("/queue").int_at("items.size") == 0
+    expect pat.get("/assignments.csv").body.lines().size == 1
+    expect pat.get("/neighbours").json_at("items.0.conflicts") == "[]"
+    expect pat.delete("/neighbours/north").status() == 204
+    next = submit(applicant("bo"), application_body(band: "10m"))
+    expect act(pat, next, "approve", channel: 1).status() == 200
+  })
+}
+
+test "a pending application can't be rejected while a channel fits, nor an active one at all" {
+  with_server(() => {
+    (ann, pat) = (applicant("ann"), coordinator())
+    id = submit(ann, application_body(band: "10m"))
+    proposed = act(pat, id, "propose", channel: 1)
+
+    // This leaves only channel 2, which is next to the one that it holds.
+    sheet = table_of([("VE2AA", 42.0, 29_620), ("VE2BB", 41.1, 29_680)])
+    for is_loaded in [false, true] {
+      if is_loaded { expect upload(pat, "north", sheet).status() == 200 }
+      refused = act(coordinator("sam"), id, "reject")
+      expect refused.status() == 409 and refused.text_at("code") == "fits"
+      expect ann.get("/applications/{id}").body == proposed.body
+    }
+
+    approved = act(pat, id, "approve", channel: 2)
+    expect approved.text_at("status") == "active" and approved.int_at("channel") == 2
+    expect upload(pat, "north", whole_of_10m).status() == 200
+    refused = act(pat, id, "reject")
+    expect refused.status() == 409 and refused.text_at("code") == "already_decided"
+    expect ann.get("/applications/{id}").body == approved.body
+  })
+}
