@@ -205,11 +205,11 @@ pub fn Docket.apply(
     }
   }
 
-  // If no channel is in the pool, a queued application can be rejected. Nothing else can.
+  // No application is left without an answer. A queued or pending one can be rejected exactly
+  // when the service finds it no channel. Nothing else can be.
   claim if action == :reject {
     succeeds
-      == ((old @ruling).outcome is none
-        and not (old @assignments).has(candidate.id)
+      == (is_undecided(old self, candidate.id)
         and not has_room(band, old @assignments, neighbours, candidate, now))
   }
 
