@@ -12,9 +12,11 @@
 2. My repeater's input is its output plus the band's offset.
 3. Nobody that this club coordinates holds my channel within the co-channel distance, or the channel
    next to mine within the adjacent distance, even when two coordinators approve or correct at once.
-4. If my application is rejected, I'm told at least one repeater that blocks it.
-5. I keep my pair until I give it up or fail to renew it, or a coordinator withdraws it. Then it
-   goes back into the pool.
+4. If my application is rejected, I'm told every repeater that blocks it, which is at least one, and
+   it holds no pair.
+5. I keep my pair until I give it up or fail to renew it, or a coordinator withdraws it. While
+   it's only pending, I can also lose it by a rejection, if no channel fits. Then it goes back into
+   the pool.
 6. No application enters the queue unless its applicant has confirmed their address.
 7. The public sees only published assignments, and no other applicant can read or change my
    application.
@@ -30,8 +32,8 @@
     that it blocks them.
 13. A correction is saved whole or not at all, and never changes anyone's status, pair or term.
 14. Only a coordinator can correct an application, and their name is saved with the correction.
-15. Withdrawing or rejecting an application never takes a pair from anyone else, even when two people
-    act at once.
+15. Withdrawing or rejecting an application never takes a pair from anyone else, and no rejection
+    ends an active assignment, even when two people act at once.
 16. A correction's `clashes` is empty exactly when that correction leaves the application in no club's
     `conflicts`.
 
@@ -64,7 +66,7 @@
   at sea level, which at 120 km is 2 m less than over the ground.
 - An applicant's own repeaters block each other, as anyone's do.
 - A queued application holds no channel, even its preferred one. A pending one holds its pair until
-  it's approved, proposed another or withdrawn, however long that takes.
+  it's approved, proposed another, rejected or withdrawn, however long that takes.
 - The service suggests the first that fits of the pair that an application already holds, its
   preferred one, and the rest from the lowest. It lists the channels that suit a site even if its
   application has ended.

@@ -57,7 +57,7 @@ A coordinator decides, and the repeater is then in the directory:
 | | `GET /applications/:id/channels` | The suggested pair, the free ones, and who blocks each of the rest |
 | | `POST /applications/:id/propose` | Holds a pair, which makes it `pending` |
 | | `POST /applications/:id/approve` | Makes a queued or pending one `active` |
-| | `POST /applications/:id/reject` | Rejects one that no channel fits, and records its blockers |
+| | `POST /applications/:id/reject` | Rejects a queued or pending one that no channel fits, records its blockers, and frees any pair that it holds |
 | | `POST /applications/:id/correct` | Corrects a queued, pending or active one's town, site or antenna height |
 | | `GET /assignments.csv` | The full table, with sites and pending assignments |
 | | `PUT /neighbours/:club` | Replaces a neighbouring club's whole table, from CSV |
@@ -120,6 +120,8 @@ inputs, or listens on one of our outputs.
 `conflicts` has the ids of our pending and active assignments that the club's repeaters now block,
 and each one's channel survey says who does. An active one keeps its pair. A pending one can't be
 approved on it, even with `{}`. Propose it again with `{}` to move it, name a channel, or withdraw it.
+If no channel fits, it can be rejected, which tells its applicant who blocks it. While one does, a
+rejection gets 409 `fits`.
 
 ## What's proved
 

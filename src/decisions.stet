@@ -480,6 +480,12 @@ fn Docket.move_assignment(edit self, moved: Candidate) {
   @assignments[moved.id].position = moved.position
 }
 
+fn Docket.refuse_if_approved(self, id: Int) {
+  if @assignments.get(id) is some(own) and own.state != :pending {
+    fail error.conflict("That application has already been approved.", code: "already_decided")
+  }
+}
+
 fn Docket.assign(
   edit self,
   band: Band,
@@ -489,10 +495,7 @@ fn Docket.assign(
   state: State,
   expires_at: Moment?,
 ) {
-  if @assignments.get(candidate.id) is some(own) and own.state != :pending {
-    fail error.conflict("That application has already been approved.", code: "already_decided")
-  }
-
+  @refuse_if_approved(candidate.id)
   pair = choose_pair(band, @assignments, neighbours, candidate, channel)
   @assignments[candidate.id] = Assignment {
     callsign: candidate.callsign,
@@ -504,15 +507,14 @@ fn Docket.assign(
 }
 
 fn Docket.reject(edit self, band: Band, neighbours: [Neighbour], candidate: Candidate) {
-  if @assignments.has(candidate.id) {
-    fail error.conflict("That application has been given a pair.", code: "already_decided")
-  }
-
+  @refuse_if_approved(candidate.id)
   if spacing.suggest(band, @assignments, neighbours, candidate) is some(pair) {
     fail error.conflict("Channel {pair.channel} fits, so that can't be rejected.", code: "fits")
   }
 
+  // They're listed first, since removing an assignment changes the order of the rest.
   blockers = spacing.blockers(band, @assignments, neighbours, candidate, 1, band.channels)
+  _ = @assignments.swap_remove(candidate.id)
   @ruling = Ruling { ..@ruling, outcome: :rejected, blockers: json.AsText(Blockers(blockers)) }
 }
 

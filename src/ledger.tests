@@ -145,6 +145,45 @@ test "a rejection that races its blocker's withdrawal comes wholly before it or 
   })
 }
 
+test "a rejection never ends an assignment that's approved while it runs" {
+  set_time_limit(120s)
+  with_server(() => {
+    (ann, pat, sam) = (applicant("ann"), coordinator(), coordinator("sam"))
+    is_slow = each(true, false)
+    var statuses = Set<Int>()
+    for trips in 0..most_trips {
+      id = submit(ann, round_body(trips))
+      expect act(pat, id, "propose", channel: 1).status() == 200
+      sheet = table_of([("VE2AA", F64(trips * 5), 29_620), ("VE2BB", F64(trips * 5), 29_660)])
+      expect upload(pat, "north", sheet).status() == 200
+      (rejection, approval) = overlap(
+        trips,
+        is_slow,
+        () => act(sam, id, "reject"),
+        () => {
+          expect pat.delete("/neighbours/north").status() == 204
+          act(pat, id, "approve")
+        },
+      )
+
+      statuses.add(rejection.status())
+      saved = ann.get("/applications/{id}")
+      held = test_db.rows("select id from assignment").has([some("{id}")])
+      if rejection.status() == 200 {
+        expect rejection.int_at("blockers.size") == 2 and not held
+        expect approval.text_at("code") == "already_decided"
+        expect saved.text_at("status") == "rejected" and saved.text_at("decided_by") == "sam"
+      } else {
+        expect rejection.text_at("code") is "fits" | "already_decided"
+        expect approval.text_at("status") == "active" and approval.int_at("channel") == 1
+        expect saved.body == approval.body
+      }
+    }
+
+    expect statuses.size == 2
+  })
+}
+
 test "of two approvals for neighbours, exactly one gets the spot, wherever they overlap" {
   with_server(() => {
     (ann, other_channel) = (applicant("ann"), each(2, 3))

@@ -159,11 +159,13 @@ fn take_step(edit all: List<Repeater>, edit tables: Tables, step: Step) {
     :reject(at) => {
       by = some_coordinator()
       reply = act(by.client, at + 1, "reject")
-      if all[at].status == "queued" and suggestion(all, tables, at) is none {
+      if all[at].status is not "queued" | "pending" {
+        expect reply.status() == 409 and reply.text_at("code") == "already_decided"
+      } else if suggestion(all, tables, at) is none {
         expect_blockers(reply, all, tables, at, [1, 2, 3, 4])
-        all[at] = Repeater { ..all[at], status: "rejected", decided_by: by.name }
+        all[at] = Repeater { ..all[at], status: "rejected", channel: 0, decided_by: by.name }
       } else {
-        expect reply.status() == 409
+        expect reply.status() == 409 and reply.text_at("code") == "fits"
       }
     }
     :renew(at) => {

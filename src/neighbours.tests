@@ -402,7 +402,6 @@ test "a blocked proposal moves to its preferred channel or a named one, and stay
     expect upload(pat, "north", everywhere).status() == 200
     refused = act(pat, id, "propose")
     expect refused.text_at("code") == "blocked" and refused.int_at("blockers.size") == 2
-    expect act(pat, id, "reject").text_at("code") == "already_decided"
     expect ann.get("/applications/{id}").body == before
 
     expect upload(pat, "north", table_of([("VE2AA", 42.0, 29_620)])).status() == 200
@@ -468,5 +467,35 @@ test "a pending application can't be rejected while a channel fits, nor an activ
     refused = act(pat, id, "reject")
     expect refused.status() == 409 and refused.text_at("code") == "already_decided"
     expect ann.get("/applications/{id}").body == approved.body
+  })
+}
+
+test "a rejected proposal names ours in order and never itself, and they keep their pairs" {
+  with_server(() => {
+    (ann, pat) = (applicant("ann"), coordinator())
+    id = submit(ann, application_body(band: "10m", callsign: "W1AA"))
+    expect act(pat, id, "propose", channel: 1).status() == 200
+    others = [("W1BB", 41.0, "approve", 3), ("W1CC", 41.9, "propose", 4)][..].map(
+      ((callsign, latitude, action, channel)) => {
+        act(
+          pat,
+          submit(ann, application_body(latitude, "10m", callsign: callsign)),
+          action,
+          channel,
+        )
+      }
+    )
+
+    // Only its own channel fits.
+    expect act(pat, id, "reject").text_at("code") == "fits"
+    expect upload(pat, "north", table_of([("VE2AA", 40.0, 29_620)])).status() == 200
+    rejected = act(pat, id, "reject")
+    expect List.filled_by(
+      rejected.int_at("blockers.size"),
+      i => rejected.text_at("blockers.{i}.callsign"),
+    ) == ["W1BB", "W1CC", "VE2AA"]
+    for other in others {
+      expect ann.get("/applications/{other.int_at("id")}").body == other.body
+    }
   })
 }

@@ -1,0 +1,48 @@
+#!/usr/bin/env python3
+"""A blocked proposal is rejected through one copy of the server, while its blockers are removed and
+it's approved through another."""
+import random, time
+from concurrent.futures import ThreadPoolExecutor
+from harness import COORDINATORS, Server
+
+PAT, SAM = COORDINATORS
+ROUNDS = 40
+TABLE = b"callsign,latitude,longitude,output_khz\nVE2AA,41.1,-72,29620\nVE2BB,41.1,-72,29660"
+
+
+def reject(server, id, delay):
+    time.sleep(delay)
+    return server.call("POST", f"/applications/{id}/reject", SAM)
+
+
+def clear_and_approve(server, id, delay):
+    time.sleep(delay)
+    server.expect(204, "DELETE", "/neighbours/north", PAT)
+    return server.call("POST", f"/applications/{id}/approve", PAT, {})
+
+
+rng = random.Random(1)
+with Server(0) as first:
+    ann = first.confirm("ann@example.com")
+    rejections = 0
+    with Server(1) as second, ThreadPoolExecutor(2) as pool:
+        for _ in range(ROUNDS):
+            id = first.apply(ann, band="10m", latitude=41, longitude=-72)
+            first.expect(200, "POST", f"/applications/{id}/propose", PAT, {"channel": 1})
+            first.expect(200, "PUT", "/neighbours/north", PAT, TABLE)
+
+            racers = [pool.submit(reject, first, id, rng.uniform(0, 0.01)),
+                      pool.submit(clear_and_approve, second, id, rng.uniform(0, 0.01))]
+            rejection, approval = (racer.result() for racer in racers)
+            saved = first.expect(200, "GET", f"/applications/{id}", PAT)
+            if rejection[0] == 200:
+                rejections += 1
+                assert (approval[0], approval[1]["code"]) == (409, "already_decided"), approval
+                assert saved == rejection[1] and "channel" not in saved, saved
+                assert [blocker["callsign"] for blocker in saved["blockers"]] == ["VE2AA", "VE2BB"]
+            else:
+                assert (rejection[0], approval) == (409, (200, saved)), (rejection, approval, saved)
+                assert (saved["status"], saved["channel"]) == ("active", 1), saved
+                first.expect(200, "POST", f"/applications/{id}/withdraw", PAT)
+
+print(f"{rejections} of {ROUNDS} rejections came first")
