@@ -313,19 +313,7 @@ pub fn Docket.apply(
 
   // An application is rejected only if no channel fits, and it's told who is in the way.
   claim if succeeds and @ruling != old @ruling and @ruling.outcome == :rejected {
-    not @ruling.named().is_empty()
-      and spacing.are_the_blockers(
-        @ruling.named(),
-        band,
-        @assignments,
-        neighbours,
-        candidate,
-        1,
-        band.channels,
-      )
-      and every channel in 1..=band.channels {
-        not spacing.is_open(channel, band, @assignments, neighbours, candidate)
-      }
+    is_rightly_rejected(self, band, neighbours, candidate)
   }
 
   // A closed application holds no pair.
@@ -413,6 +401,20 @@ spec fn has_room(
   any channel in 1..=band.channels {
     is_in_pool(band, assignments, neighbours, candidate, channel, now)
   }
+}
+
+spec fn is_rightly_rejected(
+  docket: Docket,
+  band: Band,
+  neighbours: [Neighbour],
+  candidate: Candidate,
+) -> Bool {
+  (named, assignments) = (docket.ruling.named(), docket.assignments)
+  not named.is_empty()
+    and spacing.are_the_blockers(named, band, assignments, neighbours, candidate, 1, band.channels)
+    and every channel in 1..=band.channels {
+      not spacing.is_open(channel, band, assignments, neighbours, candidate)
+    }
 }
 
 // The two ways in which a band changes. They're apart from Docket.apply to keep its proof quick.
@@ -507,6 +509,8 @@ fn Docket.assign(
 }
 
 fn Docket.reject(edit self, band: Band, neighbours: [Neighbour], candidate: Candidate) {
+  claim if succeeds { is_rightly_rejected(self, band, neighbours, candidate) }
+
   @refuse_if_approved(candidate.id)
   if spacing.suggest(band, @assignments, neighbours, candidate) is some(pair) {
     fail error.conflict("Channel {pair.channel} fits, so that can't be rejected.", code: "fits")
