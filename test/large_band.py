@@ -9,9 +9,13 @@ CHANNELS = range(1, 240, 2)  # Every other one of 23 cm's, which leaves a site n
 PAT = COORDINATORS[0]
 
 
+def run_sql(statements):
+    subprocess.run(["psql", "-q", "-v", "ON_ERROR_STOP=1", os.environ["DATABASE_URL"]], check=True, text=True, input=statements)
+
+
 def fill_band():
     """Puts the sites on the equator, 2 degrees apart. Approving each would take minutes."""
-    subprocess.run(["psql", "-q", "-v", "ON_ERROR_STOP=1", os.environ["DATABASE_URL"]], check=True, text=True, input=f"""
+    run_sql(f"""
         insert into application (applicant_id, callsign, town, town_key, latitude, longitude,
             antenna_height_m, band, preferred_channel, applied_at)
           select 1, repeat('W', 16), repeat('é', 100), repeat('é', 100), 0, site * 2, 1000, '23cm',
@@ -66,3 +70,15 @@ with Server(0) as server:
     assert len(timed(200, "GET", "/applications", ann)["items"]) == 100
     assert len(timed(200, "GET", "/directory?band=23cm&town=%C3%89&status=active")["items"]) == 100
     assert timed(200, "GET", "/assignments.csv", PAT).count("\n") == 1 + SITES * len(CHANNELS)
+
+    # A table leaves a proposal no channel, and it's rejected.
+    pending = server.apply(ann, band="23cm", latitude=45, longitude=0)
+    timed(200, "POST", f"/applications/{pending}/propose", PAT, {})
+    rows = [f"VE2AA,45,0,{1281975 + 25 * channel}" for channel in CHANNELS]
+    timed(200, "PUT", "/neighbours/north", PAT, "\n".join(["callsign,latitude,longitude,output_khz", *rows]).encode())
+    assert len(timed(200, "POST", f"/applications/{pending}/reject", PAT)["blockers"]) == 120
+
+    # Every term ends, and the first withdrawal saves all the other lapses.
+    run_sql("update assignment set expires_at = now()")
+    assert timed(200, "POST", "/applications/1/withdraw", ann)["status"] == "withdrawn"
+    assert timed(200, "GET", "/assignments.csv", PAT).count(",lapsed,") == SITES * len(CHANNELS) - 1
