@@ -1,11 +1,10 @@
 # Notes
 
 ## Open questions
-- What should happen when a pending or active repeater is really at a site that's too close to
-  another of ours? The ticket on corrections says that it can be corrected and that nobody's pair or
-  status changes, but saving that would break rule 3. So the correction gets 409 `blocked`, with the
-  blockers, and the wrong site stays on record. A pending one can first be proposed a channel that
-  fits both sites. An active one still has to be withdrawn, and apply again.
+- Does "it never blocks itself" cover one of our own repeaters that's also a row of a loaded table, as
+  in a shared regional list? A row has nothing that ties it to an application, and callsigns needn't
+  be unique. So it counts as a neighbour's, and can be a blocker in that application's own rejection,
+  or one of its `clashes`.
 
 ## Rules that must always hold
 1. A channel number and its frequency in kilohertz convert exactly, both ways.

@@ -77,9 +77,10 @@ until that has happened, and for what happened before they were kept.
 application's rules, and leaves any that's missing or null as it was. The application keeps its place
 in the queue, its status, its pair and its term. One that has ended gets 409 `already_decided`.
 **A pending or active one can't be moved too close to another of ours,** and gets 409 `blocked` with
-the `blockers`.
+the `blockers`. Nothing changes, and decisions go on using the old site. So if the repeater really is
+at the refused one, withdraw it.
 
-It can be moved into a neighbour's range, and is then in that club's `conflicts`. So every correction
+One can be moved into a neighbour's range, and is then in that club's `conflicts`. So every correction
 that succeeds also answers with `clashes`: the neighbours' repeaters that block the pair it holds at
 its corrected site, in the form and order of blockers. That's `[]` if there are none, or if it's
 queued. No other reply has `clashes`.
@@ -120,7 +121,7 @@ inputs, or listens on one of our outputs.
 `conflicts` has the ids of our pending and active assignments that the club's repeaters now block,
 and each one's channel survey says who does. An active one keeps its pair. A pending one can't be
 approved on it, even with `{}`. Propose it again with `{}` to move it, name a channel, or withdraw it.
-If no channel fits, it can be rejected, which tells its applicant who blocks it. While one does, a
+If no channel fits, it can be rejected, which tells its applicant who blocks it. Otherwise a
 rejection gets 409 `fits`.
 
 ## What's proved
@@ -149,6 +150,8 @@ the rules that work out each decision and correction. The last list below says w
   A later load or correction can still put an assignment that close.
 - A club's conflicts on a band are exactly the pending and active assignments that its table blocks.
   Putting the bands together for a reply is only tested.
+- No table is read as having an output outside 28000 to 25000000. That every output in that range is
+  accepted, and that a table with no rows is refused, are only tested.
 
 **Blockers**
 - A proposal or an approval that can't fit, and a rejection, name at least one repeater. They list
@@ -157,7 +160,9 @@ the rules that work out each decision and correction. The last list below says w
   and channel or its club, and nothing else. Neighbours follow ours, in the order they were read in.
 - An applicant is shown no blocker's distance. Hiding it drops no blocker, and changes nothing else
   about one. Only a coordinator is answered `blocked`.
-- A queued application can be rejected exactly when no channel fits.
+- A queued or pending application can be rejected exactly when no channel fits, counting the one that
+  it holds. Its own assignment never blocks it. Once it's rejected it holds no pair. An active or
+  lapsed one can't be rejected.
 
 **Terms**
 - A proposal is pending, with no term. An approval is active, for 365 days. Only a queued or
@@ -167,8 +172,10 @@ the rules that work out each decision and correction. The last list below says w
 - A decision changes no other assignment, except to lapse one that has expired.
 - Unless it's withdrawn, an approved assignment never changes its pair or has its term cut. Only a
   correction moves its site.
-- Anything that's queued, pending or active can be withdrawn, which frees its pair. No decision
-  that begins after a lapse, a rejection or a withdrawal can undo it.
+- Anything that's queued, pending, active or lapsed can be withdrawn, and then has no assignment. That
+  it then leaves the directory and the download is only tested.
+- Once an assignment has lapsed, it can only be withdrawn. No decision that begins after a rejection
+  or a withdrawal can undo it.
 
 **Corrections**
 - A queued application can always be corrected, and one that has ended never can. A pending or active
@@ -179,6 +186,10 @@ the rules that work out each decision and correction. The last list below says w
 - It changes nobody's status, pair or term, except to save the lapse of a term that has already ended.
 - It's saved with its time and the signed-in coordinator's name, which no decision changes. It leaves
   `decided_by` and `decided_at` alone.
+- The clashes for a site and a channel are exactly the neighbours that block it, in the order they
+  were read in. For a pending or active assignment, there are none exactly when those neighbours put it
+  in no conflict. That a reply goes by the corrected site, the pair that's held and every club's
+  nearby repeaters is only tested.
 
 **Who decides**
 - Only a caller who is signed in as a coordinator can propose, approve, reject or correct.
@@ -214,14 +225,16 @@ Neither check covers neighbours' repeaters, since a table may block an assignmen
 - **Taking turns.** Two approvals, a renewal against a neighbour's approval as the term ends, a
   rejection against its blocker's withdrawal, and a proposal, approval or renewal against its own
   withdrawal are each tried with one stopped at every point in its transaction. So are two people
-  who take the same action on one application, to see whose name is saved. Two real servers are
-  raced too.
-- **Corrections at once.** A correction is stopped at every point against another, an approval and a
-  withdrawal, and two are raced on two real servers. One is also cut off by simulated faults, to see
-  that it's saved whole or not at all.
+  who take the same action on one application, to see whose name is saved, a pending application's
+  rejection against its approval, and a lapsed one's withdrawal against an approval on its pair. Two
+  real servers are raced too.
+- **Corrections at once.** A correction is stopped at every point against another, an approval, a
+  withdrawal and a load, and two are raced on two real servers. One is also cut off by simulated
+  faults, to see that it's saved whole or not at all.
 - **Loading a table.** A load and a proposal or an approval are each stopped at every point while the
   other runs, and a load is raced against an approval on two real servers. Loads are also cut off by
-  simulated faults. Reading CSV is tested by examples, and blocking and conflicts against a plain list.
+  simulated faults. Reading CSV is tested by examples, on drawn outputs, and on tables that are cut at
+  every byte or lose their line breaks. Blocking, conflicts and clashes are tested against a plain list.
 - **Expiry in replies.** They agree with decisions on when a term ends, even if a server's clock is
   wrong.
 - **Privacy.** No reply to the public or to another applicant depends on a site, an antenna, an
@@ -240,9 +253,10 @@ A decision or a correction reads its whole band, and took about 0.1 s on one of 
 Beside 2,000 assignments, a table of 20,000 repeaters loaded in 0.3 s, and a decision then took under
 0.1 s. With 100 such tables, a decision took 0.4 s and listing them 3 s.
 
-- A load starts again if a decision overlaps it, and may then hold other writes up while it runs.
+- A load starts again if a decision or a correction overlaps it, and may then hold other writes up.
   Beside hundreds of decisions a second, one of the largest tables took up to 1.4 s. With two such
   loads at once, one took 13 s, and 2 of 8,638 decisions got 503. If a single try takes over 2 s,
   constant decisions can make the load get 503. Nothing is saved by either, so send it again.
 - A reply lists every blocker. A rejection with 200,000 worked, and one with 400,000 ran out of
-  memory. A page of many very large rejections may need a smaller `limit`.
+  memory. A page of many very large rejections may need a smaller `limit`. A correction lists every
+  clash, and took 2 s with 400,000.

@@ -1,5 +1,7 @@
 # Reviews
 
+Gaps 1, 2, 3, 9, 10 and 11 below have since been settled. README.md has today's rules.
+
 ## 2027-01-07, at ae8d2ea
 
 **No bug was found.** These were tried on the built program, with Postgres:
