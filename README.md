@@ -8,7 +8,9 @@ rules that must always hold, and the smaller ones.
 ## Running it
 
 Build it with `stet build`. It needs a database on Postgres 14 or later, and makes its own tables.
-Any number of copies can share one. When you upgrade, stop the old copies first, since one that's
+Any number of copies can share one. **A restored backup brings back a token that was replaced since,**
+so someone who confirmed their address again because theirs had leaked has to do it once more. What
+an earlier release saved stays as it is, even a town or a table that would be refused today. When you upgrade, stop the old copies first, since one that's
 still serving goes on by its own rules. A build from before neighbours' tables can't start again
 once this one has run.
 
@@ -108,6 +110,10 @@ Another club's download from this service loads as it is. Any other table needs 
 `callsign`, `latitude`, `longitude` and `output_khz`, in any order. A row whose `status` is `lapsed`
 is skipped, and other columns are ignored. A bad table changes nothing, and gets 400 with its first
 bad `row`, and the column as `field` if there is one. More than 20,000 rows or 5 MB gets 413.
+Lapsed rows count, so a download of over 20,000 rows can't be loaded, even if most have lapsed.
+
+**Take our own rows out of a shared list before you load it.** A row of a loaded table is always a
+neighbour's, even if it's one of our repeaters, which would then block itself.
 
 A table with no row below its header gets 400 with `row` 2, even if it's an empty club's download. To
 have no table, remove it. One whose rows have all lapsed still loads. An `output_khz` has to be from
