@@ -28,8 +28,8 @@ test "an application with a bad field is refused, and the reply names the field"
       ("town", application_body(town: "Two\nlines")),
       ("town", application_body(town: "é".repeat(101))),
       ("latitude", application_body(latitude: 90.001)),
-      ("longitude", application_body().replace("-72", "-181")),
-      ("antenna_height_m", application_body().replace(":30", ":-1")),
+      ("longitude", application_body(longitude: -181.0)),
+      ("antenna_height_m", application_body(antenna_height_m: -1)),
       ("band", application_body(band: "3m")),
       ("preferred_channel", application_body(preferred_channel: 0)),
       ("preferred_channel", application_body(preferred_channel: 26)),

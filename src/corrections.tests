@@ -23,7 +23,7 @@ test "a queued application keeps its place, and is surveyed at its corrected sit
     (ann, bo, pat) = (applicant("ann"), applicant("bo"), coordinator())
     holder = submit(bo, application_body(latitude: 41.1, callsign: "W1BB"))
     expect act(pat, holder, "approve", channel: 1).status() == 200
-    id = submit(ann, application_body(preferred_channel: 1).replace("-72", "72"))
+    id = submit(ann, application_body(preferred_channel: 1, longitude: 72.0))
     expect pat.get("/applications/{id}/channels").int_at("suggested.channel") == 1
     (later, before) = (submit(bo), ann.get("/applications/{id}"))
 

@@ -5,7 +5,9 @@ import server/test_db
 import ./band_plan { Band, Pair }
 import ./spacing { State }
 import ./main
-import ./scenes { act, applicant, application_body, coordinator, correct, submit, with_server }
+import ./scenes {
+  act, applicant, application_body, coordinator, correct, each_line, submit, with_server,
+}
 
 with scenarios
 
@@ -197,19 +199,13 @@ test "a saved table that couldn't be loaded today is still listed, and still blo
   (steps, settings) = (Migrations.steps, scenes.settings())
   test_db.run(main.main, steps, settings: settings, inserts: [tables_saved_earlier], () => {
     pat = coordinator()
-    id = submit(applicant("ann"), application_body(latitude: 0.0).replace("-72", "0"))
+    id = submit(applicant("ann"), application_body(latitude: 0.0, longitude: 0.0))
     expect act(pat, id, "approve", channel: 1).json_at("blockers")
       == `[{"club":"mixed","callsign":"VE2CC","output_khz":146610,"distance_km":0.0}]`
     expect act(pat, id, "approve").int_at("channel") == 3
 
-    listed = pat.get("/neighbours")
-    entries = List.filled_by(listed.int_at("items.size"), i => {
-      ["club", "repeaters", "loaded_by", "loaded_at", "conflicts.size"]
-        .map(field => listed.text_at("items.{i}.{field}"))
-        .join(" ")
-    })
-
-    expect entries == [
+    fields: [Str] = ["club", "repeaters", "loaded_by", "loaded_at", "conflicts.size"]
+    expect each_line(pat.get("/neighbours"), "items", fields) == [
       "empty 0 pat 2027-01-01T00:00:00.000Z 0",
       "hertz 1 sam 2027-01-02T00:00:00.000Z 0",
       "mixed 2 pat 2027-01-03T00:00:00.000Z 0",

@@ -1,13 +1,12 @@
 import csv
 import sim
 import server/scenarios { anonymous, day, move_clock }
-import ./scenes { act, applicant, application_body, coordinator, submit, with_server }
+import ./scenes { act, applicant, application_body, coordinator, each_field, submit, with_server }
 
 with scenarios
 
 fn found(query: Str) -> List<Text> {
-  reply = anonymous().get("/directory?{query}")
-  List.filled_by(reply.int_at("items.size"), i => reply.text_at("items.{i}.callsign"))
+  each_field(anonymous().get("/directory?{query}"), "items", "callsign")
 }
 
 // Leaves an application in each status, whose callsign says which.
@@ -61,8 +60,7 @@ test "the directory can be searched by band, town and status" {
 }
 
 fn towns_found(search: Str) -> List<Text> {
-  reply = anonymous().get("/directory?town={search.percent_encode()}")
-  List.filled_by(reply.int_at("items.size"), i => reply.text_at("items.{i}.town"))
+  each_field(anonymous().get("/directory?town={search.percent_encode()}"), "items", "town")
 }
 
 // The directory lists them in this order, since each is given the next free channel.

@@ -5,7 +5,8 @@ import json
 import sim
 import server/scenarios { Reply, TestClient, anonymous, day, move_clock }
 import ./scenes {
-  act, applicant, application_body, coordinator, correct, submit, table_of, upload, with_server,
+  act, applicant, application_body, coordinator, correct, each_field, each_line, submit, table_of,
+  upload, with_server,
 }
 
 type Index = Int where 0 <= it <= 4
@@ -94,8 +95,9 @@ fn suggestion(all: [Repeater], tables: Tables, at: Int) -> Int? {
 fn expect_blockers(reply: Reply, all: [Repeater], tables: Tables, at: Int, channels: [Int]) {
   theirs = Club.all.flat_map(club => theirs_in_the_way(tables, club, all[at].latitude, channels))
   ours = reply.int_at("blockers.size") - theirs.size
-  expect List.filled_by(theirs.size, i => reply.text_at("blockers.{ours + i}.callsign")) == theirs
+  expect each_field(reply, "blockers", "callsign")[ours..] == theirs
 
+  // Only ours have an id.
   named = List.filled_by(ours, i => reply.int_at("blockers.{i}.id") - 1)
   expect named.size == Set.of(named).size
   expect Set.of(named) == Set.of(channels.flat_map(channel => in_the_way(all, at, channel)))
@@ -128,7 +130,7 @@ fn assign(
 
 fn expect_clashes(reply: Reply, all: [Repeater], tables: Tables, at: Int) {
   held: List<Int> = if all[at].status == "queued" { [] } else { [all[at].channel] }
-  named = List.filled_by(reply.int_at("clashes.size"), i => reply.text_at("clashes.{i}.callsign"))
+  named = each_field(reply, "clashes", "callsign")
   expect named == Club.all.flat_map(club => theirs_in_the_way(tables, club, all[at].latitude, held))
 
   // No correction leaves a conflict without saying so.
@@ -240,13 +242,8 @@ fn expect_same(all: [Repeater], tables: Tables) {
     expect item.at("withdrawn_by").opt_text() == repeater.withdrawn_by
   }
 
-  directory = anonymous().get("/directory")
-  published = List.filled_by(directory.int_at("items.size"), i => {
-    ["id", "status", "channel", "output_khz", "input_khz"]
-      .map(field => directory.text_at("items.{i}.{field}"))
-      .join(" ")
-  })
-
+  fields: [Str] = ["id", "status", "channel", "output_khz", "input_khz"]
+  published = each_line(anonymous().get("/directory"), "items", fields)
   expect published.sorted() == expected_lines(all, ["active", "lapsed"])
 
   rows = csv.rows(coordinator().get("/assignments.csv").body, ',')

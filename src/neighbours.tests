@@ -2,7 +2,7 @@ import json
 import server/scenarios { anonymous, day, kill, move_clock, start }
 import server/test_db
 import ./scenes {
-  act, applicant, application_body, coordinator, submit, table_of, upload, with_server,
+  act, applicant, application_body, coordinator, each_field, submit, table_of, upload, with_server,
 }
 
 with scenarios
@@ -55,7 +55,7 @@ test "clubs are listed by name, a page at a time" {
     }
 
     first = pat.get("/neighbours?limit=3")
-    expect List.filled_by(3, i => first.text_at("items.{i}.club")) == ["42", "a-c", "ab"]
+    expect each_field(first, "items", "club") == ["42", "a-c", "ab"]
     rest = pat.get("/neighbours?after={first.text_at("next")}")
     expect rest.int_at("items.size") == 1 and rest.text_at("items.0.club") == "z".repeat(32)
   })
@@ -257,11 +257,11 @@ test "a neighbour that's off our band plan blocks by its output" {
 test "a neighbour blocks from just within the distance, in any direction" {
   with_server(() => {
     (longitude, within, beyond) = each(
-      ("90", "0,91.0779", "0,91.0781"),
-      ("0", "0,-1.0779", "0,-1.0781"),
-      ("0", "1.0852,0", "1.0854,0"),
+      (90.0, "0,91.0779", "0,91.0781"),
+      (0.0, "0,-1.0779", "0,-1.0781"),
+      (0.0, "1.0852,0", "1.0854,0"),
     )
-    id = submit(applicant("ann"), application_body(latitude: 0.0).replace("-72", longitude))
+    id = submit(applicant("ann"), application_body(latitude: 0.0, longitude: longitude))
     sheet = table_of([]) + "NEAR,{within},146610\nFAR,{beyond},146610"
     expect upload(coordinator(), "north", sheet).status() == 200
     expect blocked_for(id) == ["1 NEAR"]
@@ -302,10 +302,7 @@ test "neighbours are listed by club and then in their table's order, and can be 
     expect upload(pat, "a-c", table_of([("MMM", 41.3, 29_650)])).status() == 200
     id = submit(applicant("ann"), application_body(band: "10m"))
     reply = act(pat, id, each("propose", "approve", "reject"))
-    expect List.filled_by(
-      reply.int_at("blockers.size"),
-      i => reply.text_at("blockers.{i}.callsign"),
-    ) == ["MMM", "ZZZ", "AAA", "AAA"]
+    expect each_field(reply, "blockers", "callsign") == ["MMM", "ZZZ", "AAA", "AAA"]
   })
 }
 
@@ -490,10 +487,7 @@ test "a rejected proposal names ours in order and never itself, and they keep th
     expect act(pat, id, "reject").text_at("code") == "fits"
     expect upload(pat, "north", table_of([("VE2AA", 40.0, 29_620)])).status() == 200
     rejected = act(pat, id, "reject")
-    expect List.filled_by(
-      rejected.int_at("blockers.size"),
-      i => rejected.text_at("blockers.{i}.callsign"),
-    ) == ["W1BB", "W1CC", "VE2AA"]
+    expect each_field(rejected, "blockers", "callsign") == ["W1BB", "W1CC", "VE2AA"]
     for other in others {
       expect ann.get("/applications/{other.int_at("id")}").body == other.body
     }

@@ -35,8 +35,14 @@ fn decided(client: TestClient, body: Str, action: Str, channel: Int? = none) -> 
   reply
 }
 
-fn on_10m(latitude: F64, callsign: Str = "K1AAA", town: Str = "York") -> Text {
-  application_body(latitude: latitude, band: "10m", callsign: callsign, town: town)
+fn on_10m(
+  latitude: F64,
+  callsign: Str = "K1AAA",
+  town: Str = "York",
+  longitude: F64 = -72.0,
+  height_m: Int = 30,
+) -> Text {
+  application_body(latitude, "10m", none, callsign, town, longitude, height_m)
 }
 
 // Fills the band around this latitude, with two published assignments.
@@ -89,11 +95,6 @@ test "a later application and its listing tell nothing of what became of an earl
   })
 }
 
-// At another longitude, with another antenna.
-fn moved(body: Str, longitude: Str, height_m: Int) -> Text {
-  body.replace(":-72,", ":{longitude},").replace(":30,", ":{height_m},")
-}
-
 test "a listing gives away neither its site, its antenna nor its holder's address" {
   set_time_limit(5m)
   two_worlds.run(with_server, worlds => {
@@ -104,8 +105,8 @@ test "a listing gives away neither its site, its antenna nor its holder's addres
     _ = worlds.secretly_either(
       owner: ann,
       outsiders: [bo, anonymous()],
-      () => decided(ann, moved(on_10m(41.0), "-73", 5), "approve", 1),
-      () => decided(cy, moved(on_10m(49.0), "-71", 900), "approve", 1),
+      () => decided(ann, on_10m(41.0, longitude: -73.0, height_m: 5), "approve", 1),
+      () => decided(cy, on_10m(49.0, longitude: -71.0, height_m: 900), "approve", 1),
     )
 
     expect anonymous().get("/directory").int_at("items.size") == 2
@@ -144,8 +145,13 @@ test "a rejection tells no more of where its blocker is than the directory does"
     _ = worlds.secretly_either(
       owner: ann,
       outsiders: [bo, anonymous()],
-      () => decided(ann, moved(on_10m(41.01, "K1BBB", unless_published), "-72.05", 5), action, 3),
-      () => decided(cy, moved(on_10m(40.8, "K1BBB", "York"), "-71.7", 900), action, 3),
+      () => decided(
+        ann,
+        on_10m(41.01, "K1BBB", unless_published, longitude: -72.05, height_m: 5),
+        action,
+        3,
+      ),
+      () => decided(cy, on_10m(40.8, "K1BBB", "York", longitude: -71.7, height_m: 900), action, 3),
     )
 
     expect decided(bo, on_10m(41.0), "reject").int_at("blockers.size") == 2

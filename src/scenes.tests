@@ -65,20 +65,22 @@ pub fn applicant(name: Str) -> TestClient {
   with_token(name, confirm(email, mailed_code(email)).text_at("token"))
 }
 
-// Every site is on one meridian, where a degree of latitude is about 111 km.
+// Most sites are on one meridian, where a degree of latitude is about 111 km.
 pub fn application_body(
   latitude: F64 = 41.0,
   band: Str = "2m",
   preferred_channel: Int? = none,
   callsign: Str = "W1AW",
   town: Str = "Newington",
+  longitude: F64 = -72.0,
+  antenna_height_m: Int = 30,
 ) -> Text {
   json.object()
     .put("callsign", callsign)
     .put("town", town)
     .put("latitude", latitude)
-    .put("longitude", -72)
-    .put("antenna_height_m", 30)
+    .put("longitude", longitude)
+    .put("antenna_height_m", antenna_height_m)
     .put("band", band)
     .put("preferred_channel", preferred_channel)
     .finish()
@@ -98,6 +100,18 @@ pub fn act(client: TestClient, id: Int, action: Str, channel: Int? = none) -> Re
 
 pub fn correct(client: TestClient, id: Int, body: Str) -> Reply {
   client.post("/applications/{id}/correct", body)
+}
+
+// One field of each item in the reply's list.
+pub fn each_field(reply: Reply, list: Str, field: Str) -> List<Text> {
+  each_line(reply, list, [field])
+}
+
+// A line for each item in the reply's list, with spaces between these fields.
+pub fn each_line(reply: Reply, list: Str, fields: [Str]) -> List<Text> {
+  List.filled_by(reply.int_at("{list}.size"), i => {
+    fields.map(field => reply.text_at("{list}.{i}.{field}")).join(" ")
+  })
 }
 
 // The application in a reply, without the empty `clashes` that a correction adds to it.
