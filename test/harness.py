@@ -1,7 +1,14 @@
 """Starts the built program and calls it, for the scripts in this folder."""
-import contextlib, http.client, json, os, re, subprocess, time
+import contextlib, http.client, json, os, random, re, subprocess, time
 
 COORDINATORS = ["a-token-for-tests-pat", "a-token-for-tests-sam"]
+PAT, SAM = COORDINATORS
+COLUMNS = ("callsign", "latitude", "longitude", "output_khz")
+
+# For the bands that fill_band can fill: channel 1's output and the offset. Both step by 25 kHz.
+PLANS = {"70cm": (442_000, 5_000), "23cm": (1_282_000, -12_000)}
+
+delays = random.Random(1)
 
 
 def wait_for(what, find):
@@ -14,6 +21,50 @@ def wait_for(what, find):
     raise TimeoutError(what)
 
 
+def run_sql(statements):
+    command = ["psql", "-q", "-v", "ON_ERROR_STOP=1", os.environ["DATABASE_URL"]]
+    subprocess.run(command, check=True, text=True, input=statements)
+
+
+def output_khz(band, channel):
+    return PLANS[band][0] + 25 * (channel - 1)
+
+
+def fill_band(band, sites, channels, callsign="W1AW", town="York", antenna_height_m=30):
+    """Gives the first applicant an active assignment on each of the channels at each site. The sites
+    are on the equator, 2 degrees apart from longitude 0, and ids go by site and then by channel.
+    Approving each would take minutes. A town's key is only put in lower case."""
+    first_khz, offset_khz = PLANS[band]
+    run_sql(f"""
+        insert into application (applicant_id, callsign, town, town_key, latitude, longitude,
+            antenna_height_m, band, preferred_channel, applied_at)
+          select 1, '{callsign}', '{town}', '{town.lower()}', 0, site * 2, {antenna_height_m},
+            '{band}', channel, now() - interval '60 days'
+          from generate_series(0, {sites - 1}) site, unnest(array{list(channels)}) channel
+          order by site, channel;
+        insert into assignment
+          select id, band, callsign, round(637813700 * cosd(longitude)),
+            round(637813700 * sind(longitude)), 0, preferred_channel, khz, khz + {offset_khz},
+            'active', now() + interval '300 days'
+          from application, lateral (select {first_khz} + 25 * (preferred_channel - 1) as khz) plan""")
+
+
+def table_of(rows, columns=COLUMNS):
+    """A neighbouring club's table, from each row's cells. It has no line break at its end."""
+    return "\n".join(",".join(map(str, cells)) for cells in [columns, *rows]).encode()
+
+
+def race(pool, *racers):
+    """Calls the functions at once, each after a delay of up to 10 ms so that any may come first.
+    Returns their results."""
+    def after(delay, racer):
+        time.sleep(delay)
+        return racer()
+
+    started = [pool.submit(after, delays.uniform(0, 0.01), racer) for racer in racers]
+    return [racer.result() for racer in started]
+
+
 class Server:
     def __init__(self, number):
         self.port = int(os.environ["PORT"]) + number
@@ -24,7 +75,7 @@ class Server:
             "PORT": str(self.port),
             "SMTP": "log",
             "MAIL_FROM": "club@example.org",
-            "COORDINATOR_TOKENS": f"pat:{COORDINATORS[0]},sam:{COORDINATORS[1]}",
+            "COORDINATOR_TOKENS": f"pat:{PAT},sam:{SAM}",
         }
         with open(self.log, "w") as log:
             self.process = subprocess.Popen(

@@ -1,33 +1,11 @@
 #!/usr/bin/env python3
 """Every route works on a band with far more assignments than a region has."""
-import os, subprocess
+import os
 from concurrent.futures import ThreadPoolExecutor
-from harness import COORDINATORS, Server
+from harness import PAT, Server, fill_band, output_khz, run_sql, table_of
 
 SITES = int(os.environ.get("SITES", 40))  # at most 90
 CHANNELS = range(1, 240, 2)  # Every other one of 23 cm's, which leaves a site no room.
-PAT = COORDINATORS[0]
-
-
-def run_sql(statements):
-    subprocess.run(["psql", "-q", "-v", "ON_ERROR_STOP=1", os.environ["DATABASE_URL"]], check=True, text=True, input=statements)
-
-
-def fill_band():
-    """Puts the sites on the equator, 2 degrees apart. Approving each would take minutes."""
-    run_sql(f"""
-        insert into application (applicant_id, callsign, town, town_key, latitude, longitude,
-            antenna_height_m, band, preferred_channel, applied_at)
-          select 1, repeat('W', 16), repeat('é', 100), repeat('é', 100), 0, site * 2, 1000, '23cm',
-            channel, now() - interval '60 days'
-          from generate_series(0, {SITES - 1}) site, unnest(array{list(CHANNELS)}) channel;
-        insert into assignment
-          select id, band, callsign, round(637813700 * cosd(longitude)),
-            round(637813700 * sind(longitude)), 0, preferred_channel,
-            1281975 + 25 * preferred_channel, 1269975 + 25 * preferred_channel, 'active',
-            now() + interval '300 days'
-          from application;
-        analyze application, assignment""")
 
 
 def count_found(server, town):
@@ -46,7 +24,8 @@ def count_on_new_copy(number):
 with Server(0) as server:
     timed = server.timed
     ann = server.confirm("ann@example.com")
-    fill_band()
+    fill_band("23cm", SITES, CHANNELS, callsign="W" * 16, town="é" * 100, antenna_height_m=1000)
+    run_sql("analyze application, assignment")
 
     # The towns' keys have accents, as an earlier release's did. Copies that start together each
     # find every town as soon as they serve.
@@ -74,8 +53,8 @@ with Server(0) as server:
     # A table leaves a proposal no channel, and it's rejected.
     pending = server.apply(ann, band="23cm", latitude=45, longitude=0)
     timed(200, "POST", f"/applications/{pending}/propose", PAT, {})
-    rows = [f"VE2AA,45,0,{1281975 + 25 * channel}" for channel in CHANNELS]
-    timed(200, "PUT", "/neighbours/north", PAT, "\n".join(["callsign,latitude,longitude,output_khz", *rows]).encode())
+    sheet = table_of(("VE2AA", 45, 0, output_khz("23cm", channel)) for channel in CHANNELS)
+    timed(200, "PUT", "/neighbours/north", PAT, sheet)
     assert len(timed(200, "POST", f"/applications/{pending}/reject", PAT)["blockers"]) == 120
 
     # Every term ends, and the first withdrawal saves all the other lapses.

@@ -1,38 +1,22 @@
 #!/usr/bin/env python3
 """The largest table loads beside 2,000 of our assignments, and a larger one changes nothing."""
-import os, subprocess
-from harness import COORDINATORS, Server
+import os
+from harness import COLUMNS, PAT, Server, fill_band, output_khz, table_of
 
 CLUBS = int(os.environ.get("CLUBS", 2))
-HEADER = "callsign,latitude,longitude,output_khz,town\n"
-PAT = COORDINATORS[0]
-
-
-def fill_band():
-    """Puts 40 sites on the equator, 2 degrees apart, each with channels 1, 3 and so on up to 99."""
-    subprocess.run(["psql", "-q", "-v", "ON_ERROR_STOP=1", os.environ["DATABASE_URL"]], check=True, text=True, input="""
-        insert into application (applicant_id, callsign, town, town_key, latitude, longitude,
-            antenna_height_m, band, preferred_channel, applied_at)
-          select 1, 'W1AW', 'York', 'york', 0, site * 2, 30, '70cm', channel, now() - interval '60 days'
-          from generate_series(0, 39) site, generate_series(1, 99, 2) channel order by site, channel;
-        insert into assignment
-          select id, band, callsign, round(637813700 * cosd(longitude)),
-            round(637813700 * sind(longitude)), 0, preferred_channel,
-            441975 + 25 * preferred_channel, 446975 + 25 * preferred_channel, 'active',
-            now() + interval '300 days'
-          from application""")
+WITH_TOWN = (*COLUMNS, "town")
 
 
 def table(rows, size=0, channels=120):
     """Every repeater is 55 km from our first site. The last town pads the table to the size."""
-    lines = [f"VE2{i:013},0.5,0,{442000 + 25 * (i % channels)},{'x' * 200}" for i in range(rows)]
-    return (HEADER + "\n".join(lines)).ljust(size, "x").encode()
+    cells = [(f"VE2{i:013}", 0.5, 0, output_khz("70cm", 1 + i % channels), "x" * 200) for i in range(rows)]
+    return table_of(cells, WITH_TOWN).ljust(size, b"x")
 
 
 with Server(0) as server:
     timed = server.timed
     ann = server.confirm("ann@example.com")
-    fill_band()
+    fill_band("70cm", sites=40, channels=range(1, 100, 2))
     crowded = server.apply(ann, band="70cm", latitude=0.5, longitude=0)
     clear = server.apply(ann, band="70cm", latitude=45, longitude=0)
 
@@ -44,8 +28,8 @@ with Server(0) as server:
     timed(413, "PUT", "/neighbours/north", PAT, table(20_001))
     assert server.status_for_size("PUT", "/neighbours/north", PAT, 5_000_001) == 413
     assert server.status_for_size("PUT", "/neighbours/north", ann, 5_000_000) == 403
-    for row, start in [(1, ""), (2, HEADER)]:
-        assert timed(400, "PUT", "/neighbours/north", PAT, start.ljust(5_000_000, ",").encode())["row"] == row
+    for row, start in [(1, b""), (2, table_of([], WITH_TOWN) + b"\n")]:
+        assert timed(400, "PUT", "/neighbours/north", PAT, start.ljust(5_000_000, b","))["row"] == row
     assert timed(200, "GET", "/neighbours", PAT)["items"] == [entry]
 
     timed(200, "POST", f"/applications/{clear}/propose", PAT, {}, within=1)

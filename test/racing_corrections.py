@@ -1,9 +1,8 @@
 #!/usr/bin/env python3
 """Coordinators correct at once, through two copies of the server."""
 from concurrent.futures import ThreadPoolExecutor
-from harness import COORDINATORS, Server
+from harness import COORDINATORS, PAT, Server
 
-PAT = COORDINATORS[0]
 LONGITUDES = range(-72, 128, 10)  # Each round has one of its own.
 
 

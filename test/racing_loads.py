@@ -1,34 +1,24 @@
 #!/usr/bin/env python3
 """Tables are loaded through one copy of the server while coordinators decide through another."""
-import random, time
+import time
 from concurrent.futures import ThreadPoolExecutor
-from harness import COORDINATORS, Server
-
-PAT, SAM = COORDINATORS
-
-
-def table(rows):
-    return "\n".join(["callsign,latitude,longitude,output_khz", *rows]).encode()
+from harness import PAT, SAM, Server, output_khz, race, table_of
 
 
 def race_an_approval(pool, first, second, id):
     """Returns whether the approval came first."""
-    def soon(delay, call, *request):
-        time.sleep(delay)
-        return call(*request)
-
-    approval = pool.submit(soon, rng.uniform(0, 0.01),
-                           first.call, "POST", f"/applications/{id}/approve", PAT, {"channel": 1})
-    load = pool.submit(soon, rng.uniform(0, 0.01),
-                       second.expect, 200, "PUT", "/neighbours/north", SAM, table(["VE2AA,41.1,-72,146610"]))
-    outcome = (approval.result()[0], load.result()["conflicts"])
+    sheet = table_of([("VE2AA", 41.1, -72, 146610)])
+    (status, _), load = race(
+        pool,
+        lambda: first.call("POST", f"/applications/{id}/approve", PAT, {"channel": 1}),
+        lambda: second.expect(200, "PUT", "/neighbours/north", SAM, sheet))
+    outcome = (status, load["conflicts"])
     assert outcome in [(409, []), (200, [id])], outcome
     first.expect(200, "POST", f"/applications/{id}/withdraw", PAT)
     first.expect(204, "DELETE", "/neighbours/north", PAT)
-    return outcome[0] == 200
+    return status == 200
 
 
-rng = random.Random(1)
 with Server(0) as first:
     ann = first.confirm("ann@example.com")
     ids = [first.apply(ann, band="2m", latitude=41, longitude=-72) for _ in range(40)]
@@ -48,7 +38,7 @@ with Server(0) as first:
                     time.sleep(0.1)  # Several still overlap each load. README.md has the limit.
 
         def load(server, token, rows):
-            sheet = table(f"VE2AA,50,-72,{442000 + 25 * (i % 120)}" for i in range(rows))
+            sheet = table_of(("VE2AA", 50, -72, output_khz("70cm", 1 + i % 120)) for i in range(rows))
             server.timed(200, "PUT", "/neighbours/north", token, sheet)
 
         proposers = [pool.submit(keep_proposing, id, [4 * i + 1, 4 * i + 2]) for i, id in enumerate(busy)]

@@ -1,27 +1,18 @@
 #!/usr/bin/env python3
 """A blocked proposal is rejected through one copy of the server, while its blockers are removed and
 it's approved through another."""
-import random, time
 from concurrent.futures import ThreadPoolExecutor
-from harness import COORDINATORS, Server
+from harness import PAT, SAM, Server, race, table_of
 
-PAT, SAM = COORDINATORS
 ROUNDS = 40
-TABLE = b"callsign,latitude,longitude,output_khz\nVE2AA,41.1,-72,29620\nVE2BB,41.1,-72,29660"
+TABLE = table_of([("VE2AA", 41.1, -72, 29620), ("VE2BB", 41.1, -72, 29660)])
 
 
-def reject(server, id, delay):
-    time.sleep(delay)
-    return server.call("POST", f"/applications/{id}/reject", SAM)
-
-
-def clear_and_approve(server, id, delay):
-    time.sleep(delay)
+def clear_and_approve(server, id):
     server.expect(204, "DELETE", "/neighbours/north", PAT)
     return server.call("POST", f"/applications/{id}/approve", PAT, {})
 
 
-rng = random.Random(1)
 with Server(0) as first:
     ann = first.confirm("ann@example.com")
     rejections = 0
@@ -31,9 +22,10 @@ with Server(0) as first:
             first.expect(200, "POST", f"/applications/{id}/propose", PAT, {"channel": 1})
             first.expect(200, "PUT", "/neighbours/north", PAT, TABLE)
 
-            racers = [pool.submit(reject, first, id, rng.uniform(0, 0.01)),
-                      pool.submit(clear_and_approve, second, id, rng.uniform(0, 0.01))]
-            rejection, approval = (racer.result() for racer in racers)
+            rejection, approval = race(
+                pool,
+                lambda: first.call("POST", f"/applications/{id}/reject", SAM),
+                lambda: clear_and_approve(second, id))
             saved = first.expect(200, "GET", f"/applications/{id}", PAT)
             if rejection[0] == 200:
                 rejections += 1

@@ -3,7 +3,7 @@
 checked with a distance formula of this script's own."""
 import csv, io, itertools, math, random
 from concurrent.futures import ThreadPoolExecutor
-from harness import COORDINATORS, Server
+from harness import COORDINATORS, PAT, Server
 
 # A sphere's distances differ from the real earth's by less than this share.
 SPHERE_ERROR = 0.005
@@ -36,7 +36,7 @@ with Server(0) as first:
         statuses = [status for status, _ in pool.map(approve, ids)]
 
     assert set(statuses) == {200, 409}, statuses
-    sheet = first.expect(200, "GET", "/assignments.csv", COORDINATORS[0])
+    sheet = first.expect(200, "GET", "/assignments.csv", PAT)
     rows = {int(row["id"]): row for row in csv.DictReader(io.StringIO(sheet))}
     assert set(rows) == {id for id, status in zip(ids, statuses) if status == 200}
     for id in ids:
@@ -51,7 +51,7 @@ with Server(0) as first:
     for id, site in zip(ids, sites):
         if id in rows:
             continue
-        rejected = first.expect(200, "POST", f"/applications/{id}/reject", COORDINATORS[0])
+        rejected = first.expect(200, "POST", f"/applications/{id}/reject", PAT)
         blockers = [rows[blocker["id"]] for blocker in rejected["blockers"]]
         for khz in (29620, 29640, 29660, 29680):
             assert any(km_between(site, row) <= required_km(khz, row["output_khz"]) * (1 + SPHERE_ERROR)
