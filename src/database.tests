@@ -110,6 +110,14 @@ test "the database takes each band's pairs, and none that's a kilohertz off" {
   })
 }
 
+// The migrations of the release before the one that added `name`. A step doesn't show its own name,
+// so this is one from its statement.
+fn release_before(name: Str) -> List<db.Step> {
+  added_at =
+    Migrations.steps.find_where(step => step.statement().with_placeholders().contains(name))
+  copy Migrations.steps[..(added_at else panic("a step's statement has that name"))]
+}
+
 // Two assignments for one channel, which are 120 km apart.
 const too_close: Sql = """
   insert into applicant values (1, 'ann@example.com', '', now());
@@ -120,7 +128,7 @@ const too_close: Sql = """
   """
 
 test "the spacing rules can be added to a database only if its assignments keep them" {
-  (steps, settings) = (Migrations.steps[..9], scenes.settings())
+  (steps, settings) = (release_before("pair_is_in_band_plan"), scenes.settings())
   if each(true, false) {
     test_db.run(
       main.main,
@@ -141,8 +149,9 @@ test "the spacing rules can be added to a database only if its assignments keep 
   }
 }
 
-// What the last release saved for an active repeater, a rejection that it blocked, and a queued
-// application whose town is invisible.
+// What was saved before blockers' distances were hidden, towns had their present keys or decisions
+// were signed: an active repeater, a rejection that it blocked, and a queued application whose town
+// is invisible.
 const saved_earlier: Sql = """
   insert into applicant (email, token_hash, token_expires_at) values ('ann@example.com', '', now());
   insert into application (applicant_id, callsign, town, town_key, latitude, longitude,
@@ -158,7 +167,7 @@ const saved_earlier: Sql = """
   """
 
 test "what an earlier release saved can be searched, read and decided" {
-  (steps, settings) = (Migrations.steps[..14], scenes.settings())
+  (steps, settings) = (release_before("hide_blocker_distances"), scenes.settings())
   test_db.run(main.main, steps, settings: settings, inserts: [saved_earlier], () => {
     (ann, pat) = (applicant("ann"), coordinator())
     found = anonymous().get("/directory?town=montreal")
