@@ -1,6 +1,6 @@
 import unicode
 import server/scenarios { anonymous, day, move_clock }
-import ./scenes { applicant, application_body, coordinator, submit, with_server }
+import ./scenes { act, applicant, application_body, coordinator, submit, with_server }
 
 with scenarios
 
@@ -78,6 +78,16 @@ test "coordinators see every application, and an applicant only their own" {
     expect bo.get("/applications").int_at("items.size") == 0
     expect bo.get("/applications/{id}").status() == 404
     expect applicant("Ann").get("/applications/{id}").status() == 200
+  })
+}
+
+test "addresses that differ only after a plus are two applicants" {
+  with_server(() => {
+    (first, second) = (applicant("ann+1"), applicant("ann+2"))
+    id = submit(first)
+    expect second.get("/applications/{id}").status() == 404
+    expect act(second, id, "withdraw").status() == 404
+    expect act(first, id, "withdraw").text_at("withdrawn_by") == "ann+1@example.com"
   })
 }
 

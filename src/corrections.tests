@@ -2,8 +2,8 @@ import csv
 import server/scenarios { Reply, anonymous, day, kill, move_clock, start }
 import server/test_db
 import ./scenes {
-  act, applicant, application_body, application_in, coordinator, correct, signature, submit,
-  table_of, upload, with_server,
+  act, applicant, application_body, application_in, coordinator, correct, each_line, signature,
+  submit, table_of, upload, with_server,
 }
 
 with scenarios
@@ -211,6 +211,23 @@ test "a bad correction, or one from anyone but a coordinator, changes nothing" {
   })
 }
 
+test "a correction that changes nothing is signed, and a bad one gets 400 before 404 or 409" {
+  with_server(() => {
+    (id, pat) = (submit(applicant("ann")), coordinator())
+    same = correct(coordinator("sam"), id, `{"town":"Newington"}`)
+    expect same.status() == 200 and same.text_at("corrected_by") == "sam"
+    expect same.json_at("clashes") == "[]"
+
+    expect act(pat, id, "withdraw").status() == 200
+    for (asked, status) in [(id, 409), (id + 1, 404)] {
+      bad = correct(pat, asked, `{"latitude":91}`)
+      expect bad.status() == 400 and bad.text_at("field") == "latitude"
+      expect correct(pat, asked, `{}`).status() == 400
+      expect correct(pat, asked, `{"latitude":42}`).status() == status
+    }
+  })
+}
+
 test "a null is left as it was, a zero is saved, and a town is trimmed" {
   with_server(() => {
     id = submit(applicant("ann"))
@@ -286,6 +303,27 @@ test "a correction that would put two of our repeaters too close is refused, and
     expect (pat.get("/applications").body, pat.get("/assignments.csv").body) == before
 
     expect correct(pat, id, `{"latitude":` + "{beyond}}").int_at("channel") == channel
+  })
+}
+
+test "after a refused correction, decisions go on using the old site" {
+  with_server(() => {
+    (ann, pat) = (applicant("ann"), coordinator())
+    other = submit(applicant("bo"), application_body(latitude: 41.9, callsign: "W1BB"))
+    id = submit(ann, application_body(latitude: 45.0, callsign: "W1AA"))
+    for held in [other, id] { expect act(pat, held, "approve", channel: 1).status() == 200 }
+
+    (near_old, near_refused) =
+      (submit(ann, application_body(latitude: 45.1)), submit(ann, application_body(latitude: 40.7)))
+    for (refused, blocker) in [
+      (correct(pat, id, `{"latitude":41}`), "W1BB 100.0"),
+      (act(pat, near_old, "approve", channel: 1), "W1AA 11.1"),
+    ] {
+      expect refused.status() == 409 and refused.text_at("code") == "blocked"
+      expect each_line(refused, "blockers", ["callsign", "distance_km"]) == [blocker]
+    }
+
+    expect act(pat, near_refused, "approve", channel: 1).status() == 200
   })
 }
 

@@ -95,6 +95,18 @@ test "a town is found by its letters and digits, and shown as it was written" {
   })
 }
 
+test "a word isn't respelled, and only some strokes and hooks count as accents" {
+  with_server(() => {
+    towns: List<Text> = ["München", "Москва", "Талғар", "ɦill"]
+    publish(towns)
+    for i, search in ["munchen", "МОСКВА", "талғар", "Ɦill"] {
+      expect towns_found(search) == [copy towns[i]]
+    }
+
+    for search in ["muenchen", "moskva", "Талгар", "hill"] { expect towns_found(search).is_empty() }
+  })
+}
+
 // Each row has ways to write one letter or digit.
 const spellings: List<List<Text>> = [
   ["e", "E", "é", "É", "e\u{301}", "Ệ", "ｅ"],

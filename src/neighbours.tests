@@ -253,6 +253,16 @@ test "a neighbour that's off our band plan blocks by its output" {
   })
 }
 
+test "a neighbour that transmits on one of our inputs blocks nothing" {
+  with_server(() => {
+    (id, pat) = (submit(applicant("ann")), coordinator())
+    expect upload(pat, "north", table_of([("VE2AA", 41.0, 146_010)])).status() == 200
+    expect act(pat, id, "approve", channel: 1).int_at("input_khz") == 146_010
+    expect pat.get("/applications/{id}/channels").int_at("free.size") == 25
+    expect pat.get("/neighbours").json_at("items.0.conflicts") == "[]"
+  })
+}
+
 // From these sites, the way to the neighbour is along each of the three axes in turn.
 test "a neighbour blocks from just within the distance, in any direction" {
   with_server(() => {
@@ -411,6 +421,21 @@ test "a blocked proposal moves to its preferred channel or a named one, and stay
         expect act(pat, id, "approve").int_at("channel") == 1
       }
     }
+  })
+}
+
+test "one of our own repeaters in a loaded table is a neighbour's, and blocks itself" {
+  with_server(() => {
+    (id, pat) = (submit(applicant("ann"), application_body(callsign: "W1AA")), coordinator())
+    expect act(pat, id, "propose", channel: 1).status() == 200
+    expect upload(pat, "region", pat.get("/assignments.csv").body).json_at("conflicts") == "[{id}]"
+
+    itself = `[{"club":"region","callsign":"W1AA","output_khz":146610,"distance_km":0.0}]`
+    refused = act(pat, id, "approve")
+    expect refused.status() == 409 and refused.text_at("code") == "blocked"
+    expect refused.json_at("blockers") == itself
+    expect scenes.correct(pat, id, `{"town":"York"}`).json_at("clashes") == itself
+    expect act(pat, id, "propose").int_at("channel") == 3
   })
 }
 

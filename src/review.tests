@@ -2,7 +2,9 @@ import csv
 import tasks
 import server/scenarios { anonymous, day, move_clock }
 import server/test_db
-import ./scenes { act, applicant, application_body, coordinator, signature, submit, with_server }
+import ./scenes {
+  act, applicant, application_body, coordinator, each_field, signature, submit, with_server,
+}
 
 with scenarios
 
@@ -130,6 +132,28 @@ test "an application can be rejected only when no channel fits, and is told who 
     expect coordinator().get("/queue").int_at("items.size") == 0
     expect act(coordinator(), id, "approve").text_at("code") == "already_decided"
     expect act(coordinator(), id + 1, "reject").text_at("code") == "already_decided"
+  })
+}
+
+test "a rejection stands when a channel comes free, though its survey shows that channel" {
+  with_server(() => {
+    (ann, bo, pat) = (applicant("ann"), applicant("bo"), coordinator())
+    body = application_body(band: "10m", callsign: "W1AA")
+    (stays, leaves) = (submit(ann, body), submit(ann, body))
+    expect act(pat, stays, "approve", channel: 1).status() == 200
+    expect act(pat, leaves, "approve", channel: 3).status() == 200
+    id = submit(bo, application_body(latitude: 41.1, band: "10m"))
+    rejected = act(pat, id, "reject")
+    full = pat.get("/applications/{id}/channels")
+    expect full.json_at("suggested") == "null" and full.json_at("free") == "[]"
+
+    expect act(pat, leaves, "withdraw").status() == 200
+    freed = pat.get("/applications/{id}/channels")
+    expect each_field(freed, "free", "channel") == ["3", "4"]
+    expect freed.int_at("suggested.channel") == 3
+    expect pat.get("/applications/{id}").body == rejected.body
+    refused = act(pat, id, "approve", channel: 3)
+    expect refused.status() == 409 and refused.text_at("code") == "already_decided"
   })
 }
 
