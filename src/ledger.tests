@@ -1,8 +1,8 @@
-import json
 import tasks
 import time
-import server/scenarios { Reply, day, move_clock, set_peer, wait }
+import server/scenarios { Reply, day, move_clock }
 import server/test_db
+import ./races { aside, decision_trips, load_trips, race, race_for }
 import ./scenes {
   act, applicant, application_body, application_in, coordinator, correct, signature, submit,
   table_of, upload, with_clock_ahead, with_server,
@@ -34,88 +34,49 @@ test "a term ends when its replies say, even on a server whose clock is wrong" {
 }
 
 // ## Races
-// Each test stops one decision at every point in its transaction, and makes another there. It ends
-// by checking that each side won at some point, so it can't pass without having raced.
-
-// A decision makes fewer trips to the database than this.
-const most_trips = 11
-
-// When `interrupt` starts its second function, after it's called.
-fn time_for(trips: Int) -> Duration { 1s * trips + 500ms }
-
-// Makes `first` take a second for each of its trips to the database, and starts `second` at full
-// speed after so many of those.
-fn interrupt<T>(trips: Int, first: fn() -> Reply, second: concurrent fn() -> T) -> (Reply, T) {
-  set_peer("sql", :slow(1s))
-  tasks.all(first, () => {
-    wait(time_for(trips))
-    set_peer("sql", :ok)
-    second()
-  })
-}
-
-// Like `interrupt`, with either one as the slow one.
-fn overlap(
-  trips: Int,
-  is_first_slow: Bool,
-  first: concurrent fn() -> Reply,
-  second: concurrent fn() -> Reply,
-) -> (Reply, Reply) {
-  if is_first_slow { return interrupt(trips, first, second) }
-  (slow, fast) = interrupt(trips, second, first)
-  (fast, slow)
-}
+// Each test stops one request at every point in its transaction, as races.tests describes.
 
 fn status_of(id: Int) -> Text { coordinator().get("/applications/{id}").text_at("status") }
 
-// An application that's out of range of those of the other rounds.
-fn round_body(trips: Int) -> Text { application_body(latitude: F64(trips * 5), band: "10m") }
-
 test "of a renewal and a neighbour's approval as the term ends, exactly one gets the pair" {
   with_server(() => {
-    var winners = Set<Text>()
-    for trips in 0..most_trips {
-      (ann, pat) = (applicant("ann{trips}"), coordinator())
-      (holder, neighbour) = (submit(ann, round_body(trips)), submit(ann, round_body(trips)))
+    race(round => {
+      (ann, pat) = (applicant("ann{round.trips}"), coordinator())
+      (holder, neighbour) = (submit(ann, round.application()), submit(ann, round.application()))
       end = expiry_in(act(pat, holder, "approve", channel: 1))
 
       // The renewal is sent before the end, and the approval just as it comes.
-      move_clock_to(end - time_for(trips))
-      (renewal, approval) = interrupt(
-        trips,
+      move_clock_to(end - round.head_start())
+      (renewal, approval) = round.interrupt(
         () => act(pat, holder, "renew"),
         () => act(coordinator("1"), neighbour, "approve", channel: 1),
       )
 
       if renewal.status() == 200 {
-        winners.add("renewal")
         expect renewal.text_at("status") == "active" and expiry_in(renewal) > end + day * 364
         expect approval.status() == 409 and approval.int_at("blockers.0.id") == holder
         expect status_of(holder) == "active" and status_of(neighbour) == "queued"
       } else {
-        winners.add("approval")
         expect renewal.text_at("code") == "not_active" and approval.status() == 200
         expect status_of(holder) == "lapsed" and status_of(neighbour) == "active"
       }
-    }
 
-    expect winners.size == 2
+      renewal.status() == 200
+    })
   })
 }
 
 test "a rejection that races its blocker's withdrawal comes wholly before it or after it" {
   with_server(() => {
     (ann, pat, sam) = (applicant("ann"), coordinator(), coordinator("1"))
-    var winners = Set<Text>()
-    for trips in 0..most_trips {
+    race(round => {
       [stays, leaves, id] =
-        List.filled_by(3, _ => submit(ann, round_body(trips))) else panic("three")
+        List.filled_by(3, _ => submit(ann, round.application())) else panic("three")
       expect act(pat, stays, "approve", channel: 1).status() == 200
       expect act(pat, leaves, "approve", channel: 3).status() == 200
 
       // The other coordinator then gives the freed pair to the application that's being rejected.
-      (rejection, approval) = interrupt(
-        trips,
+      (rejection, approval) = round.interrupt(
         () => act(pat, id, "reject"),
         () => {
           expect act(ann, leaves, "withdraw").status() == 200
@@ -125,23 +86,20 @@ test "a rejection that races its blocker's withdrawal comes wholly before it or 
 
       held = test_db.rows("select id from assignment").has([some("{id}")])
       if rejection.status() == 200 {
-        winners.add("rejection")
         expect rejection.int_at("blockers.size") == 2
         expect rejection.int_at("blockers.0.id") == stays
         expect rejection.int_at("blockers.1.id") == leaves
         expect approval.text_at("code") == "already_decided"
         expect status_of(id) == "rejected" and not held
       } else {
-        winners.add("withdrawal")
         expect rejection.text_at("code") is "fits" | "already_decided"
         expect approval.int_at("channel") == 3
         expect status_of(id) == "active" and held
       }
 
       expect status_of(leaves) == "withdrawn"
-    }
-
-    expect winners.size == 2
+      rejection.status() == 200
+    })
   })
 }
 
@@ -150,14 +108,13 @@ test "a rejection never ends an assignment that's approved while it runs" {
   with_server(() => {
     (ann, pat, sam) = (applicant("ann"), coordinator(), coordinator("sam"))
     is_slow = each(true, false)
-    var statuses = Set<Int>()
-    for trips in 0..most_trips {
-      id = submit(ann, round_body(trips))
+    race(round => {
+      id = submit(ann, round.application())
       expect act(pat, id, "propose", channel: 1).status() == 200
-      sheet = table_of([("VE2AA", F64(trips * 5), 29_620), ("VE2BB", F64(trips * 5), 29_660)])
+      latitude = F64(round.latitude())
+      sheet = table_of([("VE2AA", latitude, 29_620), ("VE2BB", latitude, 29_660)])
       expect upload(pat, "north", sheet).status() == 200
-      (rejection, approval) = overlap(
-        trips,
+      (rejection, approval) = round.overlap(
         is_slow,
         () => act(sam, id, "reject"),
         () => {
@@ -166,7 +123,6 @@ test "a rejection never ends an assignment that's approved while it runs" {
         },
       )
 
-      statuses.add(rejection.status())
       saved = ann.get("/applications/{id}")
       held = test_db.rows("select id from assignment").has([some("{id}")])
       if rejection.status() == 200 {
@@ -178,31 +134,27 @@ test "a rejection never ends an assignment that's approved while it runs" {
         expect approval.text_at("status") == "active" and approval.int_at("channel") == 1
         expect saved.body == approval.body
       }
-    }
 
-    expect statuses.size == 2
+      rejection.status()
+    })
   })
 }
 
 test "of two approvals for neighbours, exactly one gets the spot, wherever they overlap" {
   with_server(() => {
     (ann, other_channel) = (applicant("ann"), each(2, 3))
-    var winners = Set<Int>()
-    for trips in 0..most_trips {
-      (first, second) = (submit(ann, round_body(trips)), submit(ann, round_body(trips)))
-      (slow, fast) = interrupt(
-        trips,
+    race(round => {
+      (first, second) = (submit(ann, round.application()), submit(ann, round.application()))
+      (slow, fast) = round.interrupt(
         () => act(coordinator(), first, "approve", channel: 2),
         () => act(coordinator("1"), second, "approve", channel: other_channel),
       )
 
       (made, refused) = if slow.status() == 200 { (slow, fast) } else { (fast, slow) }
-      winners.add(made.int_at("id") - first)
       expect refused.status() == 409 and refused.int_at("blockers.0.id") == made.int_at("id")
       expect [status_of(first), status_of(second)].sorted() == ["active", "queued"]
-    }
-
-    expect winners.size == 2
+      made.int_at("id") - first
+    })
   })
 }
 
@@ -211,19 +163,15 @@ test "a withdrawal leaves no pair held, wherever it overlaps a decision on the s
   with_server(() => {
     ann = applicant("ann")
     (action, is_withdrawal_slow) = (each("propose", "approve", "renew"), each(true, false))
-    var statuses = Set<Int>()
-    for trips in 0..most_trips {
-      id = submit(ann, round_body(trips))
+    race(round => {
+      id = submit(ann, round.application())
       if action == "renew" { expect act(coordinator(), id, "approve").status() == 200 }
-      (withdrawal, decision) = if is_withdrawal_slow {
-        interrupt(trips, () => act(ann, id, "withdraw"), () => act(coordinator(), id, action))
-      } else {
-        (slow, fast) =
-          interrupt(trips, () => act(coordinator(), id, action), () => act(ann, id, "withdraw"))
-        (fast, slow)
-      }
+      (withdrawal, decision) = round.overlap(
+        is_withdrawal_slow,
+        () => act(ann, id, "withdraw"),
+        () => act(coordinator(), id, action),
+      )
 
-      statuses.add(decision.status())
       expect decision.status() == 200 or decision.text_at("code") == "already_decided"
       expect withdrawal.status() == 200 and status_of(id) == "withdrawn"
       expect test_db.rows("select id from assignment").is_empty()
@@ -232,9 +180,8 @@ test "a withdrawal leaves no pair held, wherever it overlaps a decision on the s
       expect saved.text_at("withdrawn_by") == "ann@example.com"
       is_decided = decision.status() == 200 or action == "renew"
       expect signature(saved, "decided")?.0 == if is_decided { some("pat") } else { none }
-    }
-
-    expect statuses.size == 2
+      decision.status()
+    })
   })
 }
 
@@ -242,27 +189,23 @@ test "withdrawing a lapsed assignment leaves its pair to whoever is being given 
   set_time_limit(120s)
   with_server(() => {
     (pat, sam, is_slow) = (coordinator(), coordinator("sam"), each(true, false))
-    var withdrawals_first = Set<Bool>()
-    for trips in 0..most_trips {
-      ann = applicant("ann{trips}")
-      (lapsed, next) = (submit(ann, round_body(trips)), submit(ann, round_body(trips)))
+    race(round => {
+      ann = applicant("ann{round.trips}")
+      (lapsed, next) = (submit(ann, round.application()), submit(ann, round.application()))
 
       // Each of the two tries to save this lapse.
       move_clock_to(expiry_in(act(pat, lapsed, "approve", channel: 1)))
-      (withdrawal, approval) = overlap(
-        trips,
+      (withdrawal, approval) = round.overlap(
         is_slow,
         () => act(sam, lapsed, "withdraw"),
         () => act(pat, next, "approve", channel: 1),
       )
 
-      withdrawals_first.add(withdrawal.text_at("withdrawn_at") < approval.text_at("decided_at"))
       expect approval.text_at("status") == "active" and status_of(lapsed) == "withdrawn"
       expect pat.get("/applications/{next}").body == approval.body
       expect not test_db.rows("select id from assignment").has([some("{lapsed}")])
-    }
-
-    expect withdrawals_first.size == 2
+      withdrawal.text_at("withdrawn_at") < approval.text_at("decided_at")
+    })
   })
 }
 
@@ -276,52 +219,45 @@ test "of two people who act on one application at once, it's signed by the one w
       (coordinator("sam"), "sam", "decided")
     }
 
-    var winners = Set<Text>()
-    for trips in 0..most_trips {
+    race(round => {
       for _ in 0..(if action == "reject" { 2 } else { 0 }) {
-        expect act(pat, submit(ann, round_body(trips)), "approve").status() == 200
+        expect act(pat, submit(ann, round.application()), "approve").status() == 200
       }
 
-      id = submit(ann, round_body(trips))
-      (slow, fast) = interrupt(trips, () => act(pat, id, action), () => act(other, id, action))
+      id = submit(ann, round.application())
+      (slow, fast) = round.interrupt(() => act(pat, id, action), () => act(other, id, action))
       (name, made, refused) = if slow.status() == 200 {
         ("pat", slow, fast)
       } else {
         (other_name, fast, slow)
       }
 
-      winners.add(name)
       expect made.text_at("{deed}_by") == name and refused.text_at("code") == "already_decided"
       expect signature(ann.get("/applications/{id}"), deed) == signature(made, deed)
-    }
-
-    expect winners.size == 2
+      slow.status() == 200
+    })
   })
 }
 
 test "of two proposals at once, the one whose channel is kept is the last, and has its own name" {
   with_server(() => {
     ann = applicant("ann")
-    var kept = Set<Int>()
-    for trips in 0..most_trips {
-      id = submit(ann, round_body(trips))
-      (slow, fast) = interrupt(
-        trips,
+    race(round => {
+      id = submit(ann, round.application())
+      (slow, fast) = round.interrupt(
         () => act(coordinator(), id, "propose", channel: 1),
         () => act(coordinator("sam"), id, "propose", channel: 2),
       )
 
       expect slow.text_at("decided_by") == "pat" and fast.text_at("decided_by") == "sam"
       saved = ann.get("/applications/{id}")
-      kept.add(saved.int_at("channel"))
       (last, first) = if saved.int_at("channel") == 1 { (slow, fast) } else { (fast, slow) }
       expect signature(saved, "decided") == signature(last, "decided")
       expect signature(last, "decided") is some((_, later))
         and signature(first, "decided") is some((_, earlier))
         and later > earlier
-    }
-
-    expect kept.size == 2
+      saved.int_at("channel")
+    })
   })
 }
 
@@ -330,33 +266,24 @@ test "a pair that races a load is refused, or else is in the load's conflicts" {
   with_server(() => {
     (ann, pat, sam) = (applicant("ann"), coordinator(), coordinator("sam"))
     (action, is_load_slow) = (each("propose", "approve"), each(true, false))
-    var statuses = Set<Int>()
+    race_for(if is_load_slow { load_trips } else { decision_trips }, round => {
+      id = submit(ann, round.application())
+      sheet = table_of([("VE2AA", F64(round.latitude()) + 0.1, 29_620)])
+      (load, decision) = round.overlap(
+        is_load_slow,
+        () => upload(sam, "north", sheet),
+        () => act(pat, id, action, channel: 1),
+      )
 
-    // A load reads every band, so it makes more trips.
-    for trips in 0..(if is_load_slow { 18 } else { most_trips }) {
-      id = submit(ann, round_body(trips))
-      sheet = table_of([("VE2AA", F64(trips * 5) + 0.1, 29_620)])
-      (load, decision) = if is_load_slow {
-        interrupt(trips, () => upload(sam, "north", sheet), () => act(pat, id, action, channel: 1))
-      } else {
-        (slow, fast) = interrupt(
-          trips,
-          () => act(pat, id, action, channel: 1),
-          () => upload(sam, "north", sheet),
-        )
-        (fast, slow)
-      }
-
-      statuses.add(decision.status())
       if decision.status() == 200 {
         expect load.json_at("conflicts") == "[{id}]"
       } else {
         expect decision.text_at("blockers.0.callsign") == "VE2AA" and status_of(id) == "queued"
         expect load.json_at("conflicts") == "[]"
       }
-    }
 
-    expect statuses.size == 2
+      decision.status()
+    })
   })
 }
 
@@ -370,55 +297,41 @@ test "a decision sees all of one table or of the next, wherever it overlaps thei
       (callsign, 41.0, 29_670),
     ])) else panic("two")
 
-    var seen = Set<Text>()
-    for trips in 0..18 {
+    race_for(load_trips, round => {
       expect upload(pat, "north", old_table).status() == 200
       (load, refusal) =
-        interrupt(trips, () => upload(sam, "north", new_table), () => act(pat, id, "approve"))
+        round.interrupt(() => upload(sam, "north", new_table), () => act(pat, id, "approve"))
       expect load.status() == 200 and refusal.int_at("blockers.size") == 2
       expect refusal.text_at("blockers.0.callsign") == refusal.text_at("blockers.1.callsign")
-      seen.add(refusal.text_at("blockers.0.callsign"))
-    }
-
-    expect seen.size == 2
+      refusal.text_at("blockers.0.callsign")
+    })
   })
 }
 
 // ## Races with a correction
 
-// Each round has a latitude of its own, which round_body gives.
-fn move_to(latitude: Int) -> Text { json.object().put("latitude", latitude).finish() }
-
-fn beside_round_body(trips: Int) -> Text {
-  application_body(latitude: F64(trips * 5 + 2), band: "10m")
-}
-
 test "of two corrections at once, both are kept, and the last one's name" {
   with_server(() => {
     ann = applicant("ann")
-    var names = Set<Text>()
-    for trips in 0..most_trips {
-      id = submit(ann, round_body(trips))
+    race(round => {
+      id = submit(ann, round.application())
       expect act(coordinator(), id, "approve").status() == 200
-      (by_pat, by_sam) = interrupt(
-        trips,
+      (by_pat, by_sam) = round.interrupt(
         () => correct(coordinator(), id, `{"town":"York"}`),
-        () => correct(coordinator("sam"), id, move_to(trips * 5 + 2)),
+        () => correct(coordinator("sam"), id, round.correction(aside)),
       )
 
       expect by_pat.text_at("corrected_by") == "pat" and by_sam.text_at("corrected_by") == "sam"
       saved = ann.get("/applications/{id}")
-      expect saved.text_at("town") == "York" and saved.int_at("latitude") == trips * 5 + 2
+      expect saved.text_at("town") == "York" and saved.int_at("latitude") == round.latitude(aside)
       last = if by_sam.text_at("town") == "York" { by_sam } else { by_pat }
       expect saved.body == application_in(last)
-      names.add(saved.text_at("corrected_by"))
 
       // Its assignment has moved too.
-      survey = coordinator().get("/applications/{submit(ann, beside_round_body(trips))}/channels")
+      survey = coordinator().get("/applications/{submit(ann, round.application(aside))}/channels")
       expect survey.text_at("blocked.0.blockers.0.distance_km") == "0.0"
-    }
-
-    expect names.size == 2
+      saved.text_at("corrected_by")
+    })
   })
 }
 
@@ -427,38 +340,34 @@ test "of a correction and an approval or another correction, exactly one gets th
   with_server(() => {
     (ann, pat, sam) = (applicant("ann"), coordinator(), coordinator("sam"))
     (is_rival_moving, is_slow) = each((true, true), (false, true), (false, false))
-    var statuses = Set<Int>()
-    for trips in 0..most_trips {
-      id = submit(ann, beside_round_body(trips))
+    race(round => {
+      id = submit(ann, round.application(aside))
       expect act(pat, id, "approve", channel: 1).status() == 200
-      rival_at = trips * 5 - if is_rival_moving { 1 } else { 0 }
-      rival = submit(ann, application_body(latitude: F64(rival_at), band: "10m"))
+      rival = submit(ann, round.application(degrees_north: if is_rival_moving { -1 } else { 0 }))
       if is_rival_moving {
         expect act(sam, rival, "approve", channel: 2).status() == 200
       }
 
-      (correction, rivals) = overlap(
-        trips,
+      (correction, rivals) = round.overlap(
         is_slow,
-        () => correct(pat, id, move_to(trips * 5)),
+        () => correct(pat, id, round.correction()),
         () => if is_rival_moving {
-          correct(sam, rival, move_to(trips * 5))
+          correct(sam, rival, round.correction())
         } else {
           act(sam, rival, "approve", channel: 1)
         },
       )
 
-      statuses.add(correction.status())
       saved = ann.get("/applications/{id}")
       if correction.status() == 200 {
         expect rivals.int_at("blockers.0.id") == id and saved.body == application_in(correction)
       } else {
         expect rivals.status() == 200 and correction.int_at("blockers.0.id") == rival
-        expect saved.int_at("latitude") == trips * 5 + 2 and not saved.contains("corrected")
+        expect saved.int_at("latitude") == round.latitude(aside) and not saved.contains("corrected")
       }
-    }
 
-    expect statuses.size == 2
+      correction.status()
+    })
   })
 }
 
@@ -467,18 +376,15 @@ test "an approval that races its own application's correction never goes by a si
   with_server(() => {
     (ann, pat, sam) = (applicant("ann"), coordinator(), coordinator("sam"))
     is_slow = each(true, false)
-    var statuses = Set<Int>()
-    for trips in 0..most_trips {
-      (holder, id) = (submit(ann, round_body(trips)), submit(ann, beside_round_body(trips)))
+    race(round => {
+      (holder, id) = (submit(ann, round.application()), submit(ann, round.application(aside)))
       expect act(pat, holder, "approve", channel: 1).status() == 200
-      (correction, approval) = overlap(
-        trips,
+      (correction, approval) = round.overlap(
         is_slow,
-        () => correct(pat, id, move_to(trips * 5)),
+        () => correct(pat, id, round.correction()),
         () => act(sam, id, "approve", channel: 1),
       )
 
-      statuses.add(correction.status())
       (made, refused) = if correction.status() == 200 {
         (correction, approval)
       } else {
@@ -487,9 +393,8 @@ test "an approval that races its own application's correction never goes by a si
 
       expect refused.int_at("blockers.0.id") == holder
       expect ann.get("/applications/{id}").body == application_in(made)
-    }
-
-    expect statuses.size == 2
+      correction.status()
+    })
   })
 }
 
@@ -498,25 +403,22 @@ test "a correction that races a load has the clash, or else is in the load's con
   with_server(() => {
     (ann, pat, sam) = (applicant("ann"), coordinator(), coordinator("sam"))
     is_load_slow = each(true, false)
-    var counts = Set<Int>()
-    for trips in 0..(if is_load_slow { 18 } else { most_trips }) {
-      id = submit(ann, beside_round_body(trips))
+    race_for(if is_load_slow { load_trips } else { decision_trips }, round => {
+      id = submit(ann, round.application(aside))
       expect act(pat, id, "approve", channel: 1).status() == 200
-      sheet = table_of([("VE2AA", F64(trips * 5), 29_620)])
-      (load, correction) = overlap(
-        trips,
+      sheet = table_of([("VE2AA", F64(round.latitude()), 29_620)])
+      (load, correction) = round.overlap(
         is_load_slow,
         () => upload(sam, "north", sheet),
-        () => correct(pat, id, move_to(trips * 5)),
+        () => correct(pat, id, round.correction()),
       )
 
       clashes = correction.int_at("clashes.size")
-      counts.add(clashes)
+      expect clashes <= 1
       expect load.json_at("conflicts") == if clashes == 0 { "[{id}]" } else { "[]" }
       expect pat.get("/neighbours").json_at("items.0.conflicts") == "[{id}]"
-    }
-
-    expect counts == Set.of([0, 1])
+      clashes
+    })
   })
 }
 
@@ -524,26 +426,54 @@ test "a correction that races a withdrawal is saved before it or not at all" {
   set_time_limit(120s)
   with_server(() => {
     (ann, pat, is_slow) = (applicant("ann"), coordinator(), each(true, false))
-    var statuses = Set<Int>()
-    for trips in 0..most_trips {
-      id = submit(ann, round_body(trips))
+    race(round => {
+      id = submit(ann, round.application())
       expect act(pat, id, "approve").status() == 200
-      (correction, withdrawal) = overlap(
-        trips,
+      (correction, withdrawal) = round.overlap(
         is_slow,
-        () => correct(pat, id, move_to(trips * 5 + 2)),
+        () => correct(pat, id, round.correction(aside)),
         () => act(ann, id, "withdraw"),
       )
 
-      statuses.add(correction.status())
       expect correction.status() == 200 or correction.text_at("code") == "already_decided"
       expect ann.get("/applications/{id}").body == withdrawal.body
       expect withdrawal.contains("corrected_by") == (correction.status() == 200)
       expect withdrawal.int_at("latitude")
-        == trips * 5 + if correction.status() == 200 { 2 } else { 0 }
+        == round.latitude(if correction.status() == 200 { aside } else { 0 })
       expect test_db.rows("select id from assignment").is_empty()
-    }
+      correction.status()
+    })
+  })
+}
 
-    expect statuses.size == 2
+// ## Races inside the server
+// Above, one request waits on the database while the other runs. These two start both together, and
+// the simulation tries other orders of the server's own tasks.
+
+test "when two coordinators approve neighbours at once, only one gets the spot" {
+  set_time_limit(120s)
+  with_server(() => {
+    ann = applicant("ann")
+    ids = [submit(ann), submit(ann, application_body(latitude: 41.1))]
+    (coordinators, channels) = ([coordinator("pat"), coordinator("1")], [5, each(5, 6)])
+    statuses = simulate(only: [], () => {
+      tasks.map_index(2, i => act(coordinators[i], ids[i], "approve", channels[i]).status())
+    })
+
+    expect statuses.sorted() == [200, 409]
+  })
+}
+
+test "an approval that races a withdrawal leaves no pair held" {
+  set_time_limit(120s)
+  with_server(() => {
+    ann = applicant("ann")
+    id = submit(ann)
+    (clients, actions) = ([coordinator(), ann], ["approve", "withdraw"])
+    statuses =
+      simulate(only: [], () => tasks.map_index(2, i => act(clients[i], id, actions[i]).status()))
+    expect statuses[0] is 200 | 409 and statuses[1] == 200
+    expect ann.get("/applications/{id}").text_at("status") == "withdrawn"
+    expect test_db.rows("select id from assignment").is_empty()
   })
 }

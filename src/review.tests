@@ -1,5 +1,4 @@
 import csv
-import tasks
 import server/scenarios { anonymous, day, move_clock }
 import server/test_db
 import ./scenes {
@@ -54,20 +53,6 @@ test "a proposal that can't fit lists its blockers, even pending ones, but only 
 
     other_band = submit(ann, application_body(band: "70cm"))
     expect act(coordinator(), other_band, "approve", channel: 5).int_at("input_khz") == 447_100
-  })
-}
-
-test "when two coordinators approve neighbours at once, only one gets the spot" {
-  set_time_limit(120s)
-  with_server(() => {
-    ann = applicant("ann")
-    ids = [submit(ann), submit(ann, application_body(latitude: 41.1))]
-    (coordinators, channels) = ([coordinator("pat"), coordinator("1")], [5, each(5, 6)])
-    statuses = simulate(only: [], () => {
-      tasks.map_index(2, i => act(coordinators[i], ids[i], "approve", channels[i]).status())
-    })
-
-    expect statuses.sorted() == [200, 409]
   })
 }
 
@@ -310,20 +295,6 @@ test "an assignment can be withdrawn as soon as it has lapsed, and nothing else 
     }
 
     expect pat.get("/applications/{second}").text_at("status") == "lapsed"
-  })
-}
-
-test "an approval that races a withdrawal leaves no pair held" {
-  set_time_limit(120s)
-  with_server(() => {
-    ann = applicant("ann")
-    id = submit(ann)
-    (clients, actions) = ([coordinator(), ann], ["approve", "withdraw"])
-    statuses =
-      simulate(only: [], () => tasks.map_index(2, i => act(clients[i], id, actions[i]).status()))
-    expect statuses[0] is 200 | 409 and statuses[1] == 200
-    expect ann.get("/applications/{id}").text_at("status") == "withdrawn"
-    expect test_db.rows("select id from assignment").is_empty()
   })
 }
 
