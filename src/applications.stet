@@ -2,18 +2,17 @@
 import error
 import json { Json }
 import sql { Row }
-import unicode
 import server/db { Page, Tx }
 import server/http { Created, MaybeStaff }
-import server/owned
 import server/row
 import server/row_ids { Id }
 import server/verbs { Verbs }
 import ./access { Applicant, Applications, Coordinator }
 import ./band_plan { Band }
+import ./details { AntennaHeight, Callsign, Town }
 import ./geography { Latitude, Longitude, RoundedKm }
+import ./paging { Paging }
 import ./spacing { Candidate }
-import ./towns
 
 const max_applications_in_30_days = 100
 
@@ -124,8 +123,6 @@ pub fn show(user: MaybeStaff<Text>, edit tx: Tx, id: Int) -> Application {
   found
 }
 
-pub type Paging = owned.Wanted<100>
-
 fn list(user: MaybeStaff<Text>, paging: Paging) -> Page<Application> {
   claim if succeeds and user.staff is none {
     every application in result.items { has_no_distances(application) }
@@ -141,24 +138,6 @@ pub fn list_queue(coordinator: Coordinator, paging: Paging) -> Page<Application>
   waiting = visible_to(coordinator.user).where("status in ('queued', 'pending')")
   db.page<Application>(waiting, "id", paging.page())
 }
-
-fn is_callsign(text: Str) -> Bool {
-  3 <= text.size <= 16 and text.bytes.all(c => c.is_letter() or c.is_digit() or c is '/' | '-')
-}
-
-fn is_town(text: Str) -> Bool {
-  text.char_count() <= 100
-    and not towns.search_key(text).is_empty()
-    and not text.char_list().any(c => c.is_unsafe_to_print())
-}
-
-pub type Callsign = Text
-  where is_callsign(it), "must be 3 to 16 letters, digits, slashes or hyphens"
-
-pub type Town = Text
-  where is_town(it), "must be one line of up to 100 characters, with a letter or a digit"
-
-pub type AntennaHeight = Int where 0 <= it <= 1_000  // above the ground
 
 data NewApplication is Json {
   callsign: Callsign,
@@ -182,12 +161,12 @@ fn apply(applicant: Applicant, edit tx: Tx, new: NewApplication) -> Created<Appl
     fail error.new(429, "That's too many applications in 30 days.", code: "over_quota")
   }
 
-  town = unicode.trim(new.town)
+  (town, town_key) = details.town_and_key(new.town)
   id = row.required(tx.execute_one<Int>("""
     insert into {own}
       (callsign, town, town_key, latitude, longitude, antenna_height_m, band, preferred_channel)
     values (
-      {new.callsign.upper_ascii()}, {town}, {towns.search_key(town)}, {new.latitude},
+      {new.callsign}, {town}, {town_key}, {new.latitude},
       {new.longitude}, {new.antenna_height_m}, {new.band}, {new.preferred_channel})
     returning id
     """))

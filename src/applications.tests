@@ -1,4 +1,3 @@
-import unicode
 import server/scenarios { anonymous, day, move_clock }
 import ./scenes { act, applicant, application_body, coordinator, submit, with_server }
 
@@ -55,19 +54,6 @@ test "a town needs a visible letter or digit" {
       expect reply.status() == 201 and reply.text_at("town") == town
     }
   })
-}
-
-test "of all characters, only the visible letters and digits make a town" {
-  set_time_limit(120s)
-  for code in 0..=0x10ffff {
-    c = Char.of(u32(code)) else continue
-    category = unicode.category(c).label
-    if unicode.is_default_ignorable(c) or not (unicode.is_letter(c) or category is "Nd" | "Nl") {
-      expect not is_town("{c}") and not is_town("-{c}{c} ")
-    } else if category is "Lu" | "Ll" | "Nd" {
-      expect is_town("{c}") and is_town("-{c}\u{200b}")
-    }
-  }
 }
 
 test "coordinators see every application, and an applicant only their own" {

@@ -2,7 +2,7 @@
 import json { Json }
 import sql { Row }
 import unicode
-import ./applications { AntennaHeight, Town }
+import ./details { AntennaHeight, Town, town_and_key }
 import ./geography { Latitude, Longitude, Position }
 import ./towns
 
@@ -28,11 +28,7 @@ pub fn Details.position(self) -> Position { geography.position_of(@latitude, @lo
 pub fn Details.correct(edit self, correction: Correction) {
   claim is_corrected(self, old self, correction)
 
-  if correction.town is some(town) {
-    @town = unicode.trim(town)
-    @town_key = towns.search_key(@town)
-  }
-
+  if correction.town is some(town) { (@town, @town_key) = town_and_key(town) }
   @latitude = correction.latitude else @latitude
   @longitude = correction.longitude else @longitude
   @antenna_height_m = correction.antenna_height_m else @antenna_height_m

@@ -10,8 +10,8 @@ import server/http { Anyone }
 import server/sheets
 import server/verbs { Verbs }
 import ./access { Coordinator }
-import ./applications { Paging }
 import ./band_plan { Band }
+import ./paging { Paging }
 import ./towns
 
 pub fn add_routes(edit router: http.Router<Text>) {

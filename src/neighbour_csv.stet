@@ -4,7 +4,7 @@ import error
 import json { Json }
 import sql { Row }
 import server/row_ids
-import ./applications { Callsign }
+import ./details { Callsign }
 import ./geography { Latitude, Longitude, Position }
 import ./spacing { OutputKhz }
 
@@ -109,8 +109,8 @@ fn Columns.read(self, cells: [Text], row: Int) -> Repeater? {
   if @status is some(at) and cells[at] == "lapsed" { return none }
 
   // A download puts a ' before a cell that a spreadsheet would run or change, such as -1-2.
-  callsign = Callsign.of(csv.unescape_formula(cells[@callsign]))
-    else fail bad_cell(row, "callsign", "must be 3 to 16 letters, digits, slashes or hyphens")
+  callsign = Callsign.read(csv.unescape_formula(cells[@callsign]))
+    else fail bad_cell(row, "callsign", Callsign.misfit)
   latitude = latitude_in(csv.unescape_formula(cells[@latitude]))
     else fail bad_cell(row, "latitude", "must be a number from -90 to 90")
   longitude = longitude_in(csv.unescape_formula(cells[@longitude]))
@@ -119,7 +119,7 @@ fn Columns.read(self, cells: [Text], row: Int) -> Repeater? {
     else fail bad_cell(row, "output_khz", "must be a whole number from 28000 to 25000000")
 
   Repeater {
-    callsign: callsign.upper_ascii(),
+    callsign: callsign.in_capitals,
     position: geography.position_of(latitude, longitude),
     output_khz,
   }

@@ -9,10 +9,10 @@ import server/row
 import server/row_ids { Id }
 import server/verbs { Verbs }
 import ./access { Clubs }
-import ./applications { Paging }
 import ./band_plan { Band }
 import ./ledger
 import ./neighbour_csv { BadRow, Repeater }
+import ./paging { Paging }
 import ./spacing { Assignments, Neighbour }
 
 pub fn add_routes(edit router: http.Router<Text>) {
