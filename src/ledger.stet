@@ -31,8 +31,10 @@ pub fn record(edit tx: Tx, band: Band, candidate: Candidate, action: Action, by:
   now = database_time(edit tx)
 
   // A load doesn't take the band's lock, but it reads the assignments and this reads the tables. So
-  // if they overlap, Postgres has one of them run again. A renewal, a withdrawal or a
-  // correction needs no table.
+  // if they overlap, Postgres has one of them run again.
+  //
+  // No neighbour can stop a renewal, a withdrawal or a correction. The clashes in a correction's
+  // reply are for its new site, so review.decide reads those once this has saved it.
   neighbours = if action is :renew | :withdraw | :correct(_) {
     List<Neighbour>()
   } else {

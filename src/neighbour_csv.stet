@@ -34,33 +34,37 @@ pub fn read(bytes: [u8]) -> List<Repeater> {
 
   // Another encoding does no harm in a column that's ignored, and any other column refuses it.
   text = bytes.utf8_lossy()
-  rows_below_header = count_rows(text) - 1
-  if rows_below_header > max_rows {
+
+  // A table that's too long gets 413 whatever else is wrong with it, so it's counted first.
+  if count_rows(text) - 1 > max_rows {
     fail error.new(413, "A table may have 20,000 rows below its header.")
   }
 
+  // Other faults are found in the table's order, so the first bad row is the one that's reported.
   var reader = csv.reader(text, ',')
   _ = reader.next() catch e { fail BadRow { error: "{e.kind.message()}", row: 1 } }
   (columns, above_header) = (Columns.of(reader.row), reader.row_number - 1)
 
-  var repeaters = List<Repeater>()
-  loop {
-    has_row = reader.next() catch e {
-      fail BadRow { error: "{e.kind.message()}", row: reader.row_number - above_header }
-    }
-
-    if not has_row { break }
-    if columns.read(reader.row, reader.row_number - above_header) is some(repeater) {
-      repeaters.push(repeater)
-    }
-  }
-
   // A table that has lost its line breaks, or was cut short, may be all header.
-  if rows_below_header == 0 {
+  if not next_row(edit reader, above_header) {
     fail BadRow { error: "A table needs a row below its header. To have none, remove it.", row: 2 }
   }
 
-  repeaters
+  var repeaters = List<Repeater>()
+  loop {
+    if columns.read(reader.row, reader.row_number - above_header) is some(repeater) {
+      repeaters.push(repeater)
+    }
+
+    if not next_row(edit reader, above_header) { return repeaters }
+  }
+}
+
+// Returns false at the table's end. Blank lines above the header don't count in a row's number.
+fn next_row(edit reader: csv.Reader, above_header: Int) -> Bool {
+  reader.next() catch e {
+    fail BadRow { error: "{e.kind.message()}", row: reader.row_number - above_header }
+  }
 }
 
 // This stops at a row that isn't CSV, which `read` goes on to report.

@@ -32,6 +32,8 @@ fn is_club_name(text: Str) -> Bool {
   2 <= text.size <= 32 and text.bytes.all(c => c is 'a'..='z' | '0'..='9' | '-')
 }
 
+// A path that doesn't fit its type gets 404, which suits a removal, since no club has such a name.
+// A load is choosing the name, so it takes any text, and answers 400 with what's wrong.
 type ClubName = Text where is_club_name(it)
 
 data Club is Row { club: Id<Clubs>, repeaters: Int, loaded_by: Text, loaded_at: Moment }

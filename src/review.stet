@@ -82,18 +82,7 @@ fn correct(coordinator: Coordinator, edit tx: Tx, id: Int, correction: Correctio
     fail error.bad_request("Give a town, latitude, longitude or antenna_height_m to correct.")
   }
 
-  decision = decide(coordinator.user, edit tx, id, :correct(correction))
-  :made(application) = decision else return decision
-  :corrected(Corrected { application: Flat(application), clashes: clashes(edit tx, application) })
-}
-
-// Reading the tables in the correction's transaction is what keeps a racing load from being missed.
-fn clashes(edit tx: Tx, application: Application) -> List<Blocker> {
-  channel = application.channel else return []
-  (band, candidate) = (application.band, application.candidate())
-  held = band.pair(channel) else panic("an assignment's pair is in the band plan")
-  neighbours = ledger.neighbours_near(edit tx, band, candidate.position)
-  spacing.clashes(band, neighbours, candidate, held.channel)
+  decide(coordinator.user, edit tx, id, :correct(correction))
 }
 
 fn renew(user: MaybeStaff<Text>, edit tx: Tx, id: Int) -> Decision {
@@ -109,8 +98,11 @@ fn decide(user: MaybeStaff<Text>, edit tx: Tx, id: Int, action: Action) -> Decis
   // An applicant can only renew or withdraw.
   proved require user.staff is not none or action is :renew | :withdraw
 
-  // A refusal has its blockers' distances, so only a coordinator gets one.
+  // Blockers and clashes have their distances here, so only a coordinator gets any.
   claim if succeeds and result is :blocked(_) { user.staff is not none }
+  claim if succeeds and result is :made(made) and made.clashes is not none {
+    user.staff is not none
+  }
 
   // The decision is on an application that was looked up for this user, at its own band and site.
   claim before applications.show(asker, _, asked_id) { identical(asker, user) and asked_id == id }
@@ -130,16 +122,29 @@ fn decide(user: MaybeStaff<Text>, edit tx: Tx, id: Int, action: Action) -> Decis
     return :blocked(Refusal { blockers: why.blockers })
   }
 
-  :made(applications.show(user, edit tx, id))
+  saved = applications.show(user, edit tx, id)
+  clashes = if action is :correct(_) { some(clashes_of(edit tx, saved)) } else { none }
+  :made(Made { application: Flat(saved), clashes })
 }
 
-type Decision = made(Application) | corrected(Corrected) | blocked(Refusal)
+// The neighbours' repeaters that block the pair which an application holds. Reading the tables in
+// a correction's transaction is what keeps a racing load from being missed.
+fn clashes_of(edit tx: Tx, application: Application) -> List<Blocker> {
+  channel = application.channel else return []
+  (band, candidate) = (application.band, application.candidate())
+  held = band.pair(channel) else panic("an assignment's pair is in the band plan")
+  neighbours = ledger.neighbours_near(edit tx, band, candidate.position)
+  spacing.clashes(band, neighbours, candidate, held.channel)
+}
+
+type Decision = made(Made) | blocked(Refusal)
 Decision is row_ids.Searchable
 
-data Corrected is Json { application: Flat<Application>, clashes: List<Blocker> }
+// The application as it now is. Only a correction's reply has `clashes`.
+data Made is Json { application: Flat<Application>, clashes: List<Blocker>? }
 
 // A repeat gets the clashes as they were, as it does a rejection's blockers.
-Corrected is row_ids.Searchable { skip clashes }
+Made is row_ids.Searchable { skip clashes }
 
 // This is the usual form of an error, with the blockers added.
 data Refusal is Json {
@@ -154,8 +159,7 @@ Refusal is row_ids.Searchable { skip blockers }
 Decision is http.Reply {
   fn respond(take self) -> http.Response {
     match self {
-      :made(application) => http.json(200, json.encode(application))
-      :corrected(corrected) => http.json(200, json.encode(corrected))
+      :made(made) => http.json(200, json.encode(made))
       :blocked(refusal) => http.json(409, json.encode(refusal))
     }
   }
