@@ -12,7 +12,7 @@ import ./band_plan { Band }
 import ./details { AntennaHeight, Callsign, Town }
 import ./geography { Latitude, Longitude, RoundedKm }
 import ./paging { Paging }
-import ./spacing { Candidate }
+import ./siting { Candidate }
 
 const max_applications_in_30_days = 100
 

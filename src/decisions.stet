@@ -5,9 +5,11 @@ import error
 import json { Json }
 import sql { Row }
 import ./band_plan { Band, Channel, Pair }
+import ./blockers { Blocker, all_blockers, are_our_blockers, are_the_blockers, our_blockers }
 import ./corrections { Correction, Details }
 import ./geography
-import ./spacing { Assignment, Assignments, Blocker, Candidate, Neighbour, State }
+import ./siting { Candidate, free_pair, is_open, suggest }
+import ./spacing { Assignment, Assignments, Neighbour, State }
 
 // How long an approval or a renewal lasts.
 const term = 24h * 365
@@ -245,9 +247,7 @@ pub fn Docket.apply(
         succeeds
       } else {
         fails Blocked { blockers }
-          and spacing.are_our_blockers(
-            blockers, @assignments, moved, own.pair.channel, own.pair.channel,
-          )
+          and are_our_blockers(blockers, @assignments, moved, own.pair.channel, own.pair.channel)
       }
     } else {
       succeeds
@@ -295,19 +295,9 @@ pub fn Docket.apply(
   claim if fails Blocked { blockers } and action is :propose(_) | :approve(_) {
     if channel_asked_for(action, old @assignments, candidate.id) is some(channel) {
       1 <= channel <= band.channels
-        and spacing.are_the_blockers(
-          blockers, band, @assignments, neighbours, candidate, channel, channel,
-        )
+        and are_the_blockers(blockers, band, @assignments, neighbours, candidate, channel, channel)
     } else {
-      spacing.are_the_blockers(
-        blockers,
-        band,
-        @assignments,
-        neighbours,
-        candidate,
-        1,
-        band.channels,
-      )
+      are_the_blockers(blockers, band, @assignments, neighbours, candidate, 1, band.channels)
     }
   }
 
@@ -411,9 +401,9 @@ spec fn is_rightly_rejected(
 ) -> Bool {
   (named, assignments) = (docket.ruling.named(), docket.assignments)
   not named.is_empty()
-    and spacing.are_the_blockers(named, band, assignments, neighbours, candidate, 1, band.channels)
+    and are_the_blockers(named, band, assignments, neighbours, candidate, 1, band.channels)
     and every channel in 1..=band.channels {
-      not spacing.is_open(channel, band, assignments, neighbours, candidate)
+      not is_open(channel, band, assignments, neighbours, candidate)
     }
 }
 
@@ -476,7 +466,7 @@ fn Docket.correct(edit self, candidate: Candidate, correction: Correction) {
 fn Docket.move_assignment(edit self, moved: Candidate) {
   channel = @assignments.get(moved.id)?.pair.channel else return
   if not spacing.fits(@assignments, moved.id, channel, moved.position) {
-    fail Blocked { blockers: spacing.our_blockers(@assignments, moved, channel, channel) }
+    fail Blocked { blockers: our_blockers(@assignments, moved, channel, channel) }
   }
 
   @assignments[moved.id].position = moved.position
@@ -512,12 +502,12 @@ fn Docket.reject(edit self, band: Band, neighbours: [Neighbour], candidate: Cand
   claim if succeeds { is_rightly_rejected(self, band, neighbours, candidate) }
 
   @refuse_if_approved(candidate.id)
-  if spacing.suggest(band, @assignments, neighbours, candidate) is some(pair) {
+  if suggest(band, @assignments, neighbours, candidate) is some(pair) {
     fail error.conflict("Channel {pair.channel} fits, so that can't be rejected.", code: "fits")
   }
 
   // They're listed first, since removing an assignment changes the order of the rest.
-  blockers = spacing.blockers(band, @assignments, neighbours, candidate, 1, band.channels)
+  blockers = all_blockers(band, @assignments, neighbours, candidate, 1, band.channels)
   _ = @assignments.swap_remove(candidate.id)
   @ruling = Ruling { ..@ruling, outcome: :rejected, blockers: json.AsText(Blockers(blockers)) }
 }
@@ -530,15 +520,13 @@ fn choose_pair(
   wanted: Int?,
 ) -> Pair {
   channel = wanted else {
-    return spacing.suggest(band, assignments, neighbours, candidate) else fail Blocked {
-      blockers: spacing.blockers(band, assignments, neighbours, candidate, 1, band.channels),
+    return suggest(band, assignments, neighbours, candidate) else fail Blocked {
+      blockers: all_blockers(band, assignments, neighbours, candidate, 1, band.channels),
     }
   }
 
   pair = error.check_field("channel", band.pair(channel), "isn't in that band")
-  spacing.free_pair(band, assignments, neighbours, candidate, channel) else fail Blocked {
-    blockers: spacing.blockers(
-      band, assignments, neighbours, candidate, pair.channel, pair.channel,
-    ),
+  free_pair(band, assignments, neighbours, candidate, channel) else fail Blocked {
+    blockers: all_blockers(band, assignments, neighbours, candidate, pair.channel, pair.channel),
   }
 }

@@ -8,7 +8,8 @@ import ./access { CurrentAssignment }
 import ./band_plan { Band }
 import ./decisions { Action, Blocked, Docket }
 import ./geography { Position }
-import ./spacing { Assignment, Assignments, Candidate, Neighbour }
+import ./siting { Candidate }
+import ./spacing { Assignment, Assignments, Neighbour }
 
 // The caller has to have checked that this user may take this action. `by` is their name.
 pub fn record(edit tx: Tx, band: Band, candidate: Candidate, action: Action, by: Str) {

@@ -10,6 +10,7 @@ import server/row_ids { Id }
 import server/verbs { Verbs }
 import ./access { Clubs }
 import ./band_plan { Band }
+import ./conflicts { ids_blocked }
 import ./ledger
 import ./neighbour_csv { BadRow, Repeater }
 import ./paging { Paging }
@@ -55,7 +56,7 @@ fn entry_for(coordinator: Staff<Text>, edit tx: Tx, loaded: Club, bands: Bands) 
   Club { club, repeaters, loaded_by, loaded_at } = loaded
   theirs =
     tx.all<Neighbour>("select * from {access.clubs_repeaters(coordinator)} where club = {club}")
-  conflicts = bands.flat_map(((band, ours)) => spacing.conflicts(band, ours, theirs).keys())
+  conflicts = bands.flat_map(((band, ours)) => ids_blocked(band, ours, theirs).keys())
   Entry { club, repeaters, loaded_by, loaded_at, conflicts: conflicts.sorted() }
 }
 

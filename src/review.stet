@@ -10,10 +10,12 @@ import server/verbs { Verbs }
 import ./access { Coordinator }
 import ./applications { Application }
 import ./band_plan { Pair }
+import ./blockers { Blocker, all_blockers }
+import ./conflicts
 import ./corrections { Correction }
 import ./decisions { Action, Blocked }
 import ./ledger
-import ./spacing { Blocker }
+import ./siting
 
 pub fn add_routes(edit router: http.Router<Text>) {
   router.read("GET /queue", applications.list_queue)
@@ -44,14 +46,13 @@ fn survey_channels(coordinator: Coordinator, edit tx: Tx, id: Int) -> Survey {
   assignments = ledger.look(edit tx, band)
   neighbours = ledger.neighbours_near(edit tx, band, candidate.position)
   var survey = Survey {
-    suggested: spacing.suggest(band, assignments, neighbours, candidate),
+    suggested: siting.suggest(band, assignments, neighbours, candidate),
     free: [],
     blocked: [],
   }
 
   for pair in band.pairs() {
-    blockers =
-      spacing.blockers(band, assignments, neighbours, candidate, pair.channel, pair.channel)
+    blockers = all_blockers(band, assignments, neighbours, candidate, pair.channel, pair.channel)
     if blockers.is_empty() {
       survey.free.push(pair)
     } else {
@@ -134,7 +135,7 @@ fn clashes_of(edit tx: Tx, application: Application) -> List<Blocker> {
   (band, candidate) = (application.band, application.candidate())
   held = band.pair(channel) else panic("an assignment's pair is in the band plan")
   neighbours = ledger.neighbours_near(edit tx, band, candidate.position)
-  spacing.clashes(band, neighbours, candidate, held.channel)
+  conflicts.clashes(band, neighbours, candidate, held.channel)
 }
 
 type Decision = made(Made) | blocked(Refusal)

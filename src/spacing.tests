@@ -1,3 +1,6 @@
+import ./blockers { Blocker, all_blockers }
+import ./siting { Candidate, suggest }
+
 // Sites are on one straight line, so that distances are exact.
 fn at_cm(x_cm: Int) -> Position { Position { x_cm, y_cm: 0, z_cm: 0 } }
 
@@ -48,13 +51,13 @@ test "the suggestion is the held channel, then the preferred, then the lowest th
 
 test "the blockers are the other repeaters that are in the way" {
   assignments = band_of([assigned(1, 0), assigned(3, 0), assigned(4, 100), assigned(2, 200)])
-  expect blockers(:m10, assignments, [], candidate_at(30), 1, 1)
+  expect all_blockers(:m10, assignments, [], candidate_at(30), 1, 1)
     == [Blocker { id: 1, callsign: "K1X", channel: 1, output_khz: 29_620, distance_km: 30.0 }]
-  expect blockers(:m10, assignments, [], candidate_at(30), 2, 2).map(blocker => blocker.id)
+  expect all_blockers(:m10, assignments, [], candidate_at(30), 2, 2).map(blocker => blocker.id)
     == [some(1), some(2)]
-  expect blockers(:m10, assignments, [], candidate_at(30), 1, 4).map(blocker => blocker.id)
+  expect all_blockers(:m10, assignments, [], candidate_at(30), 1, 4).map(blocker => blocker.id)
     == [some(1), some(2), some(3)]
-  expect blockers(:m10, assignments, [], candidate_at(0, id: 1), 1, 1).is_empty()
+  expect all_blockers(:m10, assignments, [], candidate_at(0, id: 1), 1, 1).is_empty()
 }
 
 test "a band isn't coordinated if two are too close, or a pair isn't the plan's" {

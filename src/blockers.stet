@@ -1,0 +1,143 @@
+// Lists the repeaters that keep an application off a channel.
+import json { Json }
+import ./band_plan { Band, Channel }
+import ./geography { Position, RoundedKm }
+import ./siting { Candidate }
+import ./spacing { Assignment, Assignments, Neighbour }
+
+// A repeater that's in the way, as it was when it was checked. Rejections store these. The distance
+// is only for coordinators, so an applicant is sent an applications.ShownBlocker.
+pub data Blocker {
+  id: Int? = none,     // Ours has an id and a channel.
+  club: Text? = none,  // A neighbour's has this instead.
+  callsign: Text,
+  channel: Int? = none,
+  output_khz: Int,
+  distance_km: RoundedKm,
+}
+
+pub Blocker is Json { is_saved = true }
+
+// The repeaters that keep the candidate off any of the channels from `first` to `last`.
+pub fn all_blockers(
+  band: Band,
+  assignments: Assignments,
+  neighbours: [Neighbour],
+  candidate: Candidate,
+  first: Channel,
+  last: Channel,
+) -> List<Blocker> {
+  claim are_the_blockers(result, band, assignments, neighbours, candidate, first, last)
+
+  site = candidate.position
+  theirs = neighbours.filter(neighbour => neighbour.blocks_any(band, first, last, site))
+  our_blockers(assignments, candidate, first, last) + theirs.map(neighbour => Blocker {
+    club: neighbour.club,
+    callsign: neighbour.callsign,
+    output_khz: neighbour.output_khz,
+    distance_km: neighbour.position.km_to(site),
+  })
+}
+
+pub fn our_blockers(
+  assignments: Assignments,
+  candidate: Candidate,
+  first: Channel,
+  last: Channel,
+) -> List<Blocker> {
+  claim are_our_blockers(result, assignments, candidate, first, last)
+
+  var found = List<Blocker>()
+  for id, other in assignments {
+    invariant every blocker in found { blocker.id is some(found_id) and not _rest.has(found_id) }
+    invariant every i in 0..found.size {
+      every j in 0..i { found[i].id != found[j].id }
+    }
+
+    // None that's in the way has been passed over.
+    invariant every done_id, done in assignments {
+      if not _rest.has(done_id)
+          and done_id != candidate.id
+          and done.blocks_any(first, last, candidate.position) {
+        found.any(blocker => blocker.id == done_id)
+      }
+    }
+
+    if id == candidate.id or not other.blocks_any(first, last, candidate.position) { continue }
+    found.push(Blocker {
+      id,
+      callsign: other.callsign,
+      channel: other.pair.channel,
+      output_khz: other.pair.output_khz,
+      distance_km: other.position.km_to(candidate.position),
+    })
+  }
+
+  found
+}
+
+// Whether the list has each repeater that's in the way just once, and has no others. Ours come
+// first, and then the neighbours' in the order that they're given in.
+pub spec fn are_the_blockers(
+  listed: [Blocker],
+  band: Band,
+  assignments: Assignments,
+  neighbours: [Neighbour],
+  candidate: Candidate,
+  first: Channel,
+  last: Channel,
+) -> Bool {
+  theirs =
+    neighbours.filter(neighbour => neighbour.blocks_any(band, first, last, candidate.position))
+  ours = listed.size - theirs.size
+  ours >= 0
+    and are_our_blockers(listed[..ours], assignments, candidate, first, last)
+    and every i, neighbour in theirs {
+      describes_neighbour(listed[ours + i], neighbour, candidate.position)
+    }
+}
+
+pub spec fn are_our_blockers(
+  listed: [Blocker],
+  assignments: Assignments,
+  candidate: Candidate,
+  first: Channel,
+  last: Channel,
+) -> Bool {
+  (every blocker in listed {
+    blocker.id is some(id)
+      and id != candidate.id
+      and assignments.get(id) is some(other)
+      and other.blocks_any(first, last, candidate.position)
+      and describes(blocker, other, candidate.position)
+  })
+    and (every id, other in assignments {
+      if id != candidate.id and other.blocks_any(first, last, candidate.position) {
+        listed.any(blocker => blocker.id == id)
+      }
+    })
+    and every i in 0..listed.size {
+      every j in 0..i { listed[i].id != listed[j].id }
+    }
+}
+
+// This is all that a blocker says of someone else's repeater. The pattern has every field, so
+// a new one won't compile until it's listed here.
+spec fn describes(blocker: Blocker, other: Assignment, site: Position) -> Bool {
+  Blocker { id: _, club, callsign, channel, output_khz, distance_km } = blocker
+  club is none
+    and callsign == other.callsign
+    and channel == other.pair.channel
+    and output_khz == other.pair.output_khz
+    and geography.is_rounded_distance(distance_km, other.position, site)
+}
+
+spec fn describes_neighbour(blocker: Blocker, other: Neighbour, site: Position) -> Bool {
+  Blocker { id, club, callsign, channel, output_khz, distance_km } = blocker
+  id is none
+    and club == other.club
+    and callsign == other.callsign
+    and channel is none
+    and output_khz == other.output_khz
+    and geography.is_rounded_distance(distance_km, other.position, site)
+}
