@@ -30,6 +30,16 @@ pub Band is Shown {
 // A number that some band has. 23 cm has the most.
 pub type Channel = Int where 1 <= it <= 240
 
+// What's being asked for: one channel, or whichever of a band's will do.
+pub type Channels = only(Channel) | all_of(Band)
+
+pub spec fn Channels.has(self, channel: Channel) -> Bool {
+  match self {
+    :only(one) => channel == one
+    :all_of(band) => channel <= band.channels
+  }
+}
+
 // The repeater transmits on the output, and listens on the input.
 pub data Pair is Json, Row { channel: Channel, output_khz: Int, input_khz: Int }
 

@@ -1,8 +1,8 @@
 // Lists the repeaters that keep an application off a channel.
 import json { Json }
-import ./band_plan { Band, Channel }
+import ./band_plan { Channels }
 import ./geography { Position, RoundedKm }
-import ./siting { Candidate }
+import ./siting { Candidate, Siting }
 import ./spacing { Assignment, Assignments, Neighbour }
 
 // A repeater that's in the way, as it was when it was checked. Rejections store these. The distance
@@ -18,20 +18,19 @@ pub data Blocker {
 
 pub Blocker is Json { is_saved = true }
 
-// The repeaters that keep the candidate off any of the channels from `first` to `last`.
-pub fn all_blockers(
-  band: Band,
-  assignments: Assignments,
-  neighbours: [Neighbour],
-  candidate: Candidate,
-  first: Channel,
-  last: Channel,
-) -> List<Blocker> {
-  claim are_the_blockers(result, band, assignments, neighbours, candidate, first, last)
+// The repeaters that keep the application off any of these channels.
+pub fn all_blockers(siting: Siting, assignments: Assignments, channels: Channels) -> List<Blocker> {
+  claim are_the_blockers(result, siting, assignments, channels)
 
-  site = candidate.position
-  theirs = neighbours.filter(neighbour => neighbour.blocks_any(band, first, last, site))
-  our_blockers(assignments, candidate, first, last) + theirs.map(neighbour => Blocker {
+  our_blockers(siting.candidate, assignments, channels) + their_blockers(siting, channels)
+}
+
+pub fn their_blockers(siting: Siting, channels: Channels) -> List<Blocker> {
+  claim are_their_blockers(result, siting, channels)
+
+  site = siting.candidate.position
+  theirs = siting.neighbours.filter(neighbour => neighbour.blocks_any(siting.band, channels, site))
+  theirs.map(neighbour => Blocker {
     club: neighbour.club,
     callsign: neighbour.callsign,
     output_khz: neighbour.output_khz,
@@ -40,12 +39,11 @@ pub fn all_blockers(
 }
 
 pub fn our_blockers(
-  assignments: Assignments,
   candidate: Candidate,
-  first: Channel,
-  last: Channel,
+  assignments: Assignments,
+  channels: Channels,
 ) -> List<Blocker> {
-  claim are_our_blockers(result, assignments, candidate, first, last)
+  claim are_our_blockers(result, candidate, assignments, channels)
 
   var found = List<Blocker>()
   for id, other in assignments {
@@ -58,12 +56,12 @@ pub fn our_blockers(
     invariant every done_id, done in assignments {
       if not _rest.has(done_id)
           and done_id != candidate.id
-          and done.blocks_any(first, last, candidate.position) {
+          and done.blocks_any(channels, candidate.position) {
         found.any(blocker => blocker.id == done_id)
       }
     }
 
-    if id == candidate.id or not other.blocks_any(first, last, candidate.position) { continue }
+    if id == candidate.id or not other.blocks_any(channels, candidate.position) { continue }
     found.push(Blocker {
       id,
       callsign: other.callsign,
@@ -80,39 +78,43 @@ pub fn our_blockers(
 // first, and then the neighbours' in the order that they're given in.
 pub spec fn are_the_blockers(
   listed: [Blocker],
-  band: Band,
+  siting: Siting,
   assignments: Assignments,
-  neighbours: [Neighbour],
-  candidate: Candidate,
-  first: Channel,
-  last: Channel,
+  channels: Channels,
 ) -> Bool {
-  theirs =
-    neighbours.filter(neighbour => neighbour.blocks_any(band, first, last, candidate.position))
-  ours = listed.size - theirs.size
+  ours = listed.size - neighbours_in_the_way(siting, channels).size
   ours >= 0
-    and are_our_blockers(listed[..ours], assignments, candidate, first, last)
-    and every i, neighbour in theirs {
-      describes_neighbour(listed[ours + i], neighbour, candidate.position)
-    }
+    and are_our_blockers(listed[..ours], siting.candidate, assignments, channels)
+    and are_their_blockers(listed[ours..], siting, channels)
+}
+
+pub spec fn are_their_blockers(listed: [Blocker], siting: Siting, channels: Channels) -> Bool {
+  theirs = neighbours_in_the_way(siting, channels)
+  listed.size == theirs.size and every i, neighbour in theirs {
+    describes_neighbour(listed[i], neighbour, siting.candidate.position)
+  }
+}
+
+spec fn neighbours_in_the_way(siting: Siting, channels: Channels) -> [Neighbour] {
+  site = siting.candidate.position
+  siting.neighbours.filter(neighbour => neighbour.blocks_any(siting.band, channels, site))
 }
 
 pub spec fn are_our_blockers(
   listed: [Blocker],
-  assignments: Assignments,
   candidate: Candidate,
-  first: Channel,
-  last: Channel,
+  assignments: Assignments,
+  channels: Channels,
 ) -> Bool {
   (every blocker in listed {
     blocker.id is some(id)
       and id != candidate.id
       and assignments.get(id) is some(other)
-      and other.blocks_any(first, last, candidate.position)
+      and other.blocks_any(channels, candidate.position)
       and describes(blocker, other, candidate.position)
   })
     and (every id, other in assignments {
-      if id != candidate.id and other.blocks_any(first, last, candidate.position) {
+      if id != candidate.id and other.blocks_any(channels, candidate.position) {
         listed.any(blocker => blocker.id == id)
       }
     })

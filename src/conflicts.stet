@@ -1,8 +1,8 @@
 // Where a neighbour's repeater blocks a pair that one of ours already holds. A club's entry lists
 // those as its conflicts, and a correction's reply as its clashes.
 import ./band_plan { Band, Channel }
-import ./blockers { Blocker, are_the_blockers, all_blockers }
-import ./siting { Candidate }
+import ./blockers { Blocker, are_their_blockers, their_blockers }
+import ./siting { Siting }
 import ./spacing { Assignment, Assignments, Neighbour, fits_neighbours }
 
 // The ids of the assignments that these neighbours block on the pairs that they hold.
@@ -56,28 +56,18 @@ spec fn is_in_conflict(own: Assignment, band: Band, neighbours: [Neighbour]) -> 
     and any neighbour in neighbours { neighbour.blocks(band, own.pair.channel, own.position) }
 }
 
-// The neighbours' repeaters that block the channel which the candidate holds.
-pub fn clashes(
-  band: Band,
-  neighbours: [Neighbour],
-  candidate: Candidate,
-  held: Channel,
-) -> List<Blocker> {
-  claim are_the_blockers(result, band, Assignments(), neighbours, candidate, held, held)
+// The neighbours' repeaters that block the channel which the application holds.
+pub fn clashes(siting: Siting, held: Channel) -> List<Blocker> {
+  claim are_their_blockers(result, siting, :only(held))
 
-  all_blockers(band, Assignments(), neighbours, candidate, held, held)
+  their_blockers(siting, :only(held))
 }
 
-pub proof fn a_clash_is_a_conflict(
-  band: Band,
-  assignments: Assignments,
-  neighbours: [Neighbour],
-  candidate: Candidate,
-) {
-  claim if assignments.get(candidate.id) is some(own)
+pub proof fn a_clash_is_a_conflict(siting: Siting, assignments: Assignments) {
+  claim if assignments.get(siting.candidate.id) is some(own)
       and own.state != :lapsed
-      and own.position == candidate.position {
-    clashes(band, neighbours, candidate, own.pair.channel).is_empty()
-      == not ids_blocked(band, assignments, neighbours).has(candidate.id)
+      and own.position == siting.candidate.position {
+    clashes(siting, own.pair.channel).is_empty()
+      == not ids_blocked(siting.band, assignments, siting.neighbours).has(siting.candidate.id)
   }
 }

@@ -8,8 +8,8 @@ import ./band_plan { Band, Channel, Pair }
 import ./blockers { Blocker, all_blockers, are_our_blockers, are_the_blockers, our_blockers }
 import ./corrections { Correction, Details }
 import ./geography
-import ./siting { Candidate, free_pair, is_open, suggest }
-import ./spacing { Assignment, Assignments, Neighbour, State }
+import ./siting { Candidate, Siting }
+import ./spacing { Assignment, Assignments, State }
 
 // How long an approval or a renewal lasts.
 const term = 24h * 365
@@ -67,15 +67,11 @@ pub fn Ruling.named(self) -> [Blocker] { @blockers.value.value }
 pub data Docket { ruling: Ruling = Ruling {}, assignments: Assignments = Map() }
 
 // `by` is the name of whoever is acting.
-pub fn Docket.apply(
-  edit self,
-  band: Band,
-  neighbours: [Neighbour],
-  candidate: Candidate,
-  action: Action,
-  by: Str,
-  now: Moment,
-) {
+pub fn Docket.apply(edit self, siting: Siting, action: Action, by: Str, now: Moment) {
+  spec band = siting.band
+  spec candidate = siting.candidate
+  spec neighbours = siting.neighbours
+
   // spacing.nobody_interferes says what this means for any two repeaters.
   claim if succeeds and spacing.is_coordinated(band, old @assignments) {
     spacing.is_coordinated(band, @assignments)
@@ -171,39 +167,29 @@ pub fn Docket.apply(
   claim if channel_asked_for(action, old @assignments, candidate.id) is some(channel)
       and is_undecided(old self, candidate.id)
       and 1 <= channel <= band.channels {
-    if is_in_pool(band, old @assignments, neighbours, candidate, channel, now) {
-      succeeds
-    } else {
-      fails Blocked { .. }
-    }
+    if is_in_pool(siting, old @assignments, channel, now) { succeeds } else { fails Blocked { .. } }
   }
 
   // If the service is to choose, it finds a channel whenever there is one.
   claim if action is :propose(_) | :approve(_)
       and channel_asked_for(action, old @assignments, candidate.id) is none
       and is_undecided(old self, candidate.id) {
-    if has_room(band, old @assignments, neighbours, candidate, now) {
-      succeeds
-    } else {
-      fails Blocked { .. }
-    }
+    if has_room(siting, old @assignments, now) { succeeds } else { fails Blocked { .. } }
   }
 
   // Unless it holds one that's still in the pool, that's its preferred channel, or else the lowest.
   claim if succeeds
       and action is :propose(none) | :approve(none)
       and (if (old @assignments).get(candidate.id) is some(before) {
-        not is_in_pool(band, old @assignments, neighbours, candidate, before.pair.channel, now)
+        not is_in_pool(siting, old @assignments, before.pair.channel, now)
       })
       and @assignments.get(candidate.id) is some(own) {
     if candidate.preferred_channel is some(preferred)
         and 1 <= preferred <= band.channels
-        and is_in_pool(band, old @assignments, neighbours, candidate, preferred, now) {
+        and is_in_pool(siting, old @assignments, preferred, now) {
       own.pair.channel == preferred
     } else {
-      every lower in 1..own.pair.channel {
-        not is_in_pool(band, old @assignments, neighbours, candidate, lower, now)
-      }
+      every lower in 1..own.pair.channel { not is_in_pool(siting, old @assignments, lower, now) }
     }
   }
 
@@ -211,8 +197,7 @@ pub fn Docket.apply(
   // when the service finds it no channel. Nothing else can be.
   claim if action == :reject {
     succeeds
-      == (is_undecided(old self, candidate.id)
-        and not has_room(band, old @assignments, neighbours, candidate, now))
+      == (is_undecided(old self, candidate.id) and not has_room(siting, old @assignments, now))
   }
 
   // Nobody has to stay in the directory or the download, which list only assignments. Anything that
@@ -243,11 +228,11 @@ pub fn Docket.apply(
     if (old @assignments).get(candidate.id) is some(own) {
       if as_of(own, now).state == :lapsed {
         fails error.Error { .. }
-      } else if is_in_pool(band, old @assignments, [], moved, own.pair.channel, now) {
+      } else if is_clear_of_ours(moved, old @assignments, own.pair.channel, now) {
         succeeds
       } else {
         fails Blocked { blockers }
-          and are_our_blockers(blockers, @assignments, moved, own.pair.channel, own.pair.channel)
+          and are_our_blockers(blockers, moved, @assignments, :only(own.pair.channel))
       }
     } else {
       succeeds
@@ -295,15 +280,15 @@ pub fn Docket.apply(
   claim if fails Blocked { blockers } and action is :propose(_) | :approve(_) {
     if channel_asked_for(action, old @assignments, candidate.id) is some(channel) {
       1 <= channel <= band.channels
-        and are_the_blockers(blockers, band, @assignments, neighbours, candidate, channel, channel)
+        and are_the_blockers(blockers, siting, @assignments, :only(channel))
     } else {
-      are_the_blockers(blockers, band, @assignments, neighbours, candidate, 1, band.channels)
+      are_the_blockers(blockers, siting, @assignments, :all_of(band))
     }
   }
 
   // An application is rejected only if no channel fits, and it's told who is in the way.
   claim if succeeds and @ruling != old @ruling and @ruling.outcome == :rejected {
-    is_rightly_rejected(self, band, neighbours, candidate)
+    is_rightly_rejected(self, siting)
   }
 
   // A closed application holds no pair.
@@ -320,16 +305,17 @@ pub fn Docket.apply(
   proof lapsing_keeps_order(band, old @assignments, @assignments, now)
   spec swept = @assignments
 
+  id = siting.candidate.id
   match action {
-    :propose(channel) => @assign(band, neighbours, candidate, channel, :pending, none)
+    :propose(channel) => @assign(siting, channel, :pending, none)
     :approve(named) => {
-      channel = named else @assignments.get(candidate.id).map(own => Int(own.pair.channel))
-      @assign(band, neighbours, candidate, channel, :active, now + term)
+      channel = named else @assignments.get(id).map(own => Int(own.pair.channel))
+      @assign(siting, channel, :active, now + term)
     }
-    :reject => @reject(band, neighbours, candidate)
-    :renew => @renew(candidate.id, now)
-    :withdraw => @withdraw(candidate.id)
-    :correct(correction) => @correct(candidate, correction)
+    :reject => @reject(siting)
+    :renew => @renew(id, now)
+    :withdraw => @withdraw(id)
+    :correct(correction) => @correct(siting.candidate, correction)
   }
 
   @ruling.signatures.sign(action, by, now)
@@ -368,43 +354,35 @@ spec fn is_undecided(docket: Docket, id: Int) -> Bool {
 // Nobody else keeps the candidate off this channel. One whose term has ended doesn't count, even if
 // its lapse hasn't been saved.
 spec fn is_in_pool(
-  band: Band,
+  siting: Siting,
   assignments: Assignments,
-  neighbours: [Neighbour],
-  candidate: Candidate,
   channel: Channel,
   now: Moment,
 ) -> Bool {
-  spacing.fits_neighbours(band, neighbours, channel, candidate.position)
-    and every id, other in assignments {
-      id == candidate.id or not as_of(other, now).blocks(channel, candidate.position)
-    }
+  spacing.fits_neighbours(siting.band, siting.neighbours, channel, siting.candidate.position)
+    and is_clear_of_ours(siting.candidate, assignments, channel, now)
 }
 
-spec fn has_room(
-  band: Band,
-  assignments: Assignments,
-  neighbours: [Neighbour],
+spec fn is_clear_of_ours(
   candidate: Candidate,
+  assignments: Assignments,
+  channel: Channel,
   now: Moment,
 ) -> Bool {
-  any channel in 1..=band.channels {
-    is_in_pool(band, assignments, neighbours, candidate, channel, now)
+  every id, other in assignments {
+    id == candidate.id or not as_of(other, now).blocks(channel, candidate.position)
   }
 }
 
-spec fn is_rightly_rejected(
-  docket: Docket,
-  band: Band,
-  neighbours: [Neighbour],
-  candidate: Candidate,
-) -> Bool {
+spec fn has_room(siting: Siting, assignments: Assignments, now: Moment) -> Bool {
+  any channel in 1..=siting.band.channels { is_in_pool(siting, assignments, channel, now) }
+}
+
+spec fn is_rightly_rejected(docket: Docket, siting: Siting) -> Bool {
   (named, assignments) = (docket.ruling.named(), docket.assignments)
   not named.is_empty()
-    and are_the_blockers(named, band, assignments, neighbours, candidate, 1, band.channels)
-    and every channel in 1..=band.channels {
-      not is_open(channel, band, assignments, neighbours, candidate)
-    }
+    and are_the_blockers(named, siting, assignments, :all_of(siting.band))
+    and every channel in 1..=siting.band.channels { not siting.is_open(assignments, channel) }
 }
 
 // The two ways in which a band changes. They're apart from Docket.apply to keep its proof quick.
@@ -466,7 +444,7 @@ fn Docket.correct(edit self, candidate: Candidate, correction: Correction) {
 fn Docket.move_assignment(edit self, moved: Candidate) {
   channel = @assignments.get(moved.id)?.pair.channel else return
   if not spacing.fits(@assignments, moved.id, channel, moved.position) {
-    fail Blocked { blockers: our_blockers(@assignments, moved, channel, channel) }
+    fail Blocked { blockers: our_blockers(moved, @assignments, :only(channel)) }
   }
 
   @assignments[moved.id].position = moved.position
@@ -478,55 +456,34 @@ fn Docket.refuse_if_approved(self, id: Int) {
   }
 }
 
-fn Docket.assign(
-  edit self,
-  band: Band,
-  neighbours: [Neighbour],
-  candidate: Candidate,
-  channel: Int?,
-  state: State,
-  expires_at: Moment?,
-) {
-  @refuse_if_approved(candidate.id)
-  pair = choose_pair(band, @assignments, neighbours, candidate, channel)
-  @assignments[candidate.id] = Assignment {
-    callsign: candidate.callsign,
-    position: candidate.position,
-    pair,
-    state,
-    expires_at,
-  }
+fn Docket.assign(edit self, siting: Siting, channel: Int?, state: State, expires_at: Moment?) {
+  Candidate { id, callsign, position, .. } = siting.candidate
+  @refuse_if_approved(id)
+  pair = choose_pair(siting, @assignments, channel)
+  @assignments[id] = Assignment { callsign, position, pair, state, expires_at }
 }
 
-fn Docket.reject(edit self, band: Band, neighbours: [Neighbour], candidate: Candidate) {
-  claim if succeeds { is_rightly_rejected(self, band, neighbours, candidate) }
+fn Docket.reject(edit self, siting: Siting) {
+  claim if succeeds { is_rightly_rejected(self, siting) }
 
-  @refuse_if_approved(candidate.id)
-  if suggest(band, @assignments, neighbours, candidate) is some(pair) {
+  @refuse_if_approved(siting.candidate.id)
+  if siting.suggest(@assignments) is some(pair) {
     fail error.conflict("Channel {pair.channel} fits, so that can't be rejected.", code: "fits")
   }
 
   // They're listed first, since removing an assignment changes the order of the rest.
-  blockers = all_blockers(band, @assignments, neighbours, candidate, 1, band.channels)
-  _ = @assignments.swap_remove(candidate.id)
+  blockers = all_blockers(siting, @assignments, :all_of(siting.band))
+  _ = @assignments.swap_remove(siting.candidate.id)
   @ruling = Ruling { ..@ruling, outcome: :rejected, blockers: json.AsText(Blockers(blockers)) }
 }
 
-fn choose_pair(
-  band: Band,
-  assignments: Assignments,
-  neighbours: [Neighbour],
-  candidate: Candidate,
-  wanted: Int?,
-) -> Pair {
+fn choose_pair(siting: Siting, assignments: Assignments, wanted: Int?) -> Pair {
   channel = wanted else {
-    return suggest(band, assignments, neighbours, candidate) else fail Blocked {
-      blockers: all_blockers(band, assignments, neighbours, candidate, 1, band.channels),
-    }
+    return siting.suggest(assignments)
+      else fail Blocked { blockers: all_blockers(siting, assignments, :all_of(siting.band)) }
   }
 
-  pair = error.check_field("channel", band.pair(channel), "isn't in that band")
-  free_pair(band, assignments, neighbours, candidate, channel) else fail Blocked {
-    blockers: all_blockers(band, assignments, neighbours, candidate, pair.channel, pair.channel),
-  }
+  pair = error.check_field("channel", siting.band.pair(channel), "isn't in that band")
+  siting.free_pair(assignments, channel)
+    else fail Blocked { blockers: all_blockers(siting, assignments, :only(pair.channel)) }
 }

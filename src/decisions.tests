@@ -6,7 +6,7 @@ const start = Moment.from_ms(1_800_000_000_000)
 fn Docket.act(edit self, id: Int, km: Int, action: Action, days: Int = 0) {
   position = Position { x_cm: km * 100_000, y_cm: 0, z_cm: 0 }
   candidate = Candidate { id, callsign: "K{id}X", position, preferred_channel: none }
-  @apply(:m10, [], candidate, action, "pat", start + 24h * days)
+  @apply(Siting { band: :m10, candidate, neighbours: [] }, action, "pat", start + 24h * days)
 }
 
 fn Docket.holding(self, id: Int) -> (Int, State)? {

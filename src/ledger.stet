@@ -8,7 +8,7 @@ import ./access { CurrentAssignment }
 import ./band_plan { Band }
 import ./decisions { Action, Blocked, Docket }
 import ./geography { Position }
-import ./siting { Candidate }
+import ./siting { Candidate, Siting }
 import ./spacing { Assignment, Assignments, Neighbour }
 
 // The caller has to have checked that this user may take this action. `by` is their name.
@@ -22,11 +22,13 @@ pub fn record(edit tx: Tx, band: Band, candidate: Candidate, action: Action, by:
 
   // A pair is given, or an application rejected, against the neighbours that were read for its
   // site.
-  claim before Docket.apply(_, _, checked, _, _, _, _) {
-    action is :renew | :withdraw | :correct(_)
-      or any neighbours_near(_, read_band, site) returned near {
-        read_band == band and site == candidate.position and checked == near
-      }
+  claim before Docket.apply(_, given, _, _, _) {
+    given.band == band
+      and given.candidate == candidate
+      and (action is :renew | :withdraw | :correct(_)
+        or any neighbours_near(_, read_band, site) returned near {
+          read_band == band and site == candidate.position and given.neighbours == near
+        })
   }
 
   now = database_time(edit tx)
@@ -36,10 +38,10 @@ pub fn record(edit tx: Tx, band: Band, candidate: Candidate, action: Action, by:
   //
   // No neighbour can stop a renewal, a withdrawal or a correction. The clashes in a correction's
   // reply are for its new site, so review.decide reads those once this has saved it.
-  neighbours = if action is :renew | :withdraw | :correct(_) {
-    List<Neighbour>()
+  siting = if action is :renew | :withdraw | :correct(_) {
+    Siting { band, candidate, neighbours: [] }
   } else {
-    neighbours_near(edit tx, band, candidate.position)
+    siting_of(edit tx, band, candidate)
   }
 
   _ = db_group.update_several(
@@ -68,20 +70,23 @@ pub fn record(edit tx: Tx, band: Band, candidate: Candidate, action: Action, by:
     },
     docket => {
       // The whole band keeps the spacing rules and the band plan.
-      claim if succeeds and spacing.is_coordinated(band, old docket.assignments) {
-        spacing.is_coordinated(band, docket.assignments)
+      claim if succeeds and spacing.is_coordinated(siting.band, old docket.assignments) {
+        spacing.is_coordinated(siting.band, docket.assignments)
       }
 
       // Whoever is given a pair is clear of the neighbours.
       claim if succeeds and action is :propose(_) | :approve(_) {
-        docket.assignments.get(candidate.id) is some(own) and every neighbour in neighbours {
-          spacing.is_clear_of(neighbour, band, own.pair, own.position)
-        }
+        docket.assignments.get(siting.candidate.id) is some(own)
+          and every neighbour in siting.neighbours {
+            spacing.is_clear_of(neighbour, siting.band, own.pair, own.position)
+          }
       }
 
       // Nobody else loses their pair before their term ends.
       claim every id: Int {
-        if succeeds and id != candidate.id and (old docket.assignments).get(id) is some(other) {
+        if succeeds
+            and id != siting.candidate.id
+            and (old docket.assignments).get(id) is some(other) {
           docket.assignments.get(id) == other or other.expires_at is some(end) and end <= now
         }
       }
@@ -108,10 +113,10 @@ pub fn record(edit tx: Tx, band: Band, candidate: Candidate, action: Action, by:
       claim if succeeds
           and docket.ruling.outcome != :withdrawn
           and (docket.ruling.outcome == :rejected
-            or docket.assignments.get(candidate.id)?.pair
-              != (old docket.assignments).get(candidate.id)?.pair
-            or docket.assignments.get(candidate.id)?.state
-              != (old docket.assignments).get(candidate.id)?.state) {
+            or docket.assignments.get(siting.candidate.id)?.pair
+              != (old docket.assignments).get(siting.candidate.id)?.pair
+            or docket.assignments.get(siting.candidate.id)?.state
+              != (old docket.assignments).get(siting.candidate.id)?.state) {
         docket.ruling.signatures.decided_by == by
       }
 
@@ -137,13 +142,11 @@ pub fn record(edit tx: Tx, band: Band, candidate: Candidate, action: Action, by:
       }
 
       // Docket.apply's claims are about the decision that was asked for.
-      claim if succeeds {
-        Docket.apply(_, band, neighbours, candidate, action, by, now) returned _
-      }
+      claim if succeeds { Docket.apply(_, siting, action, by, now) returned _ }
 
       claim Docket.apply.calls.size <= 1
 
-      docket.apply(band, neighbours, candidate, action, by, now)
+      docket.apply(siting, action, by, now)
     },
   )
 }
@@ -160,9 +163,13 @@ pub fn look(edit tx: Tx, band: Band) -> Assignments {
   Map.of(rows, row => (row.id, row.assignment))
 }
 
+pub fn siting_of(edit tx: Tx, band: Band, candidate: Candidate) -> Siting {
+  Siting { band, candidate, neighbours: neighbours_near(edit tx, band, candidate.position) }
+}
+
 // By club, and then in each table's order. This leaves out only those that are too far from the
 // band or from the site to block anything.
-pub fn neighbours_near(edit tx: Tx, band: Band, site: Position) -> List<Neighbour> {
+fn neighbours_near(edit tx: Tx, band: Band, site: Position) -> List<Neighbour> {
   (lowest, highest) = spacing.outputs_near(band)
   reach_cm = spacing.co_channel_km * geography.cm_per_km
   tx.all<Neighbour>("""

@@ -15,7 +15,6 @@ import ./conflicts
 import ./corrections { Correction }
 import ./decisions { Action, Blocked }
 import ./ledger
-import ./siting
 
 pub fn add_routes(edit router: http.Router<Text>) {
   router.read("GET /queue", applications.list_queue)
@@ -42,17 +41,11 @@ data BlockedChannel is Json { channel: Int, blockers: List<Blocker> }
 // Says how each of the band's channels would suit the application, and holds none of them.
 fn survey_channels(coordinator: Coordinator, edit tx: Tx, id: Int) -> Survey {
   application = applications.show(coordinator.user, edit tx, id)
-  (band, candidate) = (application.band, application.candidate())
-  assignments = ledger.look(edit tx, band)
-  neighbours = ledger.neighbours_near(edit tx, band, candidate.position)
-  var survey = Survey {
-    suggested: siting.suggest(band, assignments, neighbours, candidate),
-    free: [],
-    blocked: [],
-  }
-
-  for pair in band.pairs() {
-    blockers = all_blockers(band, assignments, neighbours, candidate, pair.channel, pair.channel)
+  assignments = ledger.look(edit tx, application.band)
+  siting = ledger.siting_of(edit tx, application.band, application.candidate())
+  var survey = Survey { suggested: siting.suggest(assignments), free: [], blocked: [] }
+  for pair in application.band.pairs() {
+    blockers = all_blockers(siting, assignments, :only(pair.channel))
     if blockers.is_empty() {
       survey.free.push(pair)
     } else {
@@ -132,10 +125,9 @@ fn decide(user: MaybeStaff<Text>, edit tx: Tx, id: Int, action: Action) -> Decis
 // a correction's transaction is what keeps a racing load from being missed.
 fn clashes_of(edit tx: Tx, application: Application) -> List<Blocker> {
   channel = application.channel else return []
-  (band, candidate) = (application.band, application.candidate())
-  held = band.pair(channel) else panic("an assignment's pair is in the band plan")
-  neighbours = ledger.neighbours_near(edit tx, band, candidate.position)
-  conflicts.clashes(band, neighbours, candidate, held.channel)
+  held = application.band.pair(channel) else panic("an assignment's pair is in the band plan")
+  siting = ledger.siting_of(edit tx, application.band, application.candidate())
+  conflicts.clashes(siting, held.channel)
 }
 
 type Decision = made(Made) | blocked(Refusal)

@@ -2,7 +2,7 @@
 // keep a site off a channel.
 
 import sql { Row }
-import ./band_plan { Band, Channel, Pair }
+import ./band_plan { Band, Channel, Channels, Pair }
 import ./geography { Position }
 
 // The database's rules have these too, so changing one needs a migration.
@@ -106,23 +106,27 @@ pub fn fits_neighbours(
   neighbours.all(neighbour => not neighbour.blocks(band, channel, position))
 }
 
-pub fn Assignment.blocks_any(self, first: Channel, last: Channel, position: Position) -> Bool {
-  // The code and are_the_blockers both call this, so a slip here wouldn't show in their claims.
-  claim result != every channel in first..=last { not @blocks(channel, position) }
+pub fn Assignment.blocks_any(self, channels: Channels, position: Position) -> Bool {
+  // The lists of blockers and their claims both call this, so a slip here wouldn't show there.
+  claim result != every channel: Channel {
+    if channels.has(channel) { not @blocks(channel, position) }
+  }
 
-  any channel in first..=last { @blocks(channel, position) }
+  match channels {
+    :only(channel) => @blocks(channel, position)
+    :all_of(band) => any channel in 1..=band.channels { @blocks(channel, position) }
+  }
 }
 
-pub fn Neighbour.blocks_any(
-  self,
-  band: Band,
-  first: Channel,
-  last: Channel,
-  position: Position,
-) -> Bool {
-  claim result != every channel in first..=last { not @blocks(band, channel, position) }
+pub fn Neighbour.blocks_any(self, band: Band, channels: Channels, position: Position) -> Bool {
+  claim result != every channel: Channel {
+    if channels.has(channel) { not @blocks(band, channel, position) }
+  }
 
-  any channel in first..=last { @blocks(band, channel, position) }
+  match channels {
+    :only(channel) => @blocks(band, channel, position)
+    :all_of(whole) => any channel in 1..=whole.channels { @blocks(band, channel, position) }
+  }
 }
 
 // The rule in SPEC.md's own terms, with none of the code above.

@@ -1,5 +1,5 @@
 import ./blockers { Blocker, all_blockers }
-import ./siting { Candidate, suggest }
+import ./siting { Candidate, Siting }
 
 // Sites are on one straight line, so that distances are exact.
 fn at_cm(x_cm: Int) -> Position { Position { x_cm, y_cm: 0, z_cm: 0 } }
@@ -22,12 +22,13 @@ fn band_of(assignments: [Assignment]) -> Assignments {
   by_id
 }
 
-fn candidate_at(km: Int, preferred_channel: Int? = none, id: Int = 99) -> Candidate {
-  Candidate { id, callsign: "W1AW", position: at_cm(km * 100_000), preferred_channel }
+fn siting_at(km: Int, preferred_channel: Int? = none, id: Int = 99) -> Siting {
+  candidate = Candidate { id, callsign: "W1AW", position: at_cm(km * 100_000), preferred_channel }
+  Siting { band: :m10, candidate, neighbours: [] }
 }
 
-fn suggested(assignments: [Assignment], candidate: Candidate) -> Int? {
-  suggest(:m10, band_of(assignments), [], candidate)?.channel
+fn suggested(assignments: [Assignment], siting: Siting) -> Int? {
+  siting.suggest(band_of(assignments))?.channel
 }
 
 test "a site has to be beyond each distance, and not just at it" {
@@ -41,23 +42,23 @@ test "a site has to be beyond each distance, and not just at it" {
 expect not assigned(2, 0, :lapsed).blocks(2, at_cm(0))
 
 test "the suggestion is the held channel, then the preferred, then the lowest that fits" {
-  expect suggested([], candidate_at(0)) == 1
-  expect suggested([], candidate_at(0, preferred_channel: 3)) == 3
-  expect suggested([assigned(4, 0, :pending)], candidate_at(0, preferred_channel: 3, id: 1)) == 4
-  expect suggested([assigned(1, 0)], candidate_at(30, preferred_channel: 2)) == 3
-  expect suggested([assigned(1, 0)], candidate_at(50, preferred_channel: 1)) == 2
-  expect suggested([assigned(1, 0), assigned(3, 0)], candidate_at(30)) is none
+  expect suggested([], siting_at(0)) == 1
+  expect suggested([], siting_at(0, preferred_channel: 3)) == 3
+  expect suggested([assigned(4, 0, :pending)], siting_at(0, preferred_channel: 3, id: 1)) == 4
+  expect suggested([assigned(1, 0)], siting_at(30, preferred_channel: 2)) == 3
+  expect suggested([assigned(1, 0)], siting_at(50, preferred_channel: 1)) == 2
+  expect suggested([assigned(1, 0), assigned(3, 0)], siting_at(30)) is none
 }
 
 test "the blockers are the other repeaters that are in the way" {
   assignments = band_of([assigned(1, 0), assigned(3, 0), assigned(4, 100), assigned(2, 200)])
-  expect all_blockers(:m10, assignments, [], candidate_at(30), 1, 1)
+  expect all_blockers(siting_at(30), assignments, :only(1))
     == [Blocker { id: 1, callsign: "K1X", channel: 1, output_khz: 29_620, distance_km: 30.0 }]
-  expect all_blockers(:m10, assignments, [], candidate_at(30), 2, 2).map(blocker => blocker.id)
+  expect all_blockers(siting_at(30), assignments, :only(2)).map(blocker => blocker.id)
     == [some(1), some(2)]
-  expect all_blockers(:m10, assignments, [], candidate_at(30), 1, 4).map(blocker => blocker.id)
+  expect all_blockers(siting_at(30), assignments, :all_of(:m10)).map(blocker => blocker.id)
     == [some(1), some(2), some(3)]
-  expect all_blockers(:m10, assignments, [], candidate_at(0, id: 1), 1, 1).is_empty()
+  expect all_blockers(siting_at(0, id: 1), assignments, :only(1)).is_empty()
 }
 
 test "a band isn't coordinated if two are too close, or a pair isn't the plan's" {
