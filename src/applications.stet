@@ -9,8 +9,9 @@ import server/row_ids { Id }
 import server/verbs { Verbs }
 import ./access { Applicant, Applications, Coordinator }
 import ./band_plan { Band }
+import ./blockers { Blocker }
 import ./details { AntennaHeight, Callsign, Town }
-import ./geography { Latitude, Longitude, RoundedKm }
+import ./geography { Latitude, Longitude }
 import ./paging { Paging }
 import ./siting { Candidate }
 
@@ -24,20 +25,6 @@ pub fn add_routes(edit router: http.Router<Text>) {
 
 pub type Status = queued | pending | active | lapsed | rejected | withdrawn
 pub Status is Json, Row
-
-// What a reply has of a blocker that a rejection saved. Only a coordinator's has the distance.
-pub data ShownBlocker {
-  id: Int?,
-  club: Text?,
-  callsign: Text,
-  channel: Int?,
-  output_khz: Int,
-  distance_km: RoundedKm?,
-}
-
-pub ShownBlocker is Json { is_saved = true }
-pub type ShownBlockers = distinct List<ShownBlocker>
-pub ShownBlockers is Json { is_saved = true }
 
 pub data Application is Json, Row {
   id: Id<Applications>,
@@ -55,7 +42,7 @@ pub data Application is Json, Row {
   output_khz: Int?,
   input_khz: Int?,
   expires_at: Moment?,
-  blockers: json.AsText<ShownBlockers>,  // empty unless it was rejected
+  blockers: json.AsText<List<Blocker>>,  // empty unless it was rejected
   decided_by: Text?,
   decided_at: Moment?,
   corrected_by: Text?,
@@ -85,20 +72,20 @@ fn Application.redact_for(edit self, user: MaybeStaff<Text>) {
   claim if user.staff is none { has_no_distances(self) } else { identical(self, old self) }
 
   // Every blocker is still named.
-  claim @blockers.value.value.size == (old @blockers).value.value.size
-  claim every i, was in (old @blockers).value.value {
-    ShownBlocker { ..@blockers.value.value[i], distance_km: was.distance_km } == was
+  claim @blockers.value.size == (old @blockers).value.size
+  claim every i, was in (old @blockers).value {
+    Blocker { ..@blockers.value[i], distance_km: was.distance_km } == was
   }
 
   if user.staff is not none { return }
-  for edit blocker in @blockers.value.value { blocker.distance_km = none }
+  for edit blocker in @blockers.value { blocker.distance_km = none }
 }
 
 // The pattern has every field, so a new one won't compile until it's been considered here.
 spec fn has_no_distances(application: Application) -> Bool {
-  every blocker in application.blockers.value.value {
+  every blocker in application.blockers.value {
     blocker
-      is ShownBlocker { id: _, club: _, callsign: _, channel: _, output_khz: _, distance_km: none }
+      is Blocker { whose: :ours(_, _) | :theirs(_), callsign: _, output_khz: _, distance_km: none }
   }
 }
 

@@ -1,22 +1,23 @@
 // Lists the repeaters that keep an application off a channel.
+import format
 import json { Json }
 import ./band_plan { Channels }
 import ./geography { Position, RoundedKm }
 import ./siting { Candidate, Siting }
 import ./spacing { Assignment, Assignments, Neighbour }
 
-// A repeater that's in the way, as it was when it was checked. Rejections store these. The distance
-// is only for coordinators, so an applicant is sent an applications.ShownBlocker.
+// A repeater that's in the way, as it was when it was checked. Rejections store these.
 pub data Blocker {
-  id: Int? = none,     // Ours has an id and a channel.
-  club: Text? = none,  // A neighbour's has this instead.
+  whose: Whose,
   callsign: Text,
-  channel: Int? = none,
   output_khz: Int,
-  distance_km: RoundedKm,
+  distance_km: RoundedKm?,  // none once it's been redacted for an applicant
 }
 
-pub Blocker is Json { is_saved = true }
+// A neighbour's band plan isn't ours, so its repeater has no channel.
+pub type Whose = ours(id: Int, channel: Int) | theirs(club: Text)
+
+// ## Listing them
 
 // The repeaters that keep the application off any of these channels.
 pub fn all_blockers(siting: Siting, assignments: Assignments, channels: Channels) -> List<Blocker> {
@@ -31,7 +32,7 @@ pub fn their_blockers(siting: Siting, channels: Channels) -> List<Blocker> {
   site = siting.candidate.position
   theirs = siting.neighbours.filter(neighbour => neighbour.blocks_any(siting.band, channels, site))
   theirs.map(neighbour => Blocker {
-    club: neighbour.club,
+    whose: :theirs(club: neighbour.club),
     callsign: neighbour.callsign,
     output_khz: neighbour.output_khz,
     distance_km: neighbour.position.km_to(site),
@@ -47,9 +48,12 @@ pub fn our_blockers(
 
   var found = List<Blocker>()
   for id, other in assignments {
-    invariant every blocker in found { blocker.id is some(found_id) and not _rest.has(found_id) }
+    invariant every blocker in found {
+      blocker.our_id() is some(found_id) and not _rest.has(found_id)
+    }
+
     invariant every i in 0..found.size {
-      every j in 0..i { found[i].id != found[j].id }
+      every j in 0..i { found[i].our_id() != found[j].our_id() }
     }
 
     // None that's in the way has been passed over.
@@ -57,15 +61,14 @@ pub fn our_blockers(
       if not _rest.has(done_id)
           and done_id != candidate.id
           and done.blocks_any(channels, candidate.position) {
-        found.any(blocker => blocker.id == done_id)
+        found.any(blocker => blocker.our_id() == done_id)
       }
     }
 
     if id == candidate.id or not other.blocks_any(channels, candidate.position) { continue }
     found.push(Blocker {
-      id,
+      whose: :ours(id: id, channel: other.pair.channel),
       callsign: other.callsign,
-      channel: other.pair.channel,
       output_khz: other.pair.output_khz,
       distance_km: other.position.km_to(candidate.position),
     })
@@ -73,6 +76,8 @@ pub fn our_blockers(
 
   found
 }
+
+// ## What a list has to say
 
 // Whether the list has each repeater that's in the way just once, and has no others. Ours come
 // first, and then the neighbours' in the order that they're given in.
@@ -107,7 +112,7 @@ pub spec fn are_our_blockers(
   channels: Channels,
 ) -> Bool {
   (every blocker in listed {
-    blocker.id is some(id)
+    blocker.our_id() is some(id)
       and id != candidate.id
       and assignments.get(id) is some(other)
       and other.blocks_any(channels, candidate.position)
@@ -115,31 +120,80 @@ pub spec fn are_our_blockers(
   })
     and (every id, other in assignments {
       if id != candidate.id and other.blocks_any(channels, candidate.position) {
-        listed.any(blocker => blocker.id == id)
+        listed.any(blocker => blocker.our_id() == id)
       }
     })
     and every i in 0..listed.size {
-      every j in 0..i { listed[i].id != listed[j].id }
+      every j in 0..i { listed[i].our_id() != listed[j].our_id() }
     }
 }
 
-// This is all that a blocker says of someone else's repeater. The pattern has every field, so
+spec fn Blocker.our_id(self) -> Int? {
+  if @whose is :ours(id, _) { id } else { none }
+}
+
+// This is all that a blocker says of someone else's repeater. The patterns have every field, so
 // a new one won't compile until it's listed here.
 spec fn describes(blocker: Blocker, other: Assignment, site: Position) -> Bool {
-  Blocker { id: _, club, callsign, channel, output_khz, distance_km } = blocker
-  club is none
+  blocker is Blocker { whose: :ours(_, channel), callsign, output_khz, distance_km: some(km) }
     and callsign == other.callsign
     and channel == other.pair.channel
     and output_khz == other.pair.output_khz
-    and geography.is_rounded_distance(distance_km, other.position, site)
+    and geography.is_rounded_distance(km, other.position, site)
 }
 
 spec fn describes_neighbour(blocker: Blocker, other: Neighbour, site: Position) -> Bool {
-  Blocker { id, club, callsign, channel, output_khz, distance_km } = blocker
-  id is none
+  blocker is Blocker { whose: :theirs(club), callsign, output_khz, distance_km: some(km) }
     and club == other.club
     and callsign == other.callsign
-    and channel is none
     and output_khz == other.output_khz
-    and geography.is_rounded_distance(distance_km, other.position, site)
+    and geography.is_rounded_distance(km, other.position, site)
+}
+
+// ## In JSON
+
+// Replies and saved rejections have one flat object for either kind, with no tag. A variant can't
+// be read from that, so a blocker goes by way of this. Old rejections have to stay readable.
+data Flattened is Json {
+  id: Int? = none,
+  club: Text? = none,
+  callsign: Text,
+  channel: Int? = none,
+  output_khz: Int,
+  distance_km: RoundedKm?,
+}
+
+pub Blocker is Json {
+  is_saved = true
+
+  fn put_to(self, edit out: json.Out, depth: format.Levels) {
+    flatten(self).put_to(edit out, depth)
+  }
+
+  fn get_from<I: format.Reader of json.In>(edit input: I, depth: format.Levels) -> Blocker? {
+    input.read_or_unfit(
+      unflatten(try Flattened.get_from(edit input, depth)),
+      "needs a club, or an id and a channel",
+    )
+  }
+}
+
+fn flatten(blocker: Blocker) -> Flattened {
+  claim unflatten(result) == blocker
+
+  Blocker { whose, callsign, output_khz, distance_km } = blocker
+  match whose {
+    :ours(id, channel) => Flattened { id, callsign, channel, output_khz, distance_km }
+    :theirs(club) => Flattened { club, callsign, output_khz, distance_km }
+  }
+}
+
+fn unflatten(take flat: Flattened) -> Blocker? {
+  Flattened { id, club, callsign, channel, output_khz, distance_km } = take flat
+  whose: Whose = match take club {
+    some(name) => :theirs(club: name)
+    none => :ours(id: try id, channel: try channel)
+  }
+
+  Blocker { whose, callsign, output_khz, distance_km }
 }

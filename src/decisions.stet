@@ -2,7 +2,7 @@
 // saves what they do.
 
 import error
-import json { Json }
+import json
 import sql { Row }
 import ./band_plan { Band, Channel, Pair }
 import ./blockers { Blocker, all_blockers, are_our_blockers, are_the_blockers, our_blockers }
@@ -24,9 +24,6 @@ pub data Blocked { blockers: List<Blocker> }
 // How an application ended without an assignment.
 pub type Outcome = rejected | withdrawn
 pub Outcome is Row
-
-pub type Blockers = distinct List<Blocker>
-pub Blockers is Json { is_saved = true }
 
 // Who last proposed, approved or rejected an application, who last corrected it, who withdrew it,
 // and when. Each is none until that happens, and for what happened before these were kept.
@@ -56,12 +53,12 @@ fn Signatures.sign(edit self, action: Action, by: Str, now: Moment) {
 // queued, or has an assignment.
 pub data Ruling is Row {
   outcome: Outcome? = none,
-  blockers: json.AsText<Blockers> = json.AsText(Blockers([])),
+  blockers: json.AsText<List<Blocker>> = json.AsText([]),
   details: Details = Details {},
   signatures: Signatures = Signatures {},
 }
 
-pub fn Ruling.named(self) -> [Blocker] { @blockers.value.value }
+pub fn Ruling.named(self) -> [Blocker] { @blockers.value }
 
 // All that a decision on one application may change: its ruling, and its band's assignments.
 pub data Docket { ruling: Ruling = Ruling {}, assignments: Assignments = Map() }
@@ -474,7 +471,7 @@ fn Docket.reject(edit self, siting: Siting) {
   // They're listed first, since removing an assignment changes the order of the rest.
   blockers = all_blockers(siting, @assignments, :all_of(siting.band))
   _ = @assignments.swap_remove(siting.candidate.id)
-  @ruling = Ruling { ..@ruling, outcome: :rejected, blockers: json.AsText(Blockers(blockers)) }
+  @ruling = Ruling { ..@ruling, outcome: :rejected, blockers: json.AsText(blockers) }
 }
 
 fn choose_pair(siting: Siting, assignments: Assignments, wanted: Int?) -> Pair {

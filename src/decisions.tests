@@ -1,3 +1,4 @@
+import ./blockers { ids_of }
 import ./geography { Position }
 
 const start = Moment.from_ms(1_800_000_000_000)
@@ -17,7 +18,7 @@ test "a proposal holds its pair, and can be moved until it's approved" {
   var docket = Docket {}
   docket.act(1, 0, :propose(none))
   expect docket.holding(1) == (1, :pending)
-  expect docket.act(2, 100, :approve(1)) fails Blocked { blockers } and blockers[0].id == 1
+  expect docket.act(2, 100, :approve(1)) fails Blocked { blockers } and ids_of(blockers)[0] == 1
 
   docket.act(1, 0, :propose(2))
   docket.act(2, 100, :approve(1))
@@ -32,8 +33,7 @@ test "when no channel fits, every repeater in the way is listed" {
   docket.act(1, 0, :approve(none))
   docket.act(2, 0, :approve(none))
   docket.act(3, 500, :approve(none))
-  expect docket.act(4, 10, :propose(none)) fails Blocked { blockers }
-    and blockers.map(blocker => blocker.id) == [some(1), some(2)]
+  expect docket.act(4, 10, :propose(none)) fails Blocked { blockers } and ids_of(blockers) == [1, 2]
 }
 
 test "a channel has to be in the band" {
@@ -73,7 +73,7 @@ test "a lapsed pair isn't a reason to reject, and a pending one is however old i
 
   docket.act(4, 0, :propose(3), days: 365)
   docket.act(3, 0, :reject, days: 1_000_000)
-  expect docket.ruling.named().map(blocker => blocker.id) == [some(1), some(4)]
+  expect ids_of(docket.ruling.named()) == [1, 4]
 }
 
 test "a renewal never shortens a term, even if the clock has been set back" {

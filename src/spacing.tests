@@ -1,4 +1,4 @@
-import ./blockers { Blocker, all_blockers }
+import ./blockers { Blocker, all_blockers, ids_of }
 import ./siting { Candidate, Siting }
 
 // Sites are on one straight line, so that distances are exact.
@@ -52,12 +52,16 @@ test "the suggestion is the held channel, then the preferred, then the lowest th
 
 test "the blockers are the other repeaters that are in the way" {
   assignments = band_of([assigned(1, 0), assigned(3, 0), assigned(4, 100), assigned(2, 200)])
-  expect all_blockers(siting_at(30), assignments, :only(1))
-    == [Blocker { id: 1, callsign: "K1X", channel: 1, output_khz: 29_620, distance_km: 30.0 }]
-  expect all_blockers(siting_at(30), assignments, :only(2)).map(blocker => blocker.id)
-    == [some(1), some(2)]
-  expect all_blockers(siting_at(30), assignments, :all_of(:m10)).map(blocker => blocker.id)
-    == [some(1), some(2), some(3)]
+  expect all_blockers(siting_at(30), assignments, :only(1)) == [
+    Blocker {
+      whose: :ours(id: 1, channel: 1),
+      callsign: "K1X",
+      output_khz: 29_620,
+      distance_km: 30.0,
+    },
+  ]
+  expect ids_of(all_blockers(siting_at(30), assignments, :only(2))) == [1, 2]
+  expect ids_of(all_blockers(siting_at(30), assignments, :all_of(:m10))) == [1, 2, 3]
   expect all_blockers(siting_at(0, id: 1), assignments, :only(1)).is_empty()
 }
 
