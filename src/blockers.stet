@@ -45,6 +45,9 @@ pub fn our_blockers(
   channels: Channels,
 ) -> List<Blocker> {
   claim are_our_blockers(result, candidate, assignments, channels)
+  claim if channels is :only(channel) and result.is_empty() {
+    spacing.fits(assignments, candidate.id, channel, candidate.position)
+  }
 
   var found = List<Blocker>()
   for id, other in assignments {

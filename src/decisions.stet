@@ -1,6 +1,8 @@
 // What can happen to an application. These are plain functions on plain values, and ledger.stet
 // saves what they do.
 
+part promises
+
 import error
 import json
 import sql { Row }
@@ -63,28 +65,20 @@ pub fn Ruling.named(self) -> [Blocker] { @blockers.value }
 // All that a decision on one application may change: its ruling, and its band's assignments.
 pub data Docket { ruling: Ruling = Ruling {}, assignments: Assignments = Map() }
 
-// `by` is the name of whoever is acting.
+// `by` is the name of whoever is acting. These claims hold for every action, and promises.stet has
+// each one's own.
 pub fn Docket.apply(edit self, siting: Siting, action: Action, by: Str, now: Moment) {
-  spec band = siting.band
-  spec candidate = siting.candidate
-  spec neighbours = siting.neighbours
+  spec id = siting.candidate.id
 
-  // spacing.nobody_interferes says what this means for any two repeaters.
-  claim if succeeds and spacing.is_coordinated(band, old @assignments) {
-    spacing.is_coordinated(band, @assignments)
-  }
-
-  // No proposal or approval gives a pair that would interfere with a neighbour's repeater.
-  claim if succeeds and action is :propose(_) | :approve(_) {
-    @assignments.get(candidate.id) is some(own) and every neighbour in neighbours {
-      spacing.is_clear_of(neighbour, band, own.pair, own.position)
-    }
+  // The band stays in order. spacing.nobody_interferes says what that means for any two repeaters.
+  claim if succeeds and spacing.is_coordinated(siting.band, old @assignments) {
+    spacing.is_coordinated(siting.band, @assignments)
   }
 
   // Nobody else's assignment changes, except that it lapses once its time has come.
-  claim every id: Int {
-    if (succeeds or fails Blocked { .. }) and id != candidate.id {
-      @assignments.get(id) == (old @assignments).get(id).map(other => as_of(other, now))
+  claim every other: Int {
+    if (succeeds or fails Blocked { .. }) and other != id {
+      @assignments.get(other) == (old @assignments).get(other).map(was => as_of(was, now))
     }
   }
 
@@ -92,206 +86,34 @@ pub fn Docket.apply(edit self, siting: Siting, action: Action, by: Str, now: Mom
   // given. Only a correction moves its site.
   claim if succeeds
       and action != :withdraw
-      and (old @assignments).get(candidate.id) is some(before)
+      and (old @assignments).get(id) is some(before)
       and before.state == :active {
-    @assignments.get(candidate.id) is some(after)
+    @assignments.get(id) is some(after)
       and after == Assignment { ..before, position: after.position, expires_at: after.expires_at }
       and (after.position == before.position or action is :correct(_))
       and if before.expires_at is some(was) { after.expires_at is some(end) and end >= was }
   }
 
   // One that has lapsed can only be withdrawn, since its pair may have gone to someone else.
-  claim if (old @assignments).get(candidate.id) is some(own) and as_of(own, now).state == :lapsed {
+  claim if (old @assignments).get(id) is some(own) and as_of(own, now).state == :lapsed {
     fails or action == :withdraw
   }
 
-  // A pair is held at the applicant's own site, and is the one that the coordinator named.
-  claim if succeeds and action is :propose(wanted) | :approve(wanted) {
-    @assignments.get(candidate.id) is some(own)
-      and own.callsign == candidate.callsign
-      and own.position == candidate.position
-      and own.holds_pair()
-      and if wanted is some(channel) { own.pair.channel == channel }
-  }
-
-  // Only a queued or pending application is given a pair, so a second approval can't add a term.
-  claim if succeeds and action is :propose(_) | :approve(_) { is_undecided(old self, candidate.id) }
-
-  // Nobody is moved off the pair that they were proposed, unless a coordinator names another or a
-  // neighbour blocks it.
-  claim if action is :propose(none) | :approve(none)
-      and is_undecided(old self, candidate.id)
-      and spacing.is_coordinated(band, old @assignments)
-      and (old @assignments).get(candidate.id) is some(before)
-      and before.position == candidate.position
-      and spacing.fits_neighbours(band, neighbours, before.pair.channel, before.position) {
-    succeeds and @assignments.get(candidate.id)?.pair == before.pair
-  }
-
-  // Even then, an approval that names no channel doesn't move them.
-  claim if succeeds
-      and action == :approve(none)
-      and (old @assignments).get(candidate.id) is some(before) {
-    @assignments.get(candidate.id)?.pair.channel == before.pair.channel
-  }
-
-  // A proposal is only pending, and has no term. An approval is active, for 365 days.
-  claim if succeeds and action is :propose(_) {
-    @assignments.get(candidate.id) is some(own) and own.state == :pending and own.expires_at is none
-  }
-
-  claim if succeeds and action is :approve(_) {
-    @assignments.get(candidate.id) is some(own)
-      and own.state == :active
-      and own.expires_at == now + 24h * 365
-  }
-
-  // An active assignment can be renewed until its term ends, and then lasts 365 days from now,
-  // unless it already had longer. Nothing else can be renewed.
-  claim if action == :renew and (old @ruling).outcome is none {
-    if (old @assignments).get(candidate.id) is some(before)
-        and before.state == :active
-        and before.expires_at is some(end)
-        and now < end {
-      succeeds and @assignments.get(candidate.id)?.expires_at == max(end, now + 24h * 365)
-    } else {
-      fails
-    }
-  }
-
-  // A queued or pending application can have any channel that's in the pool, and is told that any
-  // other is blocked.
-  claim if channel_asked_for(action, old @assignments, candidate.id) is some(channel)
-      and is_undecided(old self, candidate.id)
-      and 1 <= channel <= band.channels {
-    if is_in_pool(siting, old @assignments, channel, now) { succeeds } else { fails Blocked { .. } }
-  }
-
-  // If the service is to choose, it finds a channel whenever there is one.
-  claim if action is :propose(_) | :approve(_)
-      and channel_asked_for(action, old @assignments, candidate.id) is none
-      and is_undecided(old self, candidate.id) {
-    if has_room(siting, old @assignments, now) { succeeds } else { fails Blocked { .. } }
-  }
-
-  // Unless it holds one that's still in the pool, that's its preferred channel, or else the lowest.
-  claim if succeeds
-      and action is :propose(none) | :approve(none)
-      and (if (old @assignments).get(candidate.id) is some(before) {
-        not is_in_pool(siting, old @assignments, before.pair.channel, now)
-      })
-      and @assignments.get(candidate.id) is some(own) {
-    if candidate.preferred_channel is some(preferred)
-        and 1 <= preferred <= band.channels
-        and is_in_pool(siting, old @assignments, preferred, now) {
-      own.pair.channel == preferred
-    } else {
-      every lower in 1..own.pair.channel { not is_in_pool(siting, old @assignments, lower, now) }
-    }
-  }
-
-  // No application is left without an answer. A queued or pending one can be rejected exactly
-  // when the service finds it no channel. Nothing else can be.
-  claim if action == :reject {
-    succeeds
-      == (is_undecided(old self, candidate.id) and not has_room(siting, old @assignments, now))
-  }
-
-  // Nobody has to stay in the directory or the download, which list only assignments. Anything that
-  // isn't closed can be withdrawn, and then has none.
-  claim if action == :withdraw and (old @ruling).outcome is none {
-    succeeds and not @assignments.has(candidate.id)
-  }
-
-  // A correction changes nothing of its own assignment but the site, which is then the one that its
-  // application gives. It gives a queued application no assignment.
-  claim if succeeds and action is :correct(_) {
-    site = geography.position_of(@ruling.details.latitude, @ruling.details.longitude)
-    @assignments.get(candidate.id)
-      == (old @assignments).get(candidate.id).map(own => Assignment { ..own, position: site })
-  }
-
-  // It saves each detail that it gives. Nothing else changes one, not even a refused correction.
-  claim if succeeds and action is :correct(correction) {
-    corrections.is_corrected(@ruling.details, (old @ruling).details, correction)
-  } else {
-    @ruling.details == (old @ruling).details
-  }
-
-  // Anything that hasn't ended can be corrected, unless another of ours blocks its pair at the new
-  // site. Then it's told which. Neighbours don't count.
-  claim if action is :correct(correction) and (old @ruling).outcome is none {
-    moved = at_corrected_site(candidate, (old @ruling).details, correction)
-    if (old @assignments).get(candidate.id) is some(own) {
-      if as_of(own, now).state == :lapsed {
-        fails error.Error { .. }
-      } else if is_clear_of_ours(moved, old @assignments, own.pair.channel, now) {
-        succeeds
-      } else {
-        fails Blocked { blockers }
-          and are_our_blockers(blockers, moved, @assignments, :only(own.pair.channel))
-      }
-    } else {
-      succeeds
-    }
-  }
-
-  // Only a rejection or a withdrawal closes an application.
-  claim if succeeds {
-    match action {
-      :reject => @ruling.outcome == :rejected
-      :withdraw => @ruling.outcome == :withdrawn and @ruling.named().is_empty()
-      else => @ruling.outcome is none and @ruling.blockers == (old @ruling).blockers
-    }
-  }
-
-  // A proposal, an approval or a rejection has its maker's name and its time. Nothing else changes
-  // those, and the same goes for a correction's and a withdrawal's.
-  claim if succeeds and action is :propose(_) | :approve(_) | :reject {
-    @ruling.signatures.decided_by == by and @ruling.signatures.decided_at == now
-  } else {
-    @ruling.signatures.decided_by == (old @ruling).signatures.decided_by
-      and @ruling.signatures.decided_at == (old @ruling).signatures.decided_at
-  }
-
-  claim if succeeds and action is :correct(_) {
-    @ruling.signatures.corrected_by == by and @ruling.signatures.corrected_at == now
-  } else {
-    @ruling.signatures.corrected_by == (old @ruling).signatures.corrected_by
-      and @ruling.signatures.corrected_at == (old @ruling).signatures.corrected_at
-  }
-
-  claim if succeeds and action == :withdraw {
-    @ruling.signatures.withdrawn_by == by and @ruling.signatures.withdrawn_at == now
-  } else {
-    @ruling.signatures.withdrawn_by == (old @ruling).signatures.withdrawn_by
-      and @ruling.signatures.withdrawn_at == (old @ruling).signatures.withdrawn_at
-  }
+  // Only a correction changes a detail, and a refused one doesn't.
+  claim if fails or action is not :correct(_) { @ruling.details == (old @ruling).details }
 
   // Only a proposal, an approval or a correction can be blocked, and it names a blocker.
   claim if fails Blocked { blockers } {
     action is :propose(_) | :approve(_) | :correct(_) and not blockers.is_empty()
   }
 
-  // A proposal that can't fit lists the blockers of the channel that it was for.
-  claim if fails Blocked { blockers } and action is :propose(_) | :approve(_) {
-    if channel_asked_for(action, old @assignments, candidate.id) is some(channel) {
-      1 <= channel <= band.channels
-        and are_the_blockers(blockers, siting, @assignments, :only(channel))
-    } else {
-      are_the_blockers(blockers, siting, @assignments, :all_of(band))
-    }
+  // Only a rejection or a withdrawal closes an application. It then holds no pair, and that's
+  // final.
+  claim if succeeds and action is not :reject | :withdraw {
+    @ruling.outcome is none and @ruling.blockers == (old @ruling).blockers
   }
 
-  // An application is rejected only if no channel fits, and it's told who is in the way.
-  claim if succeeds and @ruling != old @ruling and @ruling.outcome == :rejected {
-    is_rightly_rejected(self, siting)
-  }
-
-  // A closed application holds no pair.
-  claim if succeeds and @ruling.outcome is not none { not @assignments.has(candidate.id) }
-
-  // An outcome is final.
+  claim if succeeds and @ruling.outcome is not none { not @assignments.has(id) }
   claim if (old @ruling).outcome is not none { fails }
 
   if @ruling.outcome is not none {
@@ -299,24 +121,30 @@ pub fn Docket.apply(edit self, siting: Siting, action: Action, by: Str, now: Mom
   }
 
   lapse_overdue(edit @assignments, now)
-  proof lapsing_keeps_order(band, old @assignments, @assignments, now)
+  proof lapsing_keeps_order(siting.band, old @assignments, @assignments, now)
   spec swept = @assignments
 
-  id = siting.candidate.id
   match action {
     :propose(channel) => @assign(siting, channel, :pending, none)
     :approve(named) => {
-      channel = named else @assignments.get(id).map(own => Int(own.pair.channel))
+      channel = named else @assignments.get(siting.candidate.id).map(own => Int(own.pair.channel))
       @assign(siting, channel, :active, now + term)
     }
     :reject => @reject(siting)
-    :renew => @renew(id, now)
-    :withdraw => @withdraw(id)
+    :renew => @renew(siting.candidate.id, now)
+    :withdraw => @withdraw(siting.candidate.id)
     :correct(correction) => @correct(siting.candidate, correction)
   }
 
   @ruling.signatures.sign(action, by, now)
-  proof one_change_keeps_order(band, swept, @assignments, candidate.id)
+  proof one_change_keeps_order(siting.band, swept, @assignments, id)
+}
+
+// The docket that `apply` leaves. A claim can't call a function that edits, so it calls this.
+pub fn Docket.applied(self, siting: Siting, action: Action, by: Str, now: Moment) -> Docket {
+  var docket = self
+  docket.apply(siting, action, by, now)
+  docket
 }
 
 spec fn as_of(assignment: Assignment, now: Moment) -> Assignment {
@@ -325,54 +153,6 @@ spec fn as_of(assignment: Assignment, now: Moment) -> Assignment {
   } else {
     assignment
   }
-}
-
-// It's none if the service is to choose, or if the action gives no pair.
-spec fn channel_asked_for(action: Action, assignments: Assignments, id: Int) -> Int? {
-  match action {
-    :propose(some(channel)) | :approve(some(channel)) => channel
-    :approve(none) => if assignments.get(id) is some(held) { held.pair.channel } else { none }
-    else => none
-  }
-}
-
-spec fn at_corrected_site(candidate: Candidate, was: Details, correction: Correction) -> Candidate {
-  latitude = correction.latitude else was.latitude
-  longitude = correction.longitude else was.longitude
-  Candidate { ..candidate, position: geography.position_of(latitude, longitude) }
-}
-
-// It's queued or pending.
-spec fn is_undecided(docket: Docket, id: Int) -> Bool {
-  docket.ruling.outcome is none
-    and if docket.assignments.get(id) is some(own) { own.state == :pending }
-}
-
-// Nobody else keeps the candidate off this channel. One whose term has ended doesn't count, even if
-// its lapse hasn't been saved.
-spec fn is_in_pool(
-  siting: Siting,
-  assignments: Assignments,
-  channel: Channel,
-  now: Moment,
-) -> Bool {
-  spacing.fits_neighbours(siting.band, siting.neighbours, channel, siting.candidate.position)
-    and is_clear_of_ours(siting.candidate, assignments, channel, now)
-}
-
-spec fn is_clear_of_ours(
-  candidate: Candidate,
-  assignments: Assignments,
-  channel: Channel,
-  now: Moment,
-) -> Bool {
-  every id, other in assignments {
-    id == candidate.id or not as_of(other, now).blocks(channel, candidate.position)
-  }
-}
-
-spec fn has_room(siting: Siting, assignments: Assignments, now: Moment) -> Bool {
-  any channel in 1..=siting.band.channels { is_in_pool(siting, assignments, channel, now) }
 }
 
 spec fn is_rightly_rejected(docket: Docket, siting: Siting) -> Bool {
@@ -439,6 +219,8 @@ fn Docket.correct(edit self, candidate: Candidate, correction: Correction) {
 // An assignment has its own copy of the site, which is the one that the spacing rules go by. It
 // keeps its pair, so it can only go where that fits.
 fn Docket.move_assignment(edit self, moved: Candidate) {
+  claim if fails Blocked { blockers } { not blockers.is_empty() }
+
   channel = @assignments.get(moved.id)?.pair.channel else return
   if not spacing.fits(@assignments, moved.id, channel, moved.position) {
     fail Blocked { blockers: our_blockers(moved, @assignments, :only(channel)) }

@@ -69,81 +69,13 @@ pub fn record(edit tx: Tx, band: Band, candidate: Candidate, action: Action, by:
       )
     },
     docket => {
-      // The whole band keeps the spacing rules and the band plan.
-      claim if succeeds and spacing.is_coordinated(siting.band, old docket.assignments) {
-        spacing.is_coordinated(siting.band, docket.assignments)
+      // What's saved is exactly what Docket.apply leaves, so all of its claims hold of that.
+      claim if succeeds {
+        identical(docket, (old docket).applied(siting, action, by, now))
       }
 
-      // Whoever is given a pair is clear of the neighbours.
-      claim if succeeds and action is :propose(_) | :approve(_) {
-        docket.assignments.get(siting.candidate.id) is some(own)
-          and every neighbour in siting.neighbours {
-            spacing.is_clear_of(neighbour, siting.band, own.pair, own.position)
-          }
-      }
-
-      // Nobody else loses their pair before their term ends.
-      claim every id: Int {
-        if succeeds
-            and id != siting.candidate.id
-            and (old docket.assignments).get(id) is some(other) {
-          docket.assignments.get(id) == other or other.expires_at is some(end) and end <= now
-        }
-      }
-
-      // A rejection names a blocker.
-      claim if succeeds and docket.ruling.outcome == :rejected {
-        not docket.ruling.named().is_empty()
-      }
-
-      // An applicant may renew or withdraw, and neither gives anyone a pair or an approval.
-      claim every id: Int {
-        if succeeds and action is :renew | :withdraw and docket.assignments.get(id) is some(after) {
-          (old docket.assignments).get(id) is some(before)
-            and after.pair == before.pair
-            and (after.state == before.state or after.state == :lapsed)
-        }
-      }
-
-      // The application's pair or status never changes under someone else's name, or under none.
-      claim if succeeds and docket.ruling.outcome == :withdrawn {
-        docket.ruling.signatures.withdrawn_by == by
-      }
-
-      claim if succeeds
-          and docket.ruling.outcome != :withdrawn
-          and (docket.ruling.outcome == :rejected
-            or docket.assignments.get(siting.candidate.id)?.pair
-              != (old docket.assignments).get(siting.candidate.id)?.pair
-            or docket.assignments.get(siting.candidate.id)?.state
-              != (old docket.assignments).get(siting.candidate.id)?.state) {
-        docket.ruling.signatures.decided_by == by
-      }
-
-      // A correction changes nobody's pair or term, and nobody's status, except to save a lapse
-      // that replies already show.
-      claim every id: Int {
-        if succeeds and action is :correct(_) {
-          if (old docket.assignments).get(id) is some(before) {
-            docket.assignments.get(id) is some(after)
-              and after.pair == before.pair
-              and after.expires_at == before.expires_at
-              and (after.state == before.state
-                or after.state == :lapsed and before.expires_at is some(end) and end <= now)
-          } else {
-            not docket.assignments.has(id)
-          }
-        }
-      }
-
-      // Its details never change but by a correction, or under someone else's name.
-      claim if succeeds and docket.ruling.details != (old docket.ruling).details {
-        action is :correct(_) and docket.ruling.signatures.corrected_by == by
-      }
-
-      // Docket.apply's claims are about the decision that was asked for.
+      // It's the one decision that was asked for.
       claim if succeeds { Docket.apply(_, siting, action, by, now) returned _ }
-
       claim Docket.apply.calls.size <= 1
 
       docket.apply(siting, action, by, now)
