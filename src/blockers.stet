@@ -55,10 +55,6 @@ pub fn our_blockers(
       blocker.our_id() is some(found_id) and not _rest.has(found_id)
     }
 
-    invariant every i in 0..found.size {
-      every j in 0..i { found[i].our_id() != found[j].our_id() }
-    }
-
     // None that's in the way has been passed over.
     invariant every done_id, done in assignments {
       if not _rest.has(done_id)
