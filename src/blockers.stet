@@ -178,7 +178,10 @@ pub Blocker is Json {
 }
 
 fn flatten(blocker: Blocker) -> Flattened {
+  // It says all that the blocker does, and no more.
   claim unflatten(result) == blocker
+  claim result is Flattened { id, club, callsign: _, channel, output_khz: _, distance_km: _ }
+    and if club is not none { id is none and channel is none }
 
   Blocker { whose, callsign, output_khz, distance_km } = blocker
   match whose {

@@ -3,15 +3,17 @@
 import unicode
 import ./towns
 
-pub type Callsign { pub readonly in_capitals: Text }
+pub type Callsign { pub readonly in_capitals: Text } where is_callsign(in_capitals)
+
+fn is_callsign(text: Str) -> Bool {
+  3 <= text.size <= 16 and text.bytes.all(c => c.is_letter() or c.is_digit() or c is '/' | '-')
+}
 
 pub Callsign is FromText {
   misfit = "must be 3 to 16 letters, digits, slashes or hyphens"
 
   fn read(text: Str) -> Callsign? {
-    is_allowed =
-      3 <= text.size <= 16 and text.bytes.all(c => c.is_letter() or c.is_digit() or c is '/' | '-')
-    if is_allowed { Callsign { in_capitals: text.upper_ascii() } } else { none }
+    if is_callsign(text) { Callsign { in_capitals: text.upper_ascii() } } else { none }
   }
 }
 
