@@ -59,8 +59,8 @@ These are the ones that neither SPEC.md nor README.md gives.
   straight line between two sites at sea level, which at 120 km is 2 m less than over the ground.
 - An applicant's own repeaters block each other, as anyone's do, and the applicant isn't shown the
   distance to their own either.
-- A queued application holds no channel, even its preferred one. A pending one holds its pair until
-  it's approved, proposed another, rejected or withdrawn, however long that takes.
+- A proposal never expires. A pending application holds its pair until it's approved, proposed
+  another, rejected or withdrawn, however long that takes.
 - A survey lists the channels that suit a site even if its application has ended.
 - A pending repeater of ours is named as a blocker, though it isn't published. Neighbours' blockers
   are listed by club, and then in their table's order. A rejection keeps its blockers as they were
