@@ -13,7 +13,8 @@ pub Callsign is FromText {
   misfit = "must be 3 to 16 letters, digits, slashes or hyphens"
 
   fn read(text: Str) -> Callsign? {
-    if is_callsign(text) { Callsign { in_capitals: text.upper_ascii() } } else { none }
+    in_capitals = text.upper_ascii()
+    if is_callsign(in_capitals) { Callsign { in_capitals } } else { none }
   }
 }
 
